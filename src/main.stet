@@ -1,0 +1,49 @@
+// A file store that freezes a runaway client, and reverses its damage. NOTES.md lists the rules
+// that must always hold, and README.md says what checks each of them.
+import cores
+import keys { Keys }
+import settings
+import system
+import server/config
+import server/http
+import server/saved_state
+import ./state { admin_role, database }
+import ./tokens
+
+fn add_routes(edit router: http.Router<Text>) {
+  tokens.add_routes(edit router)
+  router.health("/healthz", () => true)
+}
+
+fn read_admin_key() -> keys.Key {
+  key = Keys.get("ADMIN_TOKEN") else fail settings.invalid("ADMIN_TOKEN", "is required")
+  if not keys.has_min_size(key, 16) {
+    fail settings.invalid("ADMIN_TOKEN", "needs at least 16 bytes")
+  }
+
+  key
+}
+
+fn main() {
+  system.private_file_modes()  // so that this machine's other users can't read what it saves
+  host = settings.host("HOST") else "127.0.0.1"
+  port = settings.port("PORT") else 8080
+  admin_key = read_admin_key()
+  http_config = http.Config { max_body: 65_536, staff_role: admin_role, logged_params: ["id"] }
+
+  // Check the settings first, since opening the data may upgrade it, and that can't be undone.
+  http_config.validate(host)
+  with saved_state.Store = database.open() {
+    cores.each(config.core_count(port), _ => {
+      http.serve(
+        host,
+        port,
+        http_config,
+        request => tokens.sign_in(admin_key, request),
+        http.coded_errors,
+        add_routes,
+        store: database.upkeep(),
+      )
+    })
+  }
+}

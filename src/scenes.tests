@@ -1,0 +1,21 @@
+// Helpers for the tests that run the real server on a simulated network, disk and clock.
+import json
+import server/scenarios { TestClient, as_user }
+import ./main
+
+const admin_token = "the-administrators-long-token"
+
+pub fn with_server(scene: fn()) {
+  scenarios.run(main.main, settings: ["ADMIN_TOKEN={admin_token}"], scene)
+}
+
+pub fn admin() -> TestClient {
+  as_user("admin").with_header("authorization", "Bearer {admin_token}")
+}
+
+pub data Member { token_id: Text, client: TestClient }
+
+pub fn join(name: Str) -> Member {
+  issued = admin().post("/tokens", json.object().put("member", name).finish())
+  Member { token_id: issued.text_at("id"), client: as_user(name).with_login(issued) }
+}
