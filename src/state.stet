@@ -6,7 +6,7 @@ import server/store
 pub type MemberName = Text where not it.is_blank() and it.size <= 200
 
 // One client's credential. Only the hash of its secret is kept.
-pub data Token { member: MemberName, secret_hash: Text }
+pub data Token { member: MemberName, secret_hash: Text, is_revoked: Bool = false }
 
 pub data TokenIndexes { secret_hash: store.Index<Text> }
 
@@ -27,7 +27,8 @@ pub const admin_role = 1
 
 pub State is saved_state.Stored {
   fn check_caller(self, user: saved_state.AppUser, _now: Moment) {
-    if user.role != admin_role and not @tokens.has(user.id) { fail error.new(401) }
+    if user.role == admin_role { return }
+    if @tokens.get(user.id)?.is_revoked != false { fail error.new(401, code: "token_revoked") }
   }
 
   fn rules(before: State, after: State, edit tx: Tx) {
@@ -35,7 +36,7 @@ pub State is saved_state.Stored {
 
     is_admin = tx.role == admin_role
     tx.guard_rule(
-      "only the administrator issues tokens",
+      "only the administrator issues and revokes tokens",
       tokens.all_changes(before.tokens, (_, _, _) => is_admin),
     )
   }

@@ -25,3 +25,20 @@ test "a token's secret is never saved" {
     expect count_writes_containing(issued.text_at("token")) == 0
   })
 }
+
+test "a revoked token no longer signs in, but is still listed" {
+  with_server(() => {
+    (ann, bo) = (join("ann"), join("bo"))
+    expect bo.client.delete("/tokens/{ann.token_id}").status() == 403
+    expect admin().delete("/tokens/{ann.token_id}").status() == 204
+    expect admin().delete("/tokens/nobody").status() == 404
+    expect ann.client.get("/tokens").status() == 401
+    expect bo.client.get("/tokens").status() == 403
+
+    first = admin().get("/tokens?limit=1")
+    expect first.text_at("items.0.member") == "ann"
+      and first.json_at("items.0.is_revoked") == "true"
+    second = admin().get("/tokens?limit=1&cursor={first.text_at("next")}")
+    expect second.text_at("items.0.member") == "bo" and second.json_at("next") == "null"
+  })
+}
