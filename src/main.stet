@@ -7,11 +7,13 @@ import system
 import server/config
 import server/http
 import server/saved_state
-import ./state { admin_role, database }
+import ./files
+import ./state { admin_role, database, store_options }
 import ./tokens
 
 fn add_routes(edit router: http.Router<Text>) {
   tokens.add_routes(edit router)
+  files.add_routes(edit router)
   router.health("/healthz", () => true)
 }
 
@@ -33,7 +35,7 @@ fn main() {
 
   // Check the settings first, since opening the data may upgrade it, and that can't be undone.
   http_config.validate(host)
-  with saved_state.Store = database.open() {
+  with saved_state.Store = database.open(store_options) {
     cores.each(config.core_count(port), _ => {
       http.serve(
         host,

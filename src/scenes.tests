@@ -1,6 +1,6 @@
 // Helpers for the tests that run the real server on a simulated network, disk and clock.
 import json
-import server/scenarios { TestClient, as_user }
+import server/scenarios { Reply, TestClient, as_user }
 import ./main
 
 const admin_token = "the-administrators-long-token"
@@ -18,4 +18,8 @@ pub data Member { token_id: Text, client: TestClient }
 pub fn join(name: Str) -> Member {
   issued = admin().post("/tokens", json.object().put("member", name).finish())
   Member { token_id: issued.text_at("id"), client: as_user(name).with_login(issued) }
+}
+
+pub fn Member.upload(self, path: Str, contents: Str) -> Reply {
+  @client.call_with_bytes("PUT", "/files/{path}", contents)
 }
