@@ -2,7 +2,7 @@
 import error
 import json { Json }
 import server/attachments
-import server/http { Request, SignedIn }
+import server/http { Request, Response, SignedIn }
 import server/verbs { Verbs }
 import ./pages { Page }
 import ./paths { FilePath }
@@ -14,6 +14,8 @@ const max_file_bytes = 128 << 20
 pub fn add_routes(edit router: http.Router<Text>) {
   router.read("GET /files", list)
   router.stream("GET /files/*", download)
+  router.write("DELETE /files/*", delete)
+  router.write("POST /renames", rename)
   router.with(http.Options { max_body: max_file_bytes, time_limit: 1h, cpu: 5s }, group => {
     group.write("PUT /files/*", upload)
   })
@@ -47,7 +49,7 @@ fn send(request: Request, version: Version, edit out: http.Stream) {
   attachments.send(request, folder, version.contents, media_type, name else whole, edit out)
 }
 
-fn upload(caller: SignedIn<Text>, rest: http.Rest, body: http.Body) -> http.Response {
+fn upload(caller: SignedIn<Text>, rest: http.Rest, body: http.Body) -> Response {
   path =
     FilePath.of(rest.text) else fail error.bad_request("That isn't a valid path.", code: "bad_path")
   folder = database.upload_folder()
@@ -64,4 +66,28 @@ fn upload(caller: SignedIn<Text>, rest: http.Rest, body: http.Body) -> http.Resp
       http.json_of(if existing is none { 201 } else { 200 }, listing(version))
     },
   )
+}
+
+data Rename is Json { from: FilePath, to: FilePath }
+
+// A rename never replaces a file, so each change is to just one.
+fn rename(caller: SignedIn<Text>, request: Request, wanted: Rename) -> Response {
+  database.write(request, caller, (state, _) => {
+    (id, version) = error.found(state.file_at(wanted.from))
+    if state.file_at(wanted.to) is not none {
+      fail error.conflict("A file already has that path.", code: "path_taken")
+    }
+
+    moved = Version { ..version, path: wanted.to }
+    state.files.put(id, moved)
+    http.json_of(200, listing(moved))
+  })
+}
+
+fn delete(caller: SignedIn<Text>, request: Request, path: http.Rest) -> Response {
+  database.write(request, caller, (state, _) => {
+    (id, _) = error.found(state.file_at(path.text))
+    state.files.remove(id)
+    http.empty(204)
+  })
 }

@@ -1,5 +1,6 @@
+import tasks
 import server/scenarios { anonymous, power_loss, start }
-import ./scenes { admin, join, with_server }
+import ./scenes { admin, all_files, join, with_server }
 
 with scenarios
 
@@ -44,5 +45,49 @@ test "a path is percent-decoded, and a bad one is refused" {
     }
 
     expect ann.client.get("/files").int_at("items.size") == 1
+  })
+}
+
+test "files are renamed and deleted, and a rename never replaces one" {
+  with_server(() => {
+    ann = join("ann")
+    for path in ["a", "b", "c"] { _ = ann.upload(path, path) }
+    expect ann.rename("a", "old/a").status() == 200
+    expect ann.rename("a", "x").status() == 404
+    expect ann.rename("b", "c").status() == 409
+    expect ann.rename("b", "../c").status() == 400
+    expect ann.delete("c").status() == 204
+    expect ann.delete("c").status() == 404
+    expect all_files() == ["b=b", "old/a=a"]
+  })
+}
+
+test "when two members rename files to one path, only one succeeds" {
+  with_server(() => {
+    members = [join("ann"), join("bo")]
+    for i, member in members { _ = member.upload("{i}", "{i}") }
+    statuses =
+      simulate(only: [], () => tasks.map_index(2, i => members[i].rename("{i}", "x").status()))
+    expect statuses.sorted() == [200, 409]
+    expect all_files() == if statuses[0] == 200 { ["1=1", "x=0"] } else { ["0=0", "x=1"] }
+  })
+}
+
+test "any path that a rename accepts can be downloaded" {
+  pieces = ["", "a", ".", "..", ";", " ", "/", "%2e", "%2F", "%00", "?#", "\u{85}"]
+  first = each(0..pieces.size)
+  with_server(() => {
+    ann = join("ann")
+    _ = ann.upload("start", "kept")
+    for second in pieces {
+      for last in ["", ".", "/a"] {
+        path = "{pieces[first]}{second}{last}"
+        if FilePath.of(path) is none { continue }
+        expect ann.rename("start", path).status() == 200
+        encoded = path.split('/').map(part => part.percent_encode()).join("/")
+        expect ann.client.get("/files/{encoded}").body == "kept"
+        expect ann.rename(path, "start").status() == 200
+      }
+    }
   })
 }

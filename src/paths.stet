@@ -10,8 +10,16 @@ pub type FilePath = Text
 fn is_valid(path: Str) -> Bool {
   path.size <= max_path_bytes
     and path.bytes.all(byte => byte >= ' ' and byte != 127 and byte != '\\')
-    and path.split('/').all(part => part != "" and part != "." and part != "..")
+    and path.split('/').all(is_valid_part)
+}
+
+// The router also looks for dots between semicolons, so a file named "a;.." couldn't be fetched.
+fn is_valid_part(part: Str) -> Bool {
+  part != "" and part.split(';').all(piece => piece != "." and piece != "..")
 }
 
 expect is_valid("a") and is_valid("docs/naïve plan..txt") and is_valid("a".repeat(1024))
-expect not is_valid(each("", "/a", "a/", "a//b", "./a", "a/../b", "a\\b", "a\nb", "a".repeat(1025)))
+
+expect not is_valid(
+  each("", "/a", "a/", "a//b", "./a", "a/../b", "..;", "a\\b", "a\nb", "a".repeat(1025))
+)

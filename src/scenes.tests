@@ -23,3 +23,18 @@ pub fn join(name: Str) -> Member {
 pub fn Member.upload(self, path: Str, contents: Str) -> Reply {
   @client.call_with_bytes("PUT", "/files/{path}", contents)
 }
+
+pub fn Member.rename(self, from: Str, to: Str) -> Reply {
+  @client.post("/renames", json.object().put("from", from).put("to", to).finish())
+}
+
+pub fn Member.delete(self, path: Str) -> Reply { @client.delete("/files/{path}") }
+
+// Downloads every file, and returns them as "path=contents", in order of path.
+pub fn all_files() -> List<Text> {
+  listed = admin().get("/files")
+  List.filled_by(listed.int_at("items.size"), i => {
+    path = listed.text_at("items.{i}.path")
+    "{path}={admin().get("/files/{path}").body}"
+  })
+}
