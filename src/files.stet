@@ -4,9 +4,10 @@ import json { Json }
 import server/attachments
 import server/http { Request, Response, SignedIn }
 import server/verbs { Verbs }
+import ./history
 import ./pages { Page }
 import ./paths { FilePath }
-import ./state { State, Version, database }
+import ./state { Listing, Version, database }
 
 // An upload is held in memory until it's stored.
 const max_file_bytes = 128 << 20
@@ -21,18 +22,12 @@ pub fn add_routes(edit router: http.Router<Text>) {
   })
 }
 
-data Listing is Json { path: Text, size: Int, sha256: Text }
-
-fn listing(version: Version) -> Listing {
-  Listing { path: version.path, size: version.contents.blob.size, sha256: version.contents.sha256 }
-}
-
 data Folder is http.Query { prefix: Text = "", cursor: Text = "", limit: pages.Limit = 100 }
 
 fn list(_: SignedIn<Text>, request: Request, wanted: Folder) -> Page<Listing> {
   database.read(request, state => {
     rows = state.files.all_by(it => it.path).with_prefix(wanted.prefix)
-    page = rows.page(wanted.cursor, wanted.limit, (_, version) => listing(version))
+    page = rows.page(wanted.cursor, wanted.limit, (_, file) => file.version.map(it => it.listing()))
     Page { items: page.items, next: page.next }
   })
 }
@@ -42,7 +37,7 @@ fn download(_: SignedIn<Text>, edit out: http.Stream, path: http.Rest, request: 
   send(request, version, edit out)
 }
 
-fn send(request: Request, version: Version, edit out: http.Stream) {
+pub fn send(request: Request, version: Version, edit out: http.Stream) {
   (whole, name) = version.path.cut_last('/')
   folder = database.upload_folder()
   media_type = "application/octet-stream"
@@ -52,6 +47,9 @@ fn send(request: Request, version: Version, edit out: http.Stream) {
 fn upload(caller: SignedIn<Text>, rest: http.Rest, body: http.Body) -> Response {
   path =
     FilePath.of(rest.text) else fail error.bad_request("That isn't a valid path.", code: "bad_path")
+
+  // This saves storing an upload that would be refused. It's the check in the change that counts.
+  history.check_writer(database.state(), caller.id)
   folder = database.upload_folder()
   attachments.create_many(
     caller,
@@ -60,10 +58,12 @@ fn upload(caller: SignedIn<Text>, rest: http.Rest, body: http.Body) -> Response 
     [body.bytes],
     database,
     (state, tx, stored) => {
+      history.check_writer(state, tx.user_id)
       version = Version { path, contents: stored[0] }
       existing = state.file_at(path)
-      state.files.put(if existing is some((id, _)) { id } else { tx.new_id() }, version)
-      http.json_of(if existing is none { 201 } else { 200 }, listing(version))
+      file_id = if existing is some((id, _)) { id } else { tx.new_id() }
+      history.change_file(edit state, edit tx, file_id, version)
+      http.json_of(if existing is none { 201 } else { 200 }, version.listing())
     },
   )
 }
@@ -72,22 +72,24 @@ data Rename is Json { from: FilePath, to: FilePath }
 
 // A rename never replaces a file, so each change is to just one.
 fn rename(caller: SignedIn<Text>, request: Request, wanted: Rename) -> Response {
-  database.write(request, caller, (state, _) => {
+  database.write(request, caller, (state, tx) => {
+    history.check_writer(state, tx.user_id)
     (id, version) = error.found(state.file_at(wanted.from))
     if state.file_at(wanted.to) is not none {
       fail error.conflict("A file already has that path.", code: "path_taken")
     }
 
     moved = Version { ..version, path: wanted.to }
-    state.files.put(id, moved)
-    http.json_of(200, listing(moved))
+    history.change_file(edit state, edit tx, id, moved)
+    http.json_of(200, moved.listing())
   })
 }
 
 fn delete(caller: SignedIn<Text>, request: Request, path: http.Rest) -> Response {
-  database.write(request, caller, (state, _) => {
+  database.write(request, caller, (state, tx) => {
+    history.check_writer(state, tx.user_id)
     (id, _) = error.found(state.file_at(path.text))
-    state.files.remove(id)
+    history.change_file(edit state, edit tx, id, none)
     http.empty(204)
   })
 }

@@ -8,12 +8,14 @@ import server/config
 import server/http
 import server/saved_state
 import ./files
+import ./history
 import ./state { admin_role, database, store_options }
 import ./tokens
 
 fn add_routes(edit router: http.Router<Text>) {
   tokens.add_routes(edit router)
   files.add_routes(edit router)
+  history.add_routes(edit router)
   router.health("/healthz", () => true)
 }
 

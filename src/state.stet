@@ -1,5 +1,6 @@
 // The stored data, and the rules that every change to it has to pass.
 import error
+import json { Json }
 import server/attachments
 import server/saved_state { Tx }
 import server/store
@@ -19,14 +20,39 @@ pub TokenIndexes is store.Indexes<Text, Token> {
 // Where a file is and what it holds, at one time.
 pub data Version { path: FilePath, contents: attachments.File }
 
+// What can be shown of a version. It doesn't keep the contents from being freed.
+pub data Listing is Json { path: Text, size: Int, sha256: Text }
+
+pub fn Version.listing(self) -> Listing {
+  Listing { path: @path, size: @contents.blob.size, sha256: @contents.sha256 }
+}
+
+// A file keeps its id through renames and overwrites. A deleted one has no version, and a later
+// upload to its path is another file. `latest` is the change that made it so.
+pub data File { version: Version?, latest: Text }
+
 pub data FileIndexes { path: store.Index<Text> }
 
-pub FileIndexes is store.Indexes<Text, Version> {
-  fn add_keys(edit self, _id: Text, version: Version) { @path.add_unique(version.path) }
+pub FileIndexes is store.Indexes<Text, File> {
+  fn add_keys(edit self, _id: Text, file: File) {
+    if file.version is some(version) { @path.add_unique(version.path) }
+  }
+}
+
+// One change to one file. `displaced` is none if it created the file, and `result` is none if it
+// deleted it. Contents stay on the disk for as long as a file or a change holds them.
+pub data Change { token_id: Text, file_id: Text, at: Moment, displaced: Version?, result: Listing? }
+
+pub data ChangeIndexes { token: store.Index<Text> }
+
+pub ChangeIndexes is store.Indexes<Text, Change> {
+  fn add_keys(edit self, _id: Text, change: Change) { @token.add(change.token_id) }
 }
 
 pub type State {
-  pub files: store.Table<Text, Version, store.InMemory, FileIndexes> = store.Table(),
+  pub files: store.Table<Text, File, store.InMemory, FileIndexes> = store.Table(),
+  // Ids sort in the order that the changes were made, whatever the clock said.
+  pub changes: store.Table<Text, Change, store.InMemory, ChangeIndexes> = store.Table(),
   pub tokens: store.Table<Text, Token, store.InMemory, TokenIndexes> = store.Table(),
 }
 
@@ -35,7 +61,10 @@ pub State is store.Tables
 pub const database = saved_state.Database<State>.new()
 
 // Returns the id and the version of the file that has this path now.
-pub fn State.file_at(self, path: Str) -> (Text, Version)? { @files.find(it => it.path, path) }
+pub fn State.file_at(self, path: Str) -> (Text, Version)? {
+  (id, file) = try @files.find(it => it.path, path)
+  (id, file.version else panic("only a file that has a version is in the index"))
+}
 
 // A token's uploads count against it for as long as they're kept.
 pub const store_options = saved_state.Options {
@@ -54,12 +83,23 @@ pub State is saved_state.Stored {
   }
 
   fn rules(before: State, after: State, edit tx: Tx) {
-    State { files: _, tokens } = after  // A new table won't compile until it's listed here.
+    State { files, changes, tokens } = after  // A new table won't compile until it's listed here.
 
     is_admin = tx.role == admin_role
     tx.guard_rule(
       "only the administrator issues and revokes tokens",
       tokens.all_changes(before.tokens, (_, _, _) => is_admin),
     )
+
+    is_recorded = files.all_changes(before.files, (id, old_file, new_file) => {
+      file = new_file else return old_file?.version is none
+      change = changes.get(file.latest) else return false
+      not before.changes.has(file.latest)
+        and change.file_id == id
+        and change.displaced == old_file?.version
+    })
+
+    tx.guard_rule("whatever a change displaces is kept", is_recorded)
+    tx.guard_rule("the history is never altered", changes.all_old_rows(before.changes, _ => false))
   }
 }

@@ -1,0 +1,73 @@
+// The history of each token's changes, which holds the contents that they displaced.
+import error
+import json { Json }
+import server/http { Request, Staff }
+import server/saved_state { Tx }
+import server/verbs { Verbs }
+import ./files
+import ./pages { Page }
+import ./state { Change, File, Listing, State, Version, database }
+
+// The history is in memory, so this keeps one token from filling the server.
+const max_kept_changes = 250_000
+
+pub fn add_routes(edit router: http.Router<Text>) {
+  router.read("GET /tokens/:id/changes", list)
+  router.stream("GET /changes/:id/displaced", download_displaced)
+}
+
+// Fails unless this token may change files now.
+pub fn check_writer(state: State, token_id: Str, quota: Int = max_kept_changes) {
+  if not state.tokens.has(token_id) {
+    fail error.new(403, "Only a member's token can change files.", code: "not_a_member")
+  }
+
+  if state.changes.count_by(it => it.token, token_id) >= quota {
+    fail error.new(403, "This token has too many changes on record.", code: "over_quota")
+  }
+}
+
+// Gives a file a new version, or deletes it if that's none, and keeps the one that it had. Every
+// change by a member goes through here.
+pub fn change_file(edit state: State, edit tx: Tx, file_id: Str, version: Version?) {
+  id = tx.new_id()
+  displaced = state.files.get(file_id)?.version
+  result = version.map(it => it.listing())
+  state.changes.insert(id, Change { token_id: tx.user_id, file_id, at: tx.now, displaced, result })
+  state.files.put(file_id, File { version, latest: id })
+}
+
+type Action = create | overwrite | rename | delete
+
+fn action_of(change: Change) -> Action {
+  displaced = change.displaced else return :create
+  after = change.result else return :delete
+  if displaced.path == after.path { :overwrite } else { :rename }
+}
+
+data ChangeView { id: Text, at: Moment, action: Action, before: Listing?, after: Listing? }
+ChangeView is Json { writes_null = true }
+
+fn view(id: Str, change: Change) -> ChangeView {
+  ChangeView {
+    id,
+    at: change.at,
+    action: action_of(change),
+    before: change.displaced.map(it => it.listing()),
+    after: change.result,
+  }
+}
+
+fn list(_: Staff<Text>, request: Request, id: Str, wanted: pages.Wanted) -> Page<ChangeView> {
+  database.read(request, state => {
+    _ = error.found(state.tokens.get(id))
+    rows = state.changes.all_with_key(it => it.token, id).reversed()
+    page = rows.page(wanted.cursor, wanted.limit, (change_id, change) => view(change_id, change))
+    Page { items: page.items, next: page.next }
+  })
+}
+
+fn download_displaced(_: Staff<Text>, edit out: http.Stream, id: Str, request: Request) {
+  version = database.read(request, state => error.found(state.changes.get(id)?.displaced))
+  files.send(request, version, edit out)
+}
