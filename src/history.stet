@@ -18,8 +18,10 @@ pub fn add_routes(edit router: http.Router<Text>) {
 
 // Fails unless this token may change files now.
 pub fn check_writer(state: State, token_id: Str, quota: Int = max_kept_changes) {
-  if not state.tokens.has(token_id) {
-    fail error.new(403, "Only a member's token can change files.", code: "not_a_member")
+  token = state.tokens.get(token_id)
+    else fail error.new(403, "Only a member's token can change files.", code: "not_a_member")
+  if token.is_frozen() {
+    fail error.new(423, "This token is frozen. Ask the administrator.", code: "token_frozen")
   }
 
   if state.changes.count_by(it => it.token, token_id) >= quota {

@@ -9,6 +9,7 @@ import server/http
 import server/saved_state
 import ./files
 import ./history
+import ./incidents
 import ./state { admin_role, database, store_options }
 import ./tokens
 
@@ -16,6 +17,7 @@ fn add_routes(edit router: http.Router<Text>) {
   tokens.add_routes(edit router)
   files.add_routes(edit router)
   history.add_routes(edit router)
+  incidents.add_routes(edit router)
   router.health("/healthz", () => true)
 }
 

@@ -38,3 +38,10 @@ pub fn all_files() -> List<Text> {
     "{path}={admin().get("/files/{path}").body}"
   })
 }
+
+// Opens an incident by hand, and returns its id.
+pub fn Member.freeze(self) -> Text {
+  admin().post("/incidents", json.object().put("token_id", @token_id).finish()).text_at("id")
+}
+
+pub fn close_incident(incident: Str) -> Reply { admin().post("/incidents/{incident}/close", "") }

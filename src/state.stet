@@ -9,7 +9,14 @@ import ./paths { FilePath }
 pub type MemberName = Text where not it.is_blank() and it.size <= 200
 
 // One client's credential. Only the hash of its secret is kept.
-pub data Token { member: MemberName, secret_hash: Text, is_revoked: Bool = false }
+pub data Token {
+  member: MemberName,
+  secret_hash: Text,
+  is_revoked: Bool = false,
+  open_incident: Text? = none,
+}
+
+pub fn Token.is_frozen(self) -> Bool { @open_incident is not none }
 
 pub data TokenIndexes { secret_hash: store.Index<Text> }
 
@@ -49,11 +56,18 @@ pub ChangeIndexes is store.Indexes<Text, Change> {
   fn add_keys(edit self, _id: Text, change: Change) { @token.add(change.token_id) }
 }
 
+pub type Cause = by_hand
+
+pub data Incident { token_id: Text, cause: Cause, opened_at: Moment, closed_at: Moment? = none }
+
+pub fn Incident.is_open(self) -> Bool { @closed_at is none }
+
 pub type State {
   pub files: store.Table<Text, File, store.InMemory, FileIndexes> = store.Table(),
   // Ids sort in the order that the changes were made, whatever the clock said.
   pub changes: store.Table<Text, Change, store.InMemory, ChangeIndexes> = store.Table(),
   pub tokens: store.Table<Text, Token, store.InMemory, TokenIndexes> = store.Table(),
+  pub incidents: store.Table<Text, Incident> = store.Table(),
 }
 
 pub State is store.Tables
@@ -64,6 +78,10 @@ pub const database = saved_state.Database<State>.new()
 pub fn State.file_at(self, path: Str) -> (Text, Version)? {
   (id, file) = try @files.find(it => it.path, path)
   (id, file.version else panic("only a file that has a version is in the index"))
+}
+
+pub fn State.token_of(self, incident: Incident) -> Token {
+  @tokens.get(incident.token_id) else panic("tokens are never removed")
 }
 
 // A token's uploads count against it for as long as they're kept.
@@ -83,7 +101,8 @@ pub State is saved_state.Stored {
   }
 
   fn rules(before: State, after: State, edit tx: Tx) {
-    State { files, changes, tokens } = after  // A new table won't compile until it's listed here.
+    // A new table won't compile until it's listed here.
+    State { files, changes, tokens, incidents } = after
 
     is_admin = tx.role == admin_role
     tx.guard_rule(
@@ -100,6 +119,31 @@ pub State is saved_state.Stored {
     })
 
     tx.guard_rule("whatever a change displaces is kept", is_recorded)
+
+    not_frozen = changes.all_new_values(
+      before.changes,
+      change => change.token_id,
+      id => {
+        id == tx.user_id and before.tokens.get(id)?.is_frozen() == false
+      },
+    )
+
+    tx.guard_rule("a frozen token changes no file", not_frozen)
+
+    opening_freezes = incidents.all_changes(before.incidents, (id, _, new_incident) => {
+      incident = new_incident else return false
+      not incident.is_open() or tokens.get(incident.token_id)?.open_incident == id
+    })
+
+    closing_unfreezes = tokens.all_changes(before.tokens, (_, old_token, new_token) => {
+      id = old_token?.open_incident else return true
+      new_token?.open_incident == id or (is_admin and incidents.get(id)?.is_open() == false)
+    })
+
+    tx.guard_rule(
+      "a token is frozen until the administrator closes its incident",
+      opening_freezes and closing_unfreezes,
+    )
     tx.guard_rule("the history is never altered", changes.all_old_rows(before.changes, _ => false))
   }
 }

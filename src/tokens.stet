@@ -31,10 +31,16 @@ pub fn sign_in(admin_key: keys.Key, request: http.SignInRequest) -> auth.SignIn<
   })
 }
 
-data TokenView is Json { id: Text, member: Text, is_revoked: Bool }
+data TokenView { id: Text, member: Text, is_revoked: Bool, open_incident: Text? }
+TokenView is Json { writes_null = true }
 
 fn view(id: Str, token: Token) -> TokenView {
-  TokenView { id, member: token.member, is_revoked: token.is_revoked }
+  TokenView {
+    id,
+    member: token.member,
+    is_revoked: token.is_revoked,
+    open_incident: token.open_incident,
+  }
 }
 
 data NewToken is Json { member: MemberName }

@@ -1,0 +1,97 @@
+// Incidents. A token is frozen for exactly as long as it has an open one.
+import error
+import json { Json }
+import server/http { Created, Reply, Request, Response, Staff }
+import server/saved_state { Tx }
+import server/verbs { Verbs }
+import ./pages { Page }
+import ./state { Cause, Incident, State, database }
+
+pub fn add_routes(edit router: http.Router<Text>) {
+  router.read("GET /incidents", list)
+  router.read("GET /incidents/:id", show)
+  router.write("POST /incidents", open_by_hand)
+  router.write("POST /incidents/:id/close", close)
+}
+
+// Opens an incident for a token that has none, and returns its id.
+pub fn freeze(edit state: State, edit tx: Tx, token_id: Str, cause: Cause) -> Text {
+  var token = error.found(state.tokens.get(token_id))
+  if token.is_frozen() {
+    fail error.conflict("That token already has an open incident.", code: "already_frozen")
+  }
+
+  id = tx.new_id()
+  state.incidents.insert(id, Incident { token_id, cause, opened_at: tx.now })
+  token.open_incident = id
+  state.tokens.put(token_id, token)
+  tx.log_after_commit("incident {id} froze token {token_id}: {cause}")
+  id
+}
+
+pub fn find_open(state: State, id: Str) -> Incident {
+  incident = error.found(state.incidents.get(id))
+  if not incident.is_open() {
+    fail error.conflict("That incident is closed.", code: "incident_closed")
+  }
+
+  incident
+}
+
+data IncidentView {
+  id: Text,
+  token_id: Text,
+  member: Text,
+  cause: Text,
+  opened_at: Moment,
+  closed_at: Moment?,
+}
+
+IncidentView is Json { writes_null = true }
+
+fn view(state: State, id: Str) -> IncidentView {
+  incident = error.found(state.incidents.get(id))
+  IncidentView {
+    id,
+    token_id: incident.token_id,
+    member: state.token_of(incident).member,
+    cause: incident.cause.name,
+    opened_at: incident.opened_at,
+    closed_at: incident.closed_at,
+  }
+}
+
+fn list(_: Staff<Text>, request: Request, wanted: pages.Wanted) -> Page<IncidentView> {
+  database.read(request, state => {
+    rows = state.incidents.all().reversed()
+    page = rows.page(wanted.cursor, wanted.limit, (id, _) => view(state, id))
+    Page { items: page.items, next: page.next }
+  })
+}
+
+fn show(_: Staff<Text>, request: Request, id: Str) -> IncidentView {
+  database.read(request, state => view(state, id))
+}
+
+data NewIncident is Json { token_id: Text }
+
+fn open_by_hand(admin: Staff<Text>, request: Request, new: NewIncident) -> Response {
+  database.write(request, admin, (state, tx) => {
+    tx.allow_when_full()
+    id = freeze(edit state, edit tx, new.token_id, :by_hand)
+    Created(view(state, id)).respond()
+  })
+}
+
+fn close(admin: Staff<Text>, request: Request, id: Str) -> Response {
+  database.write(request, admin, (state, tx) => {
+    tx.allow_when_full()
+    incident = find_open(state, id)
+    var token = state.token_of(incident)
+    if token.open_incident != id { panic("an open incident is its token's") }
+    token.open_incident = none
+    state.tokens.put(incident.token_id, token)
+    state.incidents.put(id, Incident { ..incident, closed_at: tx.now })
+    http.json_of(200, view(state, id))
+  })
+}
