@@ -1,0 +1,12 @@
+// Contents for the tests.
+import random
+
+pub const prose = "The committee met on Tuesday to go over next year's budget. It agreed to mend the roof first, and to put off the new kitchen until the spring."
+
+pub const other_prose = "Whisk two eggs with a cup of milk, fold in the flour, and leave the batter to rest for an hour. Fry each pancake in a little butter."
+
+// What encrypted or compressed contents look like.
+pub fn noise(size: Size, seed: u64 = 1) -> List<u8> {
+  var rng = random.new(seed)
+  List.filled_by(size, _ => u8(rng.below(256)))
+}
