@@ -4,6 +4,7 @@ import json { Json }
 import server/attachments
 import server/http { Request, Response, SignedIn }
 import server/verbs { Verbs }
+import ./distribution
 import ./history
 import ./pages { Page }
 import ./paths { FilePath }
@@ -50,6 +51,7 @@ fn upload(caller: SignedIn<Text>, rest: http.Rest, body: http.Body) -> Response 
 
   // This saves storing an upload that would be refused. It's the check in the change that counts.
   history.check_writer(database.state(), caller.id)
+  measured = distribution.of(body.bytes)
   folder = database.upload_folder()
   attachments.create_many(
     caller,
@@ -59,7 +61,7 @@ fn upload(caller: SignedIn<Text>, rest: http.Rest, body: http.Body) -> Response 
     database,
     (state, tx, stored) => {
       history.check_writer(state, tx.user_id)
-      version = Version { path, contents: stored[0] }
+      version = Version { path, contents: stored[0], distribution: measured }
       existing = state.file_at(path)
       file_id = if existing is some((id, _)) { id } else { tx.new_id() }
       history.change_file(edit state, edit tx, file_id, version)

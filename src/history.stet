@@ -6,7 +6,8 @@ import server/saved_state { Tx }
 import server/verbs { Verbs }
 import ./files
 import ./pages { Page }
-import ./state { Change, File, Listing, State, Version, database }
+import ./state { Change, File, Harm, Listing, State, Version, database }
+import ./watch
 
 // The history is in memory, so this keeps one token from filling the server.
 const max_kept_changes = 250_000
@@ -34,9 +35,20 @@ pub fn check_writer(state: State, token_id: Str, quota: Int = max_kept_changes) 
 pub fn change_file(edit state: State, edit tx: Tx, file_id: Str, version: Version?) {
   id = tx.new_id()
   displaced = state.files.get(file_id)?.version
-  result = version.map(it => it.listing())
-  state.changes.insert(id, Change { token_id: tx.user_id, file_id, at: tx.now, displaced, result })
+  token = state.tokens.get(tx.user_id) else panic("check_writer has found the token")
+  change = Change {
+    token_id: tx.user_id,
+    file_id,
+    at: tx.now,
+    displaced,
+    result: version.map(it => it.listing()),
+    harm: watch.harm_of(displaced, version, state.limits),
+    round: token.round,
+  }
+
+  state.changes.insert(id, change)
   state.files.put(file_id, File { version, latest: id })
+  watch.freeze_if_over_limit(edit state, edit tx, change)
 }
 
 type Action = create | overwrite | rename | delete
@@ -47,7 +59,15 @@ fn action_of(change: Change) -> Action {
   if displaced.path == after.path { :overwrite } else { :rename }
 }
 
-data ChangeView { id: Text, at: Moment, action: Action, before: Listing?, after: Listing? }
+data ChangeView {
+  id: Text,
+  at: Moment,
+  action: Action,
+  harm: Harm?,
+  before: Listing?,
+  after: Listing?,
+}
+
 ChangeView is Json { writes_null = true }
 
 fn view(id: Str, change: Change) -> ChangeView {
@@ -55,6 +75,7 @@ fn view(id: Str, change: Change) -> ChangeView {
     id,
     at: change.at,
     action: action_of(change),
+    harm: change.harm,
     before: change.displaced.map(it => it.listing()),
     after: change.result,
   }

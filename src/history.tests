@@ -1,6 +1,6 @@
-import server/attachments { fake_file }
 import server/saved_state
 import server/scenarios { power_loss, start }
+import ./samples { version }
 import ./scenes { admin, join, with_server }
 import ./state { Token }
 
@@ -46,7 +46,7 @@ test "a token that has used up its quota of changes is refused, and others aren'
 
   for _ in 0..2 {
     check_writer(state, "ann", quota: 2)
-    change_file(edit state, edit tx, "file", Version { path: "a", contents: fake_file() })
+    change_file(edit state, edit tx, "file", version("a", ""))
   }
 
   expect check_writer(state, "ann", quota: 2) fails error.Error { status: 403, .. }

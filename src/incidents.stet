@@ -43,6 +43,7 @@ data IncidentView {
   token_id: Text,
   member: Text,
   cause: Text,
+  burst_began_at: Moment?,
   opened_at: Moment,
   closed_at: Moment?,
 }
@@ -51,11 +52,17 @@ IncidentView is Json { writes_null = true }
 
 fn view(state: State, id: Str) -> IncidentView {
   incident = error.found(state.incidents.get(id))
+  (cause, burst_began_at) = match incident.cause {
+    :by_hand => ("by_hand", none)
+    :over_limit(harm, began_at) => (harm.name, some(began_at))
+  }
+
   IncidentView {
     id,
     token_id: incident.token_id,
     member: state.token_of(incident).member,
-    cause: incident.cause.name,
+    cause,
+    burst_began_at,
     opened_at: incident.opened_at,
     closed_at: incident.closed_at,
   }
@@ -90,6 +97,7 @@ fn close(admin: Staff<Text>, request: Request, id: Str) -> Response {
     var token = state.token_of(incident)
     if token.open_incident != id { panic("an open incident is its token's") }
     token.open_incident = none
+    token.round += 1
     state.tokens.put(incident.token_id, token)
     state.incidents.put(id, Incident { ..incident, closed_at: tx.now })
     http.json_of(200, view(state, id))

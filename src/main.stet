@@ -12,12 +12,14 @@ import ./history
 import ./incidents
 import ./state { admin_role, database, store_options }
 import ./tokens
+import ./watch
 
 fn add_routes(edit router: http.Router<Text>) {
   tokens.add_routes(edit router)
   files.add_routes(edit router)
   history.add_routes(edit router)
   incidents.add_routes(edit router)
+  watch.add_routes(edit router)
   router.health("/healthz", () => true)
 }
 

@@ -4,6 +4,7 @@ import json { Json }
 import server/attachments
 import server/saved_state { Tx }
 import server/store
+import ./distribution { Distribution, Percent }
 import ./paths { FilePath }
 
 pub type MemberName = Text where not it.is_blank() and it.size <= 200
@@ -14,6 +15,7 @@ pub data Token {
   secret_hash: Text,
   is_revoked: Bool = false,
   open_incident: Text? = none,
+  round: Size = 0,  // Closing an incident begins a new round, in which harm is counted afresh.
 }
 
 pub fn Token.is_frozen(self) -> Bool { @open_incident is not none }
@@ -25,13 +27,15 @@ pub TokenIndexes is store.Indexes<Text, Token> {
 }
 
 // Where a file is and what it holds, at one time.
-pub data Version { path: FilePath, contents: attachments.File }
+pub data Version { path: FilePath, contents: attachments.File, distribution: Distribution }
+
+pub fn Version.size(self) -> Int { @contents.blob.size }
 
 // What can be shown of a version. It doesn't keep the contents from being freed.
 pub data Listing is Json { path: Text, size: Int, sha256: Text }
 
 pub fn Version.listing(self) -> Listing {
-  Listing { path: @path, size: @contents.blob.size, sha256: @contents.sha256 }
+  Listing { path: @path, size: @size(), sha256: @contents.sha256 }
 }
 
 // A file keeps its id through renames and overwrites. A deleted one has no version, and a later
@@ -46,17 +50,53 @@ pub FileIndexes is store.Indexes<Text, File> {
   }
 }
 
+pub type Harm = deleted | emptied | scrambled
+
 // One change to one file. `displaced` is none if it created the file, and `result` is none if it
 // deleted it. Contents stay on the disk for as long as a file or a change holds them.
-pub data Change { token_id: Text, file_id: Text, at: Moment, displaced: Version?, result: Listing? }
-
-pub data ChangeIndexes { token: store.Index<Text> }
-
-pub ChangeIndexes is store.Indexes<Text, Change> {
-  fn add_keys(edit self, _id: Text, change: Change) { @token.add(change.token_id) }
+pub data Change {
+  token_id: Text,
+  file_id: Text,
+  at: Moment,
+  displaced: Version?,
+  result: Listing?,
+  harm: Harm?,
+  round: Size,
 }
 
-pub type Cause = by_hand
+pub type HarmKey = (Text, Int, Text, Moment)  // a token, a round, a harm and a time
+
+pub data ChangeIndexes { token: store.Index<Text>, harms: store.Index<HarmKey> }
+
+pub ChangeIndexes is store.Indexes<Text, Change> {
+  fn add_keys(edit self, _id: Text, change: Change) {
+    @token.add(change.token_id)
+    if change.harm is some(harm) {
+      @harms.add((change.token_id, change.round, harm.name, change.at))
+    }
+  }
+}
+
+pub type WindowSeconds = Int where 1 <= it <= 86_400
+
+// How much harm of each kind a token may do within the window.
+pub data Limits is Json {
+  window_seconds: WindowSeconds = 300,
+  max_deleted: Size = 100,
+  max_emptied: Size = 20,
+  max_scrambled: Size = 20,
+  scramble_percent: Percent = 50,  // how far an overwrite has to move the byte distribution
+}
+
+pub fn Limits.most(self, harm: Harm) -> Size {
+  match harm {
+    :deleted => @max_deleted
+    :emptied => @max_emptied
+    :scrambled => @max_scrambled
+  }
+}
+
+pub type Cause = by_hand | over_limit(harm: Harm, burst_began_at: Moment)
 
 pub data Incident { token_id: Text, cause: Cause, opened_at: Moment, closed_at: Moment? = none }
 
@@ -68,6 +108,7 @@ pub type State {
   pub changes: store.Table<Text, Change, store.InMemory, ChangeIndexes> = store.Table(),
   pub tokens: store.Table<Text, Token, store.InMemory, TokenIndexes> = store.Table(),
   pub incidents: store.Table<Text, Incident> = store.Table(),
+  pub limits: Limits = Limits {},
 }
 
 pub State is store.Tables
@@ -78,6 +119,18 @@ pub const database = saved_state.Database<State>.new()
 pub fn State.file_at(self, path: Str) -> (Text, Version)? {
   (id, file) = try @files.find(it => it.path, path)
   (id, file.version else panic("only a file that has a version is in the index"))
+}
+
+// A burst is the changes in this round that did the same harm as this one, within the window that
+// ends with it. Any with a later time are in it too, since the clock may have been set back.
+pub fn State.burst(
+  self,
+  change: Change,
+  harm: Harm,
+) -> store.Iter<Text, Change, store.InMemory, store.ByIndex<HarmKey>> {
+  since = change.at - Duration.from_seconds(@limits.window_seconds)
+  alike = @changes.all_by(it => it.harms).under((change.token_id, change.round, harm.name))
+  alike.after((change.token_id, change.round, harm.name, since))
 }
 
 pub fn State.token_of(self, incident: Incident) -> Token {
@@ -102,12 +155,17 @@ pub State is saved_state.Stored {
 
   fn rules(before: State, after: State, edit tx: Tx) {
     // A new table won't compile until it's listed here.
-    State { files, changes, tokens, incidents } = after
+    State { files, changes, tokens, incidents, limits } = after
 
     is_admin = tx.role == admin_role
+    only_freezes = tokens.all_changes(before.tokens, (_, old_token, new_token) => {
+      was = old_token else return false
+      new_token == Token { ..was, open_incident: new_token?.open_incident }
+    })
+
     tx.guard_rule(
-      "only the administrator issues and revokes tokens",
-      tokens.all_changes(before.tokens, (_, _, _) => is_admin),
+      "only the administrator issues and revokes tokens, and sets limits",
+      is_admin or (only_freezes and limits == before.limits),
     )
 
     is_recorded = files.all_changes(before.files, (id, old_file, new_file) => {
@@ -129,6 +187,15 @@ pub State is saved_state.Stored {
     )
 
     tx.guard_rule("a frozen token changes no file", not_frozen)
+
+    within_limits = changes.all_changes(before.changes, (_, _, new_change) => {
+      change = new_change else return true
+      harm = change.harm else return true
+      after.burst(change, harm).count() <= limits.most(harm)
+        or tokens.get(change.token_id)?.is_frozen() == true
+    })
+
+    tx.guard_rule("a token that crosses a limit is frozen", within_limits)
 
     opening_freezes = incidents.all_changes(before.incidents, (id, _, new_incident) => {
       incident = new_incident else return false

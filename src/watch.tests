@@ -1,0 +1,129 @@
+import tasks
+import server/scenarios { Reply, kill, move_clock, start, wait }
+import ./samples { noise, other_prose, prose }
+import ./scenes { Member, admin, all_files, close_incident, join, with_server }
+
+with scenarios
+
+// Runs a scene in which Ann may do each kind of harm twice a minute, to files 0 to 7.
+fn with_limits_of_two(scene: fn(Member)) {
+  with_server(() => {
+    limits = `{"window_seconds":60,"max_deleted":2,"max_emptied":2,"max_scrambled":2}`
+    expect admin().patch("/limits", limits).status() == 200
+    ann = join("ann")
+    for file in 0..8 { _ = ann.upload("{file}", prose) }
+    scene(ann)
+  })
+}
+
+fn damage(member: Member, harm: Harm, file: Int) -> Bool {
+  reply = match harm {
+    :deleted => member.delete("{file}")
+    :emptied => member.upload("{file}", "")
+    :scrambled => member.client.call_with_bytes("PUT", "/files/{file}", noise(500))
+  }
+
+  expect reply.status() is 200 | 204 | 423
+  reply.status() != 423
+}
+
+fn incident_count() -> Int { admin().get("/incidents").int_at("items.size") }
+
+test "the change that crosses a limit freezes its token, and nobody else's" {
+  harm = each(Harm.all)
+  with_limits_of_two(ann => {
+    bo = join("bo")
+    expect damage(ann, harm, 0) and damage(ann, harm, 1) and damage(bo, harm, 2)
+    expect incident_count() == 0
+
+    // A restart doesn't reset the count.
+    kill()
+    start([])
+    expect damage(ann, harm, 3)
+    expect not damage(ann, harm, 4) and damage(bo, harm, 4)
+
+    incident = admin().get("/incidents")
+    expect incident.text_at("items.0.token_id") == ann.token_id
+    expect incident.text_at("items.0.cause") == harm.name
+    changes = admin().get("/tokens/{ann.token_id}/changes")
+    expect changes.text_at("items.0.harm") == harm.name
+    expect incident.text_at("items.0.burst_began_at") == changes.text_at("items.2.at")
+  })
+}
+
+test "each kind of harm has its own limit" {
+  (strict, harm) = (each(Harm.all), each(Harm.all))
+  with_limits_of_two(ann => {
+    _ = admin().patch("/limits", "\{\"max_{strict}\":0}")
+    expect damage(ann, harm, 0)
+    expect incident_count() == if harm == strict { 1 } else { 0 }
+  })
+}
+
+test "the window slides" {
+  with_limits_of_two(ann => {
+    for file in 0..5 {
+      wait(31s)
+      expect damage(ann, :deleted, file)
+    }
+
+    expect incident_count() == 0
+    wait(28s)
+    expect damage(ann, :deleted, 5) and incident_count() == 1
+  })
+}
+
+test "a clock that's set back hides no harm" {
+  with_limits_of_two(ann => {
+    expect damage(ann, :deleted, 0) and damage(ann, :deleted, 1)
+    move_clock(-2h)
+    expect damage(ann, :deleted, 2) and incident_count() == 1
+  })
+}
+
+test "ordinary work isn't counted" {
+  with_limits_of_two(ann => {
+    _ = admin().patch("/limits", `{"max_deleted":0,"max_emptied":0,"max_scrambled":0}`)
+    _ = ann.upload("0", other_prose)
+    _ = ann.rename("1", "one")
+    for _ in 0..2 { _ = ann.upload("lock", "") }
+    for count in ["1", "2".repeat(63), "3".repeat(64)] { _ = ann.upload("lock", count) }
+    expect incident_count() == 0
+    _ = ann.upload("lock", "4")
+    expect incident_count() == 1
+  })
+}
+
+test "closing an incident starts the count again" {
+  with_limits_of_two(ann => {
+    for file in 0..3 { expect damage(ann, :deleted, file) }
+    _ = close_incident(admin().get("/incidents").text_at("items.0.id"))
+    for file in 3..6 { expect damage(ann, :deleted, file) }
+    expect not damage(ann, :deleted, 6) and incident_count() == 2
+  })
+}
+
+test "requests at the same time can't get past a limit" {
+  harm = each(Harm.deleted, Harm.emptied)
+  with_limits_of_two(ann => {
+    were_saved = simulate(only: [], () => tasks.map_index(6, file => damage(ann, harm, file)))
+    expect were_saved.count(it => it) == 3 and incident_count() == 1
+    expect all_files().count(file => file.ends_with(prose)) == 5
+  })
+}
+
+test "only the administrator sets limits, and only valid ones" {
+  with_limits_of_two(ann => {
+    expect ann.client.patch("/limits", `{"max_deleted":9}`).status() == 403
+    for body in [
+      `{"max_deleted":-1}`,
+      `{"window_seconds":0}`,
+      `{"scramble_percent":101}`,
+      `{"x":1}`,
+    ] {
+      expect admin().patch("/limits", body).status() == 400
+    }
+
+    expect admin().get("/limits").int_at("max_deleted") == 2
+  })
+}
