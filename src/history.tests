@@ -1,8 +1,7 @@
 import server/saved_state
 import server/scenarios { power_loss, start }
-import ./samples { version }
+import ./samples { state_with_tokens, version }
 import ./scenes { admin, join, with_server }
-import ./state { Token }
 
 test "the history has each change, newest first, and what it displaced" with scenarios {
   with_server(() => {
@@ -39,11 +38,7 @@ test "the administrator can't change files, since no history would hold that" wi
 }
 
 test "a token that has used up its quota of changes is refused, and others aren't" {
-  var state = State {}, tx = saved_state.fake_tx("ann", Moment.epoch())
-  for id in ["ann", "bo"] {
-    state.tokens.insert(id, Token { member: id, secret_hash: id })
-  }
-
+  var state = state_with_tokens(["ann", "bo"]), tx = saved_state.fake_tx("ann", Moment.epoch())
   for _ in 0..2 {
     check_writer(state, "ann", quota: 2)
     change_file(edit state, edit tx, "file", version("a", ""))

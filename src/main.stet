@@ -7,6 +7,7 @@ import system
 import server/config
 import server/http
 import server/saved_state
+import ./expiry
 import ./files
 import ./history
 import ./incidents
@@ -20,6 +21,7 @@ fn add_routes(edit router: http.Router<Text>) {
   history.add_routes(edit router)
   incidents.add_routes(edit router)
   watch.add_routes(edit router)
+  expiry.add_job(edit router)
   router.health("/healthz", () => true)
 }
 

@@ -1,9 +1,9 @@
-// Contents for the tests.
+// Contents and rows for the tests.
 import random
 import server/attachments { fake_file }
 import ./distribution
 import ./paths { FilePath }
-import ./state { Version }
+import ./state { State, Token, Version }
 
 pub const prose = "The committee met on Tuesday to go over next year's budget. It agreed to mend the roof first, and to put off the new kitchen until the spring."
 
@@ -18,4 +18,13 @@ pub fn noise(size: Size, seed: u64 = 1) -> List<u8> {
 // A version for a test that has no server, and so no disk.
 pub fn version(path: FilePath, contents: Str) -> Version {
   Version { path, contents: fake_file(contents), distribution: distribution.of(contents) }
+}
+
+pub fn state_with_tokens(ids: [Str]) -> State {
+  var state = State {}
+  for id in ids {
+    state.tokens.insert(id, Token { member: id, secret_hash: id })
+  }
+
+  state
 }

@@ -16,14 +16,18 @@ pub data Token {
   is_revoked: Bool = false,
   open_incident: Text? = none,
   round: Size = 0,  // Closing an incident begins a new round, in which harm is counted afresh.
+  next_sweep: Moment = Moment.epoch(),  // when to look for changes that have expired
 }
 
 pub fn Token.is_frozen(self) -> Bool { @open_incident is not none }
 
-pub data TokenIndexes { secret_hash: store.Index<Text> }
+pub data TokenIndexes { secret_hash: store.Index<Text>, sweeps: store.Due }
 
 pub TokenIndexes is store.Indexes<Text, Token> {
-  fn add_keys(edit self, _id: Text, token: Token) { @secret_hash.add_unique(token.secret_hash) }
+  fn add_keys(edit self, _id: Text, token: Token) {
+    @secret_hash.add_unique(token.secret_hash)
+    if not token.is_frozen() { @sweeps.add(token.next_sweep) }
+  }
 }
 
 // Where a file is and what it holds, at one time.
@@ -77,16 +81,21 @@ pub ChangeIndexes is store.Indexes<Text, Change> {
   }
 }
 
+// The longest window is the shortest retention, so a change can't expire while it still counts.
 pub type WindowSeconds = Int where 1 <= it <= 86_400
+pub type RetentionDays = Int where 1 <= it <= 36_500
 
-// How much harm of each kind a token may do within the window.
+// How much harm of each kind a token may do within the window, and how long its changes are kept.
 pub data Limits is Json {
   window_seconds: WindowSeconds = 300,
   max_deleted: Size = 100,
   max_emptied: Size = 20,
   max_scrambled: Size = 20,
   scramble_percent: Percent = 50,  // how far an overwrite has to move the byte distribution
+  retention_days: RetentionDays = 30,
 }
+
+pub fn Limits.retention(self) -> Duration { 24h * @retention_days }
 
 pub fn Limits.most(self, harm: Harm) -> Size {
   match harm {
@@ -158,14 +167,15 @@ pub State is saved_state.Stored {
     State { files, changes, tokens, incidents, limits } = after
 
     is_admin = tx.role == admin_role
-    only_freezes = tokens.all_changes(before.tokens, (_, old_token, new_token) => {
+    same_credentials = tokens.all_changes(before.tokens, (_, old_token, new_token) => {
       was = old_token else return false
-      new_token == Token { ..was, open_incident: new_token?.open_incident }
+      token = new_token else return false
+      token == Token { ..was, open_incident: token.open_incident, next_sweep: token.next_sweep }
     })
 
     tx.guard_rule(
       "only the administrator issues and revokes tokens, and sets limits",
-      is_admin or (only_freezes and limits == before.limits),
+      is_admin or (same_credentials and limits == before.limits),
     )
 
     is_recorded = files.all_changes(before.files, (id, old_file, new_file) => {
@@ -211,6 +221,14 @@ pub State is saved_state.Stored {
       "a token is frozen until the administrator closes its incident",
       opening_freezes and closing_unfreezes,
     )
-    tx.guard_rule("the history is never altered", changes.all_old_rows(before.changes, _ => false))
+
+    only_expires = changes.all_changes(before.changes, (_, old_change, new_change) => {
+      change = old_change else return true
+      new_change is none
+        and before.tokens.get(change.token_id)?.is_frozen() == false
+        and tx.now >= change.at + 24h * before.limits.retention_days
+    })
+
+    tx.guard_rule("a change is kept for its time, and while its incident is open", only_expires)
   }
 }

@@ -7,6 +7,7 @@ import server/auth
 
 import server/http { Created, Reply, Request, Response, Staff }
 import server/verbs { Verbs }
+import ./expiry
 import ./pages { Page }
 import ./state { MemberName, Token, admin_role, database, member_role }
 
@@ -47,9 +48,10 @@ data NewToken is Json { member: MemberName }
 
 fn issue(admin: Staff<Text>, request: Request, new: NewToken) -> Response {
   secret = auth.new_token()
-  token = Token { member: new.member, secret_hash: codec.hex(secret.hash) }
+  secret_hash = codec.hex(secret.hash)
   response = database.write(request, admin, (state, tx) => {
     id = tx.new_id()
+    token = Token { member: new.member, secret_hash, next_sweep: tx.now + expiry.sweep_interval }
     state.tokens.insert(id, token)
     Created(view(id, token)).respond()
   })

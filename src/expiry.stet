@@ -1,0 +1,43 @@
+// Forgets old changes, which frees the contents that they displaced. Each token's are swept in
+// turn, oldest first, so what's left of its history has no gaps. A frozen token's aren't swept.
+import server/http
+import server/jobs
+import server/saved_state { Tx }
+import ./state { State, database }
+
+pub const sweep_interval = 1h
+const changes_per_sweep = 1000
+
+pub fn add_job(edit router: http.Router<Text>) {
+  router.background(() => {
+    jobs.when_due(
+      database,
+      s => s.tokens.times(it => it.sweeps),
+      (state, tx, token_id) => { sweep(edit state, edit tx, token_id, changes_per_sweep) },
+    )
+  })
+}
+
+pub fn sweep(edit state: State, edit tx: Tx, token_id: Str, most: Size) {
+  var token = state.tokens.get(token_id) else panic("a row that's due is there")
+  if token.is_frozen() { return }
+  tx.allow_when_full()
+
+  var forgotten = 0
+  for id in state.changes.all_with_key(it => it.token, token_id).limit(most).keys() {
+    change = state.changes.get(id) else panic("a row in an index is there")
+    if tx.now < change.at + state.limits.retention() { break }
+    state.changes.remove(id)
+    forgotten += 1
+
+    // Nothing can bring back a deleted file once its deletion is forgotten.
+    if state.files.get(change.file_id) is some(file)
+        and file.version is none
+        and file.latest == id {
+      state.files.remove(change.file_id)
+    }
+  }
+
+  token.next_sweep = tx.now + if forgotten == most { 1ms } else { sweep_interval }
+  state.tokens.put(token_id, token)
+}
