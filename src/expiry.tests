@@ -10,7 +10,7 @@ fn pass(time: Duration) {
 }
 
 fn newest_displaced(member: Member) -> Text {
-  id = admin().get("/tokens/{member.token_id}/changes").text_at("items.0.id")
+  id = admin().get("/tokens/{member.token_id}/changes").int_at("items.0.id")
   "/changes/{id}/displaced"
 }
 

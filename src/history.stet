@@ -6,7 +6,7 @@ import server/saved_state { Tx }
 import server/verbs { Verbs }
 import ./files
 import ./pages { Page }
-import ./state { Change, File, Harm, Listing, State, Version, database }
+import ./state { Change, ChangeId, File, Harm, Listing, State, Version, database }
 import ./watch
 
 // The history is in memory, so this keeps one token from filling the server.
@@ -33,8 +33,8 @@ pub fn check_writer(state: State, token_id: Str, quota: Int = max_kept_changes) 
 // Gives a file a new version, or deletes it if that's none, and keeps the one that it had. Every
 // change by a member goes through here.
 pub fn change_file(edit state: State, edit tx: Tx, file_id: Str, version: Version?) {
-  id = tx.new_id()
-  displaced = state.files.get(file_id)?.version
+  file = state.files.get(file_id)
+  displaced = file?.version
   token = state.tokens.get(tx.user_id) else panic("check_writer has found the token")
   change = Change {
     token_id: tx.user_id,
@@ -42,12 +42,13 @@ pub fn change_file(edit state: State, edit tx: Tx, file_id: Str, version: Versio
     at: tx.now,
     displaced,
     result: version.map(it => it.listing()),
+    previous: file?.head,
     harm: watch.harm_of(displaced, version, state.limits),
     round: token.round,
   }
 
-  state.changes.insert(id, change)
-  state.files.put(file_id, File { version, latest: id })
+  id = state.record(change)
+  state.files.put(file_id, File { version, latest: id, head: id })
   watch.freeze_if_over_limit(edit state, edit tx, change)
 }
 
@@ -60,7 +61,7 @@ fn action_of(change: Change) -> Action {
 }
 
 data ChangeView {
-  id: Text,
+  id: ChangeId,
   at: Moment,
   action: Action,
   harm: Harm?,
@@ -70,7 +71,7 @@ data ChangeView {
 
 ChangeView is Json { writes_null = true }
 
-fn view(id: Str, change: Change) -> ChangeView {
+fn view(id: ChangeId, change: Change) -> ChangeView {
   ChangeView {
     id,
     at: change.at,
@@ -90,7 +91,7 @@ fn list(_: Staff<Text>, request: Request, id: Str, wanted: pages.Wanted) -> Page
   })
 }
 
-fn download_displaced(_: Staff<Text>, edit out: http.Stream, id: Str, request: Request) {
+fn download_displaced(_: Staff<Text>, edit out: http.Stream, id: ChangeId, request: Request) {
   version = database.read(request, state => error.found(state.changes.get(id)?.displaced))
   files.send(request, version, edit out)
 }

@@ -21,7 +21,7 @@ test "the history has each change, newest first, and what it displaced" with sce
     expect changes.text_at("items.1.before.path") == "a"
       and changes.text_at("items.1.after.path") == "b"
 
-    links = List.filled_by(4, i => "/changes/{changes.text_at("items.{i}.id")}/displaced")
+    links = List.filled_by(4, i => "/changes/{changes.int_at("items.{i}.id")}/displaced")
     expect admin().get(links[0]).body == "two" and admin().get(links[2]).body == "one"
     expect admin().get(links[3]).status() == 404
     expect ann.client.get(links[0]).status() == 403 and ann.client.get(route).status() == 403

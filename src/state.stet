@@ -42,9 +42,13 @@ pub fn Version.listing(self) -> Listing {
   Listing { path: @path, size: @size(), sha256: @contents.sha256 }
 }
 
+// Changes are numbered in the order that they're saved, whatever the clock says.
+pub type ChangeId = Int
+
 // A file keeps its id through renames and overwrites. A deleted one has no version, and a later
-// upload to its path is another file. `latest` is the change that made it so.
-pub data File { version: Version?, latest: Text }
+// upload to its path is another file. `latest` is the change that made it so, and `head` is
+// the newest change by a member that hasn't been undone.
+pub data File { version: Version?, latest: ChangeId, head: ChangeId? }
 
 pub data FileIndexes { path: store.Index<Text> }
 
@@ -64,6 +68,7 @@ pub data Change {
   at: Moment,
   displaced: Version?,
   result: Listing?,
+  previous: ChangeId?,  // the file's head before this change
   harm: Harm?,
   round: Size,
 }
@@ -72,8 +77,8 @@ pub type HarmKey = (Text, Int, Text, Moment)  // a token, a round, a harm and a 
 
 pub data ChangeIndexes { token: store.Index<Text>, harms: store.Index<HarmKey> }
 
-pub ChangeIndexes is store.Indexes<Text, Change> {
-  fn add_keys(edit self, _id: Text, change: Change) {
+pub ChangeIndexes is store.Indexes<ChangeId, Change> {
+  fn add_keys(edit self, _id: ChangeId, change: Change) {
     @token.add(change.token_id)
     if change.harm is some(harm) {
       @harms.add((change.token_id, change.round, harm.name, change.at))
@@ -113,16 +118,23 @@ pub fn Incident.is_open(self) -> Bool { @closed_at is none }
 
 pub type State {
   pub files: store.Table<Text, File, store.InMemory, FileIndexes> = store.Table(),
-  // Ids sort in the order that the changes were made, whatever the clock said.
-  pub changes: store.Table<Text, Change, store.InMemory, ChangeIndexes> = store.Table(),
+  pub changes: store.Table<ChangeId, Change, store.InMemory, ChangeIndexes> = store.Table(),
   pub tokens: store.Table<Text, Token, store.InMemory, TokenIndexes> = store.Table(),
   pub incidents: store.Table<Text, Incident> = store.Table(),
   pub limits: Limits = Limits {},
+  pub last_change_id: ChangeId = 0,
 }
 
 pub State is store.Tables
 
 pub const database = saved_state.Database<State>.new()
+
+// Adds a change to the history, and returns its id.
+pub fn State.record(edit self, take change: Change) -> ChangeId {
+  @last_change_id += 1
+  @changes.insert(@last_change_id, change)
+  @last_change_id
+}
 
 // Returns the id and the version of the file that has this path now.
 pub fn State.file_at(self, path: Str) -> (Text, Version)? {
@@ -136,7 +148,7 @@ pub fn State.burst(
   self,
   change: Change,
   harm: Harm,
-) -> store.Iter<Text, Change, store.InMemory, store.ByIndex<HarmKey>> {
+) -> store.Iter<ChangeId, Change, store.InMemory, store.ByIndex<HarmKey>> {
   since = change.at - Duration.from_seconds(@limits.window_seconds)
   alike = @changes.all_by(it => it.harms).under((change.token_id, change.round, harm.name))
   alike.after((change.token_id, change.round, harm.name, since))
@@ -164,7 +176,7 @@ pub State is saved_state.Stored {
 
   fn rules(before: State, after: State, edit tx: Tx) {
     // A new table won't compile until it's listed here.
-    State { files, changes, tokens, incidents, limits } = after
+    State { files, changes, tokens, incidents, limits, last_change_id: _ } = after
 
     is_admin = tx.role == admin_role
     same_credentials = tokens.all_changes(before.tokens, (_, old_token, new_token) => {
@@ -187,6 +199,14 @@ pub State is saved_state.Stored {
     })
 
     tx.guard_rule("whatever a change displaces is kept", is_recorded)
+
+    is_chained = files.all_changes(before.files, (_, old_file, new_file) => {
+      file = new_file else return true
+      change = changes.get(file.latest) else return false
+      change.previous == old_file?.head and file.head == file.latest
+    })
+
+    tx.guard_rule("a member's change goes on top of its file's chain", is_chained)
 
     not_frozen = changes.all_new_values(
       before.changes,
