@@ -25,10 +25,11 @@ pub fn sweep(edit state: State, edit tx: Tx, token_id: Str, most: Size) {
 
   var forgotten = 0
   for id in state.changes.all_with_key(it => it.token, token_id).limit(most).keys() {
-    change = state.changes.get(id) else panic("a row in an index is there")
+    change = state.change(id)
     if tx.now < change.at + state.limits.retention() { break }
     state.changes.remove(id)
     forgotten += 1
+    token.forgotten_through = max(token.forgotten_through else change.at, change.at)
 
     // Nothing can bring back a deleted file once its deletion is forgotten.
     if state.files.get(change.file_id) is some(file)

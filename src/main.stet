@@ -11,6 +11,7 @@ import ./expiry
 import ./files
 import ./history
 import ./incidents
+import ./reversal
 import ./state { admin_role, database, store_options }
 import ./tokens
 import ./watch
@@ -21,6 +22,7 @@ fn add_routes(edit router: http.Router<Text>) {
   history.add_routes(edit router)
   incidents.add_routes(edit router)
   watch.add_routes(edit router)
+  reversal.add_routes(edit router)
   expiry.add_job(edit router)
   router.health("/healthz", () => true)
 }

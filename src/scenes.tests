@@ -1,6 +1,6 @@
 // Helpers for the tests that run the real server on a simulated network, disk and clock.
 import json
-import server/scenarios { Reply, TestClient, as_user }
+import server/scenarios { Reply, TestClient, as_user, checkpoint, wait }
 import ./main
 
 const admin_token = "the-administrators-long-token"
@@ -45,3 +45,37 @@ pub fn Member.freeze(self) -> Text {
 }
 
 pub fn close_incident(incident: Str) -> Reply { admin().post("/incidents/{incident}/close", "") }
+
+// Returns a time that's after every change so far, and before any to come.
+pub fn now() -> Moment {
+  wait(1s)
+  time = Moment.from_ms(checkpoint().at)
+  wait(1s)
+  time
+}
+
+pub fn preview_from(incident: Str, from: Moment) -> Reply {
+  admin().get("/incidents/{incident}/reversal?from={from}")
+}
+
+// Returns a line for each entry of a report. "a>b" is a file that's at a and used to be at b.
+pub fn outline(report: Reply) -> List<Text> {
+  restores = List.filled_by(report.int_at("restores.size"), i => {
+    is_partial = report.json_at("restores.{i}.is_partial") == "true"
+    "{if is_partial { "partial " } else { "" }}{paths_at(report, "restores.{i}")}"
+  })
+
+  conflicts = List.filled_by(report.int_at("conflicts.size"), i => {
+    "{report.text_at("conflicts.{i}.reason")} {paths_at(report, "conflicts.{i}")}"
+  })
+
+  restores + conflicts
+}
+
+fn paths_at(report: Reply, entry: Str) -> Text {
+  paths = ["{entry}.current", "{entry}.earlier"].map(field => {
+    if report.json_at(field) == "null" { "" } else { report.text_at("{field}.path") }
+  })
+
+  paths.join(">")
+}

@@ -17,6 +17,7 @@ pub data Token {
   open_incident: Text? = none,
   round: Size = 0,  // Closing an incident begins a new round, in which harm is counted afresh.
   next_sweep: Moment = Moment.epoch(),  // when to look for changes that have expired
+  forgotten_through: Moment? = none,  // the latest time of any that has
 }
 
 pub fn Token.is_frozen(self) -> Bool { @open_incident is not none }
@@ -136,6 +137,11 @@ pub fn State.record(edit self, take change: Change) -> ChangeId {
   @last_change_id
 }
 
+// Returns a change that's known to be in the history.
+pub fn State.change(self, id: ChangeId) -> Change {
+  @changes.get(id) else panic("the change is kept")
+}
+
 // Returns the id and the version of the file that has this path now.
 pub fn State.file_at(self, path: Str) -> (Text, Version)? {
   (id, file) = try @files.find(it => it.path, path)
@@ -182,7 +188,12 @@ pub State is saved_state.Stored {
     same_credentials = tokens.all_changes(before.tokens, (_, old_token, new_token) => {
       was = old_token else return false
       token = new_token else return false
-      token == Token { ..was, open_incident: token.open_incident, next_sweep: token.next_sweep }
+      token == Token {
+        ..was,
+        open_incident: token.open_incident,
+        next_sweep: token.next_sweep,
+        forgotten_through: token.forgotten_through,
+      }
     })
 
     tx.guard_rule(

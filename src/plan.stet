@@ -1,0 +1,79 @@
+// Works out what a reversal would do. It reads the state, and changes nothing.
+import ./ordering { Move }
+import ./rewind { Scope }
+import ./state { ChangeId, Listing, State }
+
+// A file that the token changed in the period, and the first of those changes.
+pub data Damage { file_id: Text, first_change: ChangeId }
+
+// Takes a file back to what `undoes_from` displaced. If that's later than the damage's first
+// change, someone else changed the file in between.
+pub data Restore { damage: Damage, undoes_from: ChangeId, current: Listing?, earlier: Listing? }
+
+pub type Reason = changed_by_others | changed_after_period | path_taken
+
+// `change_id` is the change that displaced the earlier contents.
+pub data Conflict { file_id: Text, reason: Reason, change_id: ChangeId }
+
+// The groups have to be saved in order, and each one whole.
+pub data Plan { groups: List<List<Restore>>, conflicts: List<Conflict> }
+
+pub fn find_damage(state: State, scope: Scope) -> List<Damage> {
+  var first_changes = Map<Text, ChangeId>()
+  for row in state.changes.all_with_key(it => it.token, scope.token_id) {
+    change = row.value()
+    if scope.covers(change.token_id, change.at) {
+      _ = first_changes.get_or_insert(change.file_id, row.key())
+    }
+  }
+
+  first_changes.map((file_id, first_change) => Damage { file_id, first_change })
+}
+
+pub fn make(state: State, scope: Scope, damaged: [Damage]) -> Plan {
+  var restores = List<Restore>(), conflicts = List<Conflict>()
+  for damage in damaged {
+    match judge(state, scope, damage) {
+      :restore(restore) => restores.push(restore)
+      :conflict(reason) =>
+        conflicts.push(Conflict { file_id: damage.file_id, reason, change_id: damage.first_change })
+      :nothing_to_do => {}
+    }
+  }
+
+  // Of several files that want one path, this favors the one that had it last.
+  restores.sort_by_int(restore => restore.undoes_from)
+  moves = restores.map(restore => Move { from: restore.current?.path, to: restore.earlier?.path })
+  groups = ordering.in_groups(moves, path => state.file_at(path) is not none)
+
+  possible = Set.of(groups.flat_map(group => group))
+  for at, restore in restores {
+    if possible.has(at) { continue }
+    conflicts.push(Conflict {
+      file_id: restore.damage.file_id,
+      reason: :path_taken,
+      change_id: restore.undoes_from,
+    })
+  }
+
+  Plan { groups: groups.map(group => group.map(at => restores[at])), conflicts }
+}
+
+type Verdict = restore(Restore) | conflict(Reason) | nothing_to_do
+
+fn judge(state: State, scope: Scope, damage: Damage) -> Verdict {
+  // The row is gone if someone else deleted the file, and that change has expired.
+  file = state.files.get(damage.file_id) else return :conflict(:changed_by_others)
+  head = file.head else return :nothing_to_do
+  undoes_from = rewind.undoable_changes(state, scope, head).last() else {
+    is_own = state.changes.get(head)?.token_id == scope.token_id
+    return :conflict(if is_own { :changed_after_period } else { :changed_by_others })
+  }
+
+  current = file.version.map(it => it.listing())
+  earlier = state.change(undoes_from).displaced.map(it => it.listing())
+
+  // The token made this file and deleted it again.
+  if current is none and earlier is none { return :nothing_to_do }
+  :restore(Restore { damage, undoes_from, current, earlier })
+}
