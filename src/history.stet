@@ -43,6 +43,7 @@ pub fn change_file(edit state: State, edit tx: Tx, file_id: Str, version: Versio
     displaced,
     result: version.map(it => it.listing()),
     previous: file?.head,
+    undoes_from: none,
     harm: watch.harm_of(displaced, version, state.limits),
     round: token.round,
   }
@@ -52,9 +53,33 @@ pub fn change_file(edit state: State, edit tx: Tx, file_id: Str, version: Versio
   watch.freeze_if_over_limit(edit state, edit tx, change)
 }
 
-type Action = create | overwrite | rename | delete
+// Takes a file back to what one of a token's changes displaced, and keeps the version that it had.
+pub fn undo_from(edit state: State, tx: Tx, first_id: ChangeId) {
+  first = state.change(first_id)
+  file = state.files.get(first.file_id) else panic("the plan has found the file")
+  id = state.record(Change {
+    token_id: first.token_id,
+    file_id: first.file_id,
+    at: tx.now,
+    displaced: file.version,
+    result: first.displaced.map(it => it.listing()),
+    previous: file.head,
+    undoes_from: first_id,
+    harm: none,
+    round: first.round,
+  })
+
+  state.files.put(first.file_id, File {
+    version: first.displaced,
+    latest: id,
+    head: first.previous,
+  })
+}
+
+type Action = create | overwrite | rename | delete | reversal
 
 fn action_of(change: Change) -> Action {
+  if change.undoes_from is not none { return :reversal }
   displaced = change.displaced else return :create
   after = change.result else return :delete
   if displaced.path == after.path { :overwrite } else { :rename }

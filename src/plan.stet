@@ -3,7 +3,7 @@ import ./ordering { Move }
 import ./rewind { Scope }
 import ./state { ChangeId, Listing, State }
 
-// A file that the token changed in the period, and the first of those changes.
+// A file that the token changed in the period, and the first of those changes that's in effect.
 pub data Damage { file_id: Text, first_change: ChangeId }
 
 // Takes a file back to what `undoes_from` displaced. If that's later than the damage's first
@@ -22,7 +22,11 @@ pub fn find_damage(state: State, scope: Scope) -> List<Damage> {
   var first_changes = Map<Text, ChangeId>()
   for row in state.changes.all_with_key(it => it.token, scope.token_id) {
     change = row.value()
-    if scope.covers(change.token_id, change.at) {
+    if change.undoes_from is some(undone) {
+      if first_changes.get(change.file_id) is some(first) and first >= undone {
+        _ = first_changes.swap_remove(change.file_id)
+      }
+    } else if scope.covers(change.token_id, change.at) {
       _ = first_changes.get_or_insert(change.file_id, row.key())
     }
   }
@@ -59,12 +63,28 @@ pub fn make(state: State, scope: Scope, damaged: [Damage]) -> Plan {
   Plan { groups: groups.map(group => group.map(at => restores[at])), conflicts }
 }
 
+// Cuts the plan into parts of about `size` files, between its groups.
+pub fn Plan.batches(self, size: Size) -> List<List<Damage>> {
+  var batches = List<List<Damage>>(), batch = List<Damage>()
+  for group in @groups {
+    batch.append(group.map(restore => restore.damage))
+    if batch.size >= size { batches.push(replace(edit batch, [])) }
+  }
+
+  if not batch.is_empty() { batches.push(batch) }
+  batches
+}
+
 type Verdict = restore(Restore) | conflict(Reason) | nothing_to_do
 
 fn judge(state: State, scope: Scope, damage: Damage) -> Verdict {
   // The row is gone if someone else deleted the file, and that change has expired.
   file = state.files.get(damage.file_id) else return :conflict(:changed_by_others)
+
+  // Another reversal may have undone the damage since it was found.
   head = file.head else return :nothing_to_do
+  if head < damage.first_change { return :nothing_to_do }
+
   undoes_from = rewind.undoable_changes(state, scope, head).last() else {
     is_own = state.changes.get(head)?.token_id == scope.token_id
     return :conflict(if is_own { :changed_after_period } else { :changed_by_others })

@@ -2,16 +2,21 @@
 import error
 import json { Json }
 import server/http { Request, Staff }
+import server/saved_state { Tx }
 import server/verbs { Verbs }
+import ./history
 import ./incidents
-import ./plan { Conflict, Reason, Restore }
+import ./plan { Conflict, Damage, Plan, Reason, Restore }
 import ./rewind { Scope }
 import ./state { ChangeId, Listing, State, database }
+
+const files_per_batch = 250
 
 pub fn add_routes(edit router: http.Router<Text>) {
   // One report may list every file that a token's quota lets it change.
   router.with(http.Options { time_limit: 10m, cpu: 30s, memory: 4 << 30 }, group => {
     group.read("GET /incidents/:id/reversal", preview)
+    group.write("POST /incidents/:id/reversal", apply)
   })
 }
 
@@ -39,12 +44,6 @@ data Report is Json {
   is_history_complete: Bool,
 }
 
-fn empty_report(state: State, scope: Scope) -> Report {
-  forgotten = state.tokens.get(scope.token_id)?.forgotten_through
-  is_history_complete = not (forgotten is some(time) and scope.from <= time)
-  Report { restores: [], conflicts: [], is_history_complete }
-}
-
 fn restore_view(restore: Restore) -> RestoreView {
   is_partial = restore.undoes_from > restore.damage.first_change
   RestoreView { current: restore.current, earlier: restore.earlier, is_partial }
@@ -59,14 +58,55 @@ fn conflict_view(state: State, conflict: Conflict) -> ConflictView {
   }
 }
 
+fn report_of(state: State, scope: Scope, planned: Plan) -> Report {
+  forgotten = state.tokens.get(scope.token_id)?.forgotten_through
+  Report {
+    restores: planned.groups.flat_map(group => group.map(restore_view)),
+    conflicts: planned.conflicts.map(conflict => conflict_view(state, conflict)),
+    is_history_complete: not (forgotten is some(time) and scope.from <= time),
+  }
+}
+
 fn preview(_: Staff<Text>, request: Request, id: Str, period: Period) -> Report {
   database.read(request, state => {
     scope = scope_of(state, id, period)
-    whole = plan.make(state, scope, plan.find_damage(state, scope))
-    Report {
-      ..empty_report(state, scope),
-      restores: whole.groups.flat_map(group => group.map(restore_view)),
-      conflicts: whole.conflicts.map(conflict => conflict_view(state, conflict)),
-    }
+    report_of(state, scope, plan.make(state, scope, plan.find_damage(state, scope)))
   })
+}
+
+// Other writers wait for a change, so a reversal is saved in batches, and members can work in
+// between. If it's cut short, each file is either restored or untouched, and a repeat does the
+// rest.
+fn apply(admin: Staff<Text>, request: Request, id: Str, period: Period) -> Report {
+  (batches, left_alone) = database.read(request, state => {
+    scope = scope_of(state, id, period)
+    whole = plan.make(state, scope, plan.find_damage(state, scope))
+    (
+      whole.batches(files_per_batch),
+      report_of(state, scope, Plan { groups: [], conflicts: whole.conflicts }),
+    )
+  })
+
+  var report = left_alone
+  for batch in batches {
+    done = database.change(admin, (state, tx) => {
+      tx.allow_when_full()  // The runaway may be what filled the server.
+      apply_batch(edit state, tx, scope_of(state, id, period), batch)
+    })
+
+    report.restores.append(done.restores)
+    report.conflicts.append(done.conflicts)
+  }
+
+  report
+}
+
+// The batch is planned again here, since members may have changed its files in the meantime.
+fn apply_batch(edit state: State, tx: Tx, scope: Scope, batch: [Damage]) -> Report {
+  planned = plan.make(state, scope, batch)
+  for group in planned.groups {
+    for restore in group { history.undo_from(edit state, tx, restore.undoes_from) }
+  }
+
+  report_of(state, scope, planned)
 }

@@ -1,6 +1,7 @@
 import server/scenarios { day, move_clock, wait }
 import ./scenes {
-  Member, admin, all_files, close_incident, join, now, outline, preview_from, with_server,
+  Member, admin, all_files, apply_from, close_incident, join, now, outline, preview_from,
+  with_server,
 }
 
 with scenarios
@@ -81,5 +82,103 @@ test "a report says so if changes in the period had expired before the incident"
     expect outline(preview_from(incident, began)) == [">b"]
     expect preview_from(incident, began).json_at("is_history_complete") == "false"
     expect preview_from(incident, later).json_at("is_history_complete") == "true"
+  })
+}
+
+const originals: List<Text> = ["a=a", "b=b", "c=c", "d=d"]
+
+test "a reversal does what its preview said, and keeps everyone else's later work" {
+  with_files((ann, bo, began) => {
+    for path in ["a", "b"] { _ = ann.upload(path, "rubbish") }
+    _ = ann.rename("a", "a.locked")
+    _ = ann.delete("c")
+    _ = ann.rename("d", "d.locked")
+    _ = ann.upload("ransom", "pay up")
+    _ = bo.rename("b", "moved")
+    _ = bo.upload("d", "a new d")
+
+    incident = ann.freeze()
+    previewed = preview_from(incident, began)
+    expect ann.client.post("/incidents/{incident}/reversal?from={began}", "").status() == 403
+    expect apply_from(incident, began).body == previewed.body
+    expect all_files() == ["a=a", "c=c", "d=a new d", "d.locked=d", "moved=rubbish"]
+
+    // What the reversal displaced is kept too.
+    newest = admin().get("/tokens/{ann.token_id}/changes?limit=1")
+    expect newest.text_at("items.0.action") == "reversal"
+    expect admin().get("/changes/{newest.int_at("items.0.id")}/displaced").body == "pay up"
+
+    expect outline(apply_from(incident, began))
+      == ["changed_by_others moved>b", "path_taken d.locked>d"]
+    _ = bo.delete("d")
+    expect outline(apply_from(incident, began)) == ["d.locked>d", "changed_by_others moved>b"]
+  })
+}
+
+test "work that's saved after the preview is kept" {
+  with_files((ann, bo, began) => {
+    _ = ann.upload("a", "rubbish")
+    incident = ann.freeze()
+    expect outline(preview_from(incident, began)) == ["a>a"]
+    _ = bo.upload("a", "mended")
+    expect outline(apply_from(incident, began)) == ["changed_by_others a>a"]
+    expect bo.client.get("/files/a").body == "mended"
+  })
+}
+
+test "swapped and replaced files go back to their own paths" {
+  with_files((ann, bo, began) => {
+    for (from, to) in [("a", "spare"), ("b", "a"), ("spare", "b")] { _ = ann.rename(from, to) }
+    _ = ann.delete("c")
+    _ = ann.upload("c", "rubbish")
+    _ = bo.upload("spare", "new")
+    _ = apply_from(ann.freeze(), began)
+    expect all_files() == originals + ["spare=new"]
+  })
+}
+
+test "a file that was damaged, saved by someone else and damaged again goes back to their version" {
+  with_files((ann, bo, began) => {
+    _ = ann.upload("a", "rubbish")
+    _ = bo.upload("a", "mended")
+    _ = ann.delete("a")
+    expect outline(apply_from(ann.freeze(), began)) == ["partial >a"]
+    expect bo.client.get("/files/a").body == "mended"
+  })
+}
+
+test "changes outside the period stay, and can be reversed later" {
+  with_files((ann, _, began) => {
+    _ = ann.upload("a", "early")
+    from = now()
+    for path in ["a", "b"] { _ = ann.upload(path, "during") }
+    to = now()
+    for path in ["b", "c"] { _ = ann.upload(path, "late") }
+
+    incident = ann.freeze()
+    report = admin().post("/incidents/{incident}/reversal?from={from}&to={to}", "")
+    expect outline(report) == ["a>a", "changed_after_period b>b"]
+    expect all_files() == ["a=early", "b=late", "c=late", "d=d"]
+    _ = apply_from(incident, began)
+    expect all_files() == originals
+  })
+}
+
+test "two runaways are reversed one after the other, however long that takes" {
+  with_files((ann, _, began) => {
+    cy = join("cy")
+    _ = ann.upload("a", "ann's rubbish")
+    _ = cy.delete("a")
+    (anns, cys) = (ann.freeze(), cy.freeze())
+    move_clock(day * 400)
+    wait(1m)
+
+    expect outline(apply_from(anns, began)) == ["changed_by_others >a"]
+    expect outline(apply_from(cys, began)) == [">a"]
+    expect outline(apply_from(anns, began)) == ["a>a"]
+    for incident in [anns, cys] { _ = close_incident(incident) }
+    move_clock(day * 400)
+    wait(1m)
+    expect all_files() == originals
   })
 }

@@ -58,6 +58,10 @@ pub fn preview_from(incident: Str, from: Moment) -> Reply {
   admin().get("/incidents/{incident}/reversal?from={from}")
 }
 
+pub fn apply_from(incident: Str, from: Moment) -> Reply {
+  admin().post("/incidents/{incident}/reversal?from={from}", "")
+}
+
 // Returns a line for each entry of a report. "a>b" is a file that's at a and used to be at b.
 pub fn outline(report: Reply) -> List<Text> {
   restores = List.filled_by(report.int_at("restores.size"), i => {

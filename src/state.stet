@@ -63,6 +63,9 @@ pub type Harm = deleted | emptied | scrambled
 
 // One change to one file. `displaced` is none if it created the file, and `result` is none if it
 // deleted it. Contents stay on the disk for as long as a file or a change holds them.
+//
+// A reversal's changes go in the history of the token that it reverses, so its incident holds them
+// too. Each undoes that token's changes to the file from `undoes_from` on.
 pub data Change {
   token_id: Text,
   file_id: Text,
@@ -70,6 +73,7 @@ pub data Change {
   displaced: Version?,
   result: Listing?,
   previous: ChangeId?,  // the file's head before this change
+  undoes_from: ChangeId?,
   harm: Harm?,
   round: Size,
 }
@@ -214,20 +218,41 @@ pub State is saved_state.Stored {
     is_chained = files.all_changes(before.files, (_, old_file, new_file) => {
       file = new_file else return true
       change = changes.get(file.latest) else return false
-      change.previous == old_file?.head and file.head == file.latest
+      change.previous == old_file?.head
+        and (change.undoes_from is not none or file.head == file.latest)
     })
 
     tx.guard_rule("a member's change goes on top of its file's chain", is_chained)
 
-    not_frozen = changes.all_new_values(
-      before.changes,
-      change => change.token_id,
-      id => {
-        id == tx.user_id and before.tokens.get(id)?.is_frozen() == false
-      },
+    restores_exactly = files.all_changes(before.files, (id, old_file, new_file) => {
+      file = new_file else return true
+      change = changes.get(file.latest) else return false
+      first_id = change.undoes_from else return true
+      first = before.changes.get(first_id) else return false
+      head_id = old_file?.head else return false
+      before.changes.get(head_id)?.token_id == change.token_id
+        and first.token_id == change.token_id
+        and first.file_id == id
+        and file.version == first.displaced
+        and file.head == first.previous
+    })
+
+    tx.guard_rule(
+      "a reversal restores what its token displaced, unless another's change is on top",
+      restores_exactly,
     )
 
-    tx.guard_rule("a frozen token changes no file", not_frozen)
+    not_frozen = changes.all_changes(before.changes, (_, _, new_change) => {
+      change = new_change else return true
+      token = before.tokens.get(change.token_id) else return false
+      if change.undoes_from is not none { return is_admin and token.is_frozen() }
+      change.token_id == tx.user_id and not token.is_frozen()
+    })
+
+    tx.guard_rule(
+      "a frozen token changes no file, and only the administrator reverses it",
+      not_frozen,
+    )
 
     within_limits = changes.all_changes(before.changes, (_, _, new_change) => {
       change = new_change else return true
