@@ -32,13 +32,13 @@ fn scope_of(state: State, incident_id: Str, period: Period) -> Scope {
   Scope { token_id: incident.token_id, from: period.from, to: period.to }
 }
 
-data RestoreView { current: Listing?, earlier: Listing?, is_partial: Bool }
+pub data RestoreView { current: Listing?, earlier: Listing?, is_partial: Bool }
 RestoreView is Json { writes_null = true }
 
-data ConflictView { reason: Reason, current: Listing?, earlier: Listing?, change_id: ChangeId }
+pub data ConflictView { reason: Reason, current: Listing?, earlier: Listing?, change_id: ChangeId }
 ConflictView is Json { writes_null = true }
 
-data Report is Json {
+pub data Report is Json {
   restores: List<RestoreView>,
   conflicts: List<ConflictView>,
   is_history_complete: Bool,
@@ -102,7 +102,7 @@ fn apply(admin: Staff<Text>, request: Request, id: Str, period: Period) -> Repor
 }
 
 // The batch is planned again here, since members may have changed its files in the meantime.
-fn apply_batch(edit state: State, tx: Tx, scope: Scope, batch: [Damage]) -> Report {
+pub fn apply_batch(edit state: State, tx: Tx, scope: Scope, batch: [Damage]) -> Report {
   planned = plan.make(state, scope, batch)
   for group in planned.groups {
     for restore in group { history.undo_from(edit state, tx, restore.undoes_from) }
