@@ -1,0 +1,83 @@
+// Races, crashes and failing disks. `simulate` runs each test many times.
+import tasks
+import server/scenarios { Reply }
+import ./scenes { admin, all_files, apply_from, join, now, outline, with_server }
+
+with scenarios
+
+test "work that's saved during a reversal is kept" {
+  with_server(() => {
+    (ann, bo) = (join("ann"), join("bo"))
+    for path in ["a", "b", "c"] { _ = bo.upload(path, path) }
+    began = now()
+    _ = ann.upload("a", "rubbish")
+    _ = ann.delete("b")
+    _ = ann.rename("c", "locked")
+    incident = ann.freeze()
+
+    replies = simulate(only: [], () => tasks.map_index(4, i => match i {
+      0 => apply_from(incident, began)
+      1 => bo.upload("a", "new a")
+      2 => bo.upload("b", "new b")
+      else => bo.rename("locked", "mine")
+    }))
+
+    expect replies[0].status() == 200 and outline(replies[0]).size == 3
+    last = if replies[3].status() == 200 { "mine=c" } else { "c=c" }
+    expect all_files() == ["a=new a", "b=new b", last]
+  })
+}
+
+test "two reversals at once restore each file once" {
+  with_server(() => {
+    ann = join("ann")
+    for path in ["a", "b"] { _ = ann.upload(path, path) }
+    began = now()
+    for (from, to) in [("a", "spare"), ("b", "a"), ("spare", "b")] { _ = ann.rename(from, to) }
+    incident = ann.freeze()
+
+    reports = simulate(only: [], () => tasks.map_index(2, _ => apply_from(incident, began)))
+    expect reports.flat_map(report => outline(report)).sorted() == ["a>b", "b>a"]
+    expect all_files() == ["a=a", "b=b"]
+  })
+}
+
+test "whatever fails during the damage, it's counted, kept and reversed" {
+  set_time_limit(5m)
+  with_server(() => {
+    (ann, bo) = (join("ann"), join("bo"))
+    _ = admin().patch("/limits", `{"max_deleted":0}`)
+    for path in ["a", "b"] { _ = bo.upload(path, path) }
+    began = now()
+    (upload, deletion) = simulate(() => (ann.upload("a", "rubbish"), ann.delete("b")))
+
+    files = all_files()
+    if upload.end is :status(200) { expect files.has("a=rubbish") }
+    if deletion.end is :status(204) { expect not files.has("b=b") }
+
+    // The deletion and the freeze are saved together, or not at all.
+    listed = admin().get("/incidents")
+    expect listed.int_at("items.size") == if files.has("b=b") { 0 } else { 1 }
+    incident = if files.has("b=b") { ann.freeze() } else { listed.text_at("items.0.id") }
+    expect apply_from(incident, began).status() == 200
+    expect all_files() == ["a=a", "b=b"]
+  })
+}
+
+test "whatever fails during a reversal, a repeat finishes it" {
+  set_time_limit(5m)
+  with_server(() => {
+    ann = join("ann")
+    for path in ["a", "b"] { _ = ann.upload(path, path) }
+    began = now()
+    _ = ann.delete("a")
+    _ = ann.rename("b", "a")
+    _ = ann.upload("a", "rubbish")
+    incident = ann.freeze()
+
+    reply = simulate(() => apply_from(incident, began))
+    if reply.end is :status(200) { expect all_files() == ["a=a", "b=b"] }
+    expect apply_from(incident, began).status() == 200
+    expect all_files() == ["a=a", "b=b"]
+  })
+}
