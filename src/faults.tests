@@ -1,6 +1,6 @@
 // Races, crashes and failing disks. `simulate` runs each test many times.
 import tasks
-import server/scenarios { Reply }
+import server/scenarios { kill, set_disk_fault, start, wait }
 import ./scenes { admin, all_files, apply_from, join, now, outline, with_server }
 
 with scenarios
@@ -79,5 +79,42 @@ test "whatever fails during a reversal, a repeat finishes it" {
     if reply.end is :status(200) { expect all_files() == ["a=a", "b=b"] }
     expect apply_from(incident, began).status() == 200
     expect all_files() == ["a=a", "b=b"]
+  })
+}
+
+test "a reversal of several batches keeps work that's saved between them, and survives a crash" {
+  set_time_limit(120s)
+  is_killed = each(false, true)
+  with_server(() => {
+    (ann, bo) = (join("ann"), join("bo"))
+    _ = admin().patch("/limits", `{"max_deleted":1000}`)
+    for file in 0..260 { _ = bo.upload("{file}", "original") }
+    began = now()
+    for file in 0..260 { _ = ann.delete("{file}") }
+    incident = ann.freeze()
+
+    // Bo's rename arrives while the first batch is being saved, and takes a path from the second.
+    _ = bo.upload("mine", "bo's")
+    set_disk_fault(:slow(2s))
+    (reply, _) = tasks.all(
+      () => apply_from(incident, began),
+      () => {
+        wait(500ms)
+        if is_killed { kill() } else { expect bo.rename("mine", "259").status() is 200 }
+      },
+    )
+
+    set_disk_fault(:ok)
+    if is_killed {
+      start([])
+      expect admin().get("/files?limit=1000").int_at("items.size") == 251
+      expect bo.rename("mine", "259").status() == 200
+      expect apply_from(incident, began).int_at("restores.size") == 9
+    } else {
+      expect reply.int_at("restores.size") == 259 and reply.int_at("conflicts.size") == 1
+    }
+
+    expect admin().get("/files?limit=1000").int_at("items.size") == 260
+    expect bo.client.get("/files/259").body == "bo's"
   })
 }
