@@ -45,13 +45,13 @@ pub fn send(request: Request, version: Version, edit out: http.Stream) {
   attachments.send(request, folder, version.contents, media_type, name else whole, edit out)
 }
 
-fn upload(caller: SignedIn<Text>, rest: http.Rest, body: http.Body) -> Response {
+fn upload(caller: SignedIn<Text>, request: Request, rest: http.Rest, body: http.Body) -> Response {
   path =
     FilePath.of(rest.text) else fail error.bad_request("That isn't a valid path.", code: "bad_path")
 
   // This saves storing an upload that would be refused. It's the check in the change that counts.
   history.check_writer(database.state(), caller.id)
-  measured = distribution.of(body.bytes)
+  measured = request.compute(() => distribution.of(body.bytes))
   folder = database.upload_folder()
   attachments.create_many(
     caller,

@@ -14,7 +14,7 @@ const files_per_batch = 250
 
 pub fn add_routes(edit router: http.Router<Text>) {
   // One report may list every file that a token's quota lets it change.
-  router.with(http.Options { time_limit: 10m, cpu: 30s, memory: 4 << 30 }, group => {
+  router.with(http.Options { time_limit: 10m, cpu: 60s, memory: 8 << 30 }, group => {
     group.read("GET /incidents/:id/reversal", preview)
     group.write("POST /incidents/:id/reversal", apply)
   })

@@ -1,6 +1,7 @@
 // The stored data, and the rules that every change to it has to pass.
 import error
 import json { Json }
+import system
 import server/attachments
 import server/saved_state { Tx }
 import server/store
@@ -168,9 +169,11 @@ pub fn State.token_of(self, incident: Incident) -> Token {
   @tokens.get(incident.token_id) else panic("tokens are never removed")
 }
 
-// A token's uploads count against it for as long as they're kept.
 pub const store_options = saved_state.Options {
+  // A token's uploads count against it for as long as they're kept.
   files: attachments.Options { max_bytes_per_owner: 1 << 40, max_files_per_owner: 1_000_000 },
+  // Files that have traded paths go back in one change, however many there are.
+  max_change_bytes: system.no_limit,
 }
 
 pub const member_role = 0
