@@ -53,27 +53,45 @@ pub fn change_file(edit state: State, edit tx: Tx, file_id: Str, version: Versio
   watch.freeze_if_over_limit(edit state, edit tx, change)
 }
 
-// Takes a file back to what one of a token's changes displaced, and keeps the version that it had.
-pub fn undo_from(edit state: State, tx: Tx, first_id: ChangeId) {
-  first = state.change(first_id)
-  file = state.files.get(first.file_id) else panic("the plan has found the file")
-  id = state.record(Change {
-    token_id: first.token_id,
-    file_id: first.file_id,
-    at: tx.now,
-    displaced: file.version,
-    result: first.displaced.map(it => it.listing()),
-    previous: file.head,
-    undoes_from: first_id,
-    harm: none,
-    round: first.round,
-  })
+// Takes the file of each of these changes back to what that change displaced, and keeps the version
+// that it had.
+pub fn undo(edit state: State, tx: Tx, first_ids: [ChangeId]) {
+  original = copy state.files
+  for first_id in first_ids {
+    invariant every id: ChangeId {
+      if (old state).changes.row(id) is not none { state.changes.row(id) is not none }
+    }
 
-  state.files.put(first.file_id, File {
-    version: first.displaced,
-    latest: id,
-    head: first.previous,
-  })
+    invariant every id: Text {
+      if state.files.row(id) is some(file) and original.row(id) != file {
+        (old state).changes.row(file.latest) is none
+          and state.changes.row(file.latest) is some(change)
+          and change.file_id == id
+          and change.displaced == original.row(id)?.version
+      }
+    }
+
+    first = state.change(first_id)
+    file = state.files.get(first.file_id) else panic("the plan has found the file")
+    if original.get(first.file_id) != file { panic("a plan has each file once") }
+    id = state.record(Change {
+      token_id: first.token_id,
+      file_id: first.file_id,
+      at: tx.now,
+      displaced: file.version,
+      result: first.displaced.map(it => it.listing()),
+      previous: file.head,
+      undoes_from: first_id,
+      harm: none,
+      round: first.round,
+    })
+
+    state.files.put(first.file_id, File {
+      version: first.displaced,
+      latest: id,
+      head: first.previous,
+    })
+  }
 }
 
 type Action = create | overwrite | rename | delete | reversal

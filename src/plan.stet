@@ -78,6 +78,22 @@ pub fn Plan.batches(self, size: Size) -> List<List<Damage>> {
 type Verdict = restore(Restore) | conflict(Reason) | nothing_to_do
 
 fn judge(state: State, scope: Scope, damage: Damage) -> Verdict {
+  spec newest = state.files.row(damage.file_id)?.head
+  spec is_runaways = newest is some(id) and rewind.is_in_scope(state, scope, id)
+
+  // A file whose newest change is someone else's, or is outside the period, is never restored.
+  claim if result is :restore(restore) {
+    is_runaways and rewind.is_in_scope(state, scope, restore.undoes_from)
+  }
+
+  // If it is the runaway's, nobody else is blamed for it.
+  claim if is_runaways { result is not :conflict(_) }
+
+  // Damage that's under another change is always reported.
+  claim if newest is some(id) and id >= damage.first_change and not is_runaways {
+    result is :conflict(_)
+  }
+
   // The row is gone if someone else deleted the file, and that change has expired.
   file = state.files.get(damage.file_id) else return :conflict(:changed_by_others)
 

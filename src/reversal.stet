@@ -104,9 +104,8 @@ fn apply(admin: Staff<Text>, request: Request, id: Str, period: Period) -> Repor
 // The batch is planned again here, since members may have changed its files in the meantime.
 pub fn apply_batch(edit state: State, tx: Tx, scope: Scope, batch: [Damage]) -> Report {
   planned = plan.make(state, scope, batch)
-  for group in planned.groups {
-    for restore in group { history.undo_from(edit state, tx, restore.undoes_from) }
-  }
+  firsts = planned.groups.flat_map(group => group.map(restore => restore.undoes_from))
+  history.undo(edit state, tx, firsts)
 
   report_of(state, scope, planned)
 }

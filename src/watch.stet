@@ -25,6 +25,12 @@ fn set_limits(admin: Staff<Text>, request: Request, patch: http.Patch<Limits>) -
 
 // What kind of destruction it is, if any, to replace one version of a file by another.
 pub fn harm_of(displaced: Version?, replacement: Version?, limits: Limits) -> Harm? {
+  claim (result == :deleted) == (displaced is not none and replacement is none)
+  claim (result == :emptied)
+    == (displaced is some(full)
+      and full.contents.blob.size > 0
+      and replacement?.contents.blob.size == 0)
+
   was = try displaced
   now = replacement else return :deleted
   if now.size() == 0 {
