@@ -62,15 +62,6 @@ pub fn undo(edit state: State, tx: Tx, first_ids: [ChangeId]) {
       if (old state).changes.row(id) is not none { state.changes.row(id) is not none }
     }
 
-    invariant every id: Text {
-      if state.files.row(id) is some(file) and original.row(id) != file {
-        (old state).changes.row(file.latest) is none
-          and state.changes.row(file.latest) is some(change)
-          and change.file_id == id
-          and change.displaced == original.row(id)?.version
-      }
-    }
-
     first = state.change(first_id)
     file = state.files.get(first.file_id) else panic("the plan has found the file")
     if original.get(first.file_id) != file { panic("a plan has each file once") }

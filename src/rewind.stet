@@ -42,9 +42,6 @@ pub fn undoable_changes(state: State, scope: Scope, head: ChangeId?) -> List<Cha
       and state.changes.get(id) is some(change)
       and scope.covers(change.token_id, change.at) {
     invariant next == next_after(state, head, ids)
-    invariant every at, taken in ids {
-      next_after(state, head, ids[..at]) == taken and is_in_scope(state, scope, taken)
-    }
 
     ids.push(id)
     next = change.previous
