@@ -18,3 +18,30 @@
 4. Displaced contents never expire while their incident is open, nor before their time.
 5. A token is frozen by the change that takes it over a limit, and a frozen token changes no file.
 6. Only the administrator manages tokens, limits and incidents, or sees displaced contents.
+
+## Other rules
+- Every member can read and change every file. The administrator can read files, but changes them
+  only by a reversal. A frozen token can still read.
+- A path has 1 to 1,024 bytes, and is compared byte for byte. It has no control character or
+  backslash, and no part that's empty, `.` or `..`, even between semicolons. There are no folders, so
+  `a` and `a/b` can both exist.
+- A file keeps its identity through renames. An upload to a free path is a new file, so it's no
+  change to one that used to be there.
+- Every upload counts as a change, even of the same bytes, and even if it repeats an idempotency key.
+- Each harmful change is counted, even several to one file, or to the token's own files. Renames and
+  new files aren't harm. Closing an incident starts the counts again.
+- New limits apply from a token's next harmful change, and a new retention applies to all history.
+  Changes expire within about an hour of their time, or of the close of the incident that held them.
+- An open incident holds all of its token's history, and not just the burst.
+- A reversal removes the files that the token created in the period, unless they're conflicts. It
+  doesn't list one that the token also deleted.
+- If several files had one path, it goes to the one that's still there, or else to the one that had it
+  last. The others are conflicts.
+- A change that has been reversed no longer counts as touching its file. So if two runaways damaged
+  one file, reverse the later one first, and then the other.
+- A reversal can be repeated, with any period, while its incident is open. If it's cut short, each
+  file is either restored or untouched, and a repeat does the rest. It can't itself be reversed, but
+  what it displaced can be downloaded.
+- Files that have traded paths in a circle go back in one step, and other writers wait for it.
+- A token may have 250,000 changes in its history, and 1 TiB in a million uploads that are still
+  kept. Past that its writes are refused, and it isn't frozen.
