@@ -94,7 +94,7 @@ fn reverse_in_state(edit state: State, client: Str, from: Int, to: Int, time: In
   whole = plan.make(state, scope, plan.find_damage(state, scope))
   for batch in whole.batches(1) {
     change(edit state, "admin", time, (it, tx) => {
-      expect reversal.apply_batch(edit it, tx, scope, batch).restores.size == batch.size
+      expect reversal.apply_batch(edit it, tx, scope, batch).conflicts.is_empty()
     })
   }
 

@@ -10,6 +10,10 @@ pub data Damage { file_id: Text, first_change: ChangeId }
 // change, someone else changed the file in between.
 pub data Restore { damage: Damage, undoes_from: ChangeId, current: Listing?, earlier: Listing? }
 
+// It isn't if the token made the file and deleted it again. Those changes still have to be undone,
+// or a later reversal of just the deletion would bring the file back.
+pub fn Restore.is_visible(self) -> Bool { @current is not none or @earlier is not none }
+
 pub type Reason = changed_by_others | changed_after_period | path_taken
 
 // `change_id` is the change that displaced the earlier contents.
@@ -108,8 +112,5 @@ fn judge(state: State, scope: Scope, damage: Damage) -> Verdict {
 
   current = file.version.map(it => it.listing())
   earlier = state.change(undoes_from).displaced.map(it => it.listing())
-
-  // The token made this file and deleted it again.
-  if current is none and earlier is none { return :nothing_to_do }
   :restore(Restore { damage, undoes_from, current, earlier })
 }

@@ -61,7 +61,9 @@ fn conflict_view(state: State, conflict: Conflict) -> ConflictView {
 fn report_of(state: State, scope: Scope, planned: Plan) -> Report {
   forgotten = state.tokens.get(scope.token_id)?.forgotten_through
   Report {
-    restores: planned.groups.flat_map(group => group.map(restore_view)),
+    restores: planned.groups.flat_map(
+      group => group.filter(it => it.is_visible()).map(restore_view)
+    ),
     conflicts: planned.conflicts.map(conflict => conflict_view(state, conflict)),
     is_history_complete: not (forgotten is some(time) and scope.from <= time),
   }

@@ -182,3 +182,14 @@ test "two runaways are reversed one after the other, however long that takes" {
     expect all_files() == originals
   })
 }
+
+test "a file that was made and deleted in a reversed period doesn't come back in a shorter one" {
+  with_files((ann, _, began) => {
+    _ = ann.upload("temporary", "rubbish")
+    later = now()
+    _ = ann.delete("temporary")
+    incident = ann.freeze()
+    for from in [began, later] { expect outline(apply_from(incident, from)).is_empty() }
+    expect all_files() == originals
+  })
+}
