@@ -1,6 +1,5 @@
 // How often each byte value occurs in a file. Edits barely move that, while encrypting, encoding or
 // zeroing a file does.
-import arrays
 
 const whole = 65_535
 
@@ -13,7 +12,9 @@ pub fn of(contents: [u8]) -> Distribution {
   if contents.is_empty() { return Distribution { shares: [0; 256] } }
   var counts = [0; 256]
   for byte in contents { counts[byte] += 1 }
-  Distribution { shares: arrays.map(counts, count => u16(count * whole / contents.size)) }
+  var shares: [u16; 256] = [0; 256]
+  for value, count in counts { shares[value] = u16(count * whole / contents.size) }
+  Distribution { shares }
 }
 
 // Whether at least this percentage of one file's bytes would have to change value to give it the
