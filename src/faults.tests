@@ -28,6 +28,21 @@ test "work that's saved during a reversal is kept" {
   })
 }
 
+test "a deletion that races a reversal is kept" {
+  with_server(() => {
+    (ann, bo) = (join("ann"), join("bo"))
+    _ = bo.upload("a", "a")
+    _ = ann.upload("a", "rubbish")
+    incident = ann.freeze()
+    (report, deletion) = simulate(
+      only: [],
+      () => tasks.all(() => apply_from(incident, Moment.epoch()), () => bo.delete("a")),
+    )
+    expect deletion.status() == 204 and outline(report).size == 1
+    expect all_files().is_empty()
+  })
+}
+
 test "two reversals at once restore each file once" {
   with_server(() => {
     ann = join("ann")
