@@ -90,9 +90,8 @@ The proofs trust the library that stores rows and files, and its sign-in.
   incident freezes its token, and only the administrator's closing it thaws that.
 - A frozen token changes no file, and only the administrator saves a reversal, issues or revokes a
   token, or sets the limits.
-- A change that takes a token's count over a limit leaves it frozen. Counting within the window, and
-  telling which overwrites are scrambled, are only tested. Telling which changes delete or empty a
-  file is proved, and that each one is saved with that label is tested.
+- A change that takes a token's count over a limit leaves it frozen. Labeling each change as harm,
+  counting it within the window and finding its limit are only tested.
 
 **Proved of the choice for each file:** a reversal undoes only the token's own changes in the period,
 from the newest back, with none skipped, and stops only at one that isn't such a change. A file whose
