@@ -46,12 +46,18 @@ pub fn send(request: Request, version: Version, edit out: http.Stream) {
 }
 
 fn upload(caller: SignedIn<Text>, request: Request, rest: http.Rest, body: http.Body) -> Response {
+  // What's watched is the distribution of the bytes that were sent.
+  claim before history.change_file(_, _, _, saved) {
+    saved is some(it) and it.distribution.describes(body.bytes)
+  }
+
   path =
     FilePath.of(rest.text) else fail error.bad_request("That isn't a valid path.", code: "bad_path")
 
   // This saves storing an upload that would be refused. It's the check in the change that counts.
   history.check_writer(database.state(), caller.id)
   measured = request.compute(() => distribution.of(body.bytes))
+  prove measured.describes(body.bytes)
   folder = database.upload_folder()
   attachments.create_many(
     caller,

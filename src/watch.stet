@@ -30,6 +30,12 @@ pub fn harm_of(displaced: Version?, replacement: Version?, limits: Limits) -> Ha
     == (displaced is some(full)
       and full.contents.blob.size > 0
       and replacement?.contents.blob.size == 0)
+  claim (result == :scrambled)
+    == (displaced is some(earlier)
+      and replacement is some(later)
+      and earlier.contents.blob.size >= 64
+      and later.contents.blob.size > 0
+      and earlier.distribution.differs_by(later.distribution, limits.scramble_percent))
 
   was = try displaced
   now = replacement else return :deleted

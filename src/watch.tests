@@ -60,6 +60,16 @@ test "each kind of harm has its own limit" {
   })
 }
 
+test "an overwrite is scrambled from the administrator's percentage on" {
+  changed = each(29, 30)
+  with_limits_of_two(ann => {
+    _ = admin().patch("/limits", `{"max_scrambled":0,"scramble_percent":30}`)
+    _ = ann.upload("letters", "a".repeat(100))
+    _ = ann.upload("letters", "a".repeat(100 - changed) + "b".repeat(changed))
+    expect incident_count() == if changed == 30 { 1 } else { 0 }
+  })
+}
+
 test "the window slides" {
   with_limits_of_two(ann => {
     for file in 0..5 {
