@@ -1,4 +1,6 @@
-// The stored data, and the rules that every change to it has to pass.
+// The stored data. rules.stet has the rules that every change to it has to pass.
+part rules
+
 import error
 import json { Json }
 import system
@@ -178,124 +180,3 @@ pub const store_options = saved_state.Options {
 
 pub const member_role = 0
 pub const admin_role = 1
-
-pub State is saved_state.Stored {
-  keeps_files = true
-
-  fn check_caller(self, user: saved_state.AppUser, _now: Moment) {
-    if user.role >= admin_role { return }
-    if @tokens.get(user.id)?.is_revoked != false { fail error.new(401, code: "token_revoked") }
-  }
-
-  fn rules(before: State, after: State, edit tx: Tx) {
-    // A new table won't compile until it's listed here.
-    State { files, changes, tokens, incidents, limits, last_change_id: _ } = after
-
-    is_admin = tx.role >= admin_role
-    same_credentials = tokens.all_changes(before.tokens, (_, old_token, new_token) => {
-      was = old_token else return false
-      token = new_token else return false
-      token == Token {
-        ..was,
-        open_incident: token.open_incident,
-        next_sweep: token.next_sweep,
-        forgotten_through: token.forgotten_through,
-      }
-    })
-
-    kept_admin_only = tx.keeps_rule(
-      "only the administrator issues and revokes tokens, and sets limits",
-      is_admin or (same_credentials and limits == before.limits),
-    )
-    proved require kept_admin_only
-
-    is_recorded = files.all_changes(before.files, (id, old_file, new_file) => {
-      file = new_file else return old_file?.version is none
-      change = changes.get(file.latest) else return false
-      not before.changes.has(file.latest)
-        and change.file_id == id
-        and change.displaced == old_file?.version
-    })
-
-    kept_is_recorded = tx.keeps_rule("whatever a change displaces is kept", is_recorded)
-    proved require kept_is_recorded
-
-    is_chained = files.all_changes(before.files, (_, old_file, new_file) => {
-      file = new_file else return true
-      change = changes.get(file.latest) else return false
-      change.previous == old_file?.head
-        and (change.undoes_from is not none or file.head == file.latest)
-    })
-
-    kept_is_chained = tx.keeps_rule("a member's change goes on top of its file's chain", is_chained)
-    proved require kept_is_chained
-
-    restores_exactly = files.all_changes(before.files, (id, old_file, new_file) => {
-      file = new_file else return true
-      change = changes.get(file.latest) else return false
-      first_id = change.undoes_from else return true
-      first = before.changes.get(first_id) else return false
-      head_id = old_file?.head else return false
-      before.changes.get(head_id)?.token_id == change.token_id
-        and before.tokens.get(change.token_id)?.is_frozen() == true
-        and first.token_id == change.token_id
-        and first.file_id == id
-        and file.version == first.displaced
-        and file.head == first.previous
-    })
-
-    tx.guard_rule(
-      "a reversal restores what its token displaced, unless another's change is on top",
-      restores_exactly,
-    )
-
-    not_frozen = changes.all_changes(before.changes, (_, _, new_change) => {
-      change = new_change else return true
-      if change.undoes_from is not none { return is_admin }
-      change.token_id == tx.user_id and before.tokens.get(tx.user_id)?.is_frozen() == false
-    })
-
-    kept_not_frozen = tx.keeps_rule(
-      "a frozen token changes no file, and only the administrator reverses it",
-      not_frozen,
-    )
-    proved require kept_not_frozen
-
-    within_limits = changes.all_changes(before.changes, (_, _, new_change) => {
-      change = new_change else return true
-      harm = change.harm else return true
-      after.burst(change, harm).count() <= limits.most(harm)
-        or tokens.get(change.token_id)?.is_frozen() == true
-    })
-
-    kept_within_limits = tx.keeps_rule("a token that crosses a limit is frozen", within_limits)
-    proved require kept_within_limits
-
-    opening_freezes = incidents.all_changes(before.incidents, (id, _, new_incident) => {
-      incident = new_incident else return false
-      not incident.is_open() or tokens.get(incident.token_id)?.open_incident == id
-    })
-
-    closing_unfreezes = tokens.all_changes(before.tokens, (_, old_token, new_token) => {
-      id = old_token?.open_incident else return true
-      new_token?.open_incident == id or (is_admin and incidents.get(id)?.is_open() == false)
-    })
-
-    kept_frozen = tx.keeps_rule(
-      "a token is frozen until the administrator closes its incident",
-      opening_freezes and closing_unfreezes,
-    )
-    proved require kept_frozen
-
-    only_expires = changes.all_changes(before.changes, (_, old_change, new_change) => {
-      change = old_change else return true
-      new_change is none
-        and before.tokens.get(change.token_id)?.is_frozen() == false
-        and tx.now >= change.at + 24h * before.limits.retention_days
-    })
-
-    kept_only_expires =
-      tx.keeps_rule("a change is kept for its time, and while its incident is open", only_expires)
-    proved require kept_only_expires
-  }
-}
