@@ -56,15 +56,27 @@ pub fn change_file(edit state: State, edit tx: Tx, file_id: Str, version: Versio
 // Takes the file of each of these changes back to what that change displaced, and keeps the version
 // that it had.
 pub fn undo(edit state: State, tx: Tx, first_ids: [ChangeId]) {
-  original = copy state.files
+  last_before = state.last_change_id
   for first_id in first_ids {
     invariant every id: ChangeId {
       if (old state).changes.row(id) is not none { state.changes.row(id) is not none }
     }
 
+    invariant state.last_change_id >= last_before
+    invariant every id: Text {
+      state.files.row(id) == (old state).files.row(id)
+        or (state.files.row(id) is some(edited) and edited.latest > last_before)
+    }
+
+    invariant every id: ChangeId {
+      if state.changes.row(id) is some(added) and (old state).changes.row(id) is none {
+        id > last_before and state.files.row(added.file_id)?.latest == id
+      }
+    }
+
     first = state.change(first_id)
     file = state.files.get(first.file_id) else panic("the plan has found the file")
-    if original.get(first.file_id) != file { panic("a plan has each file once") }
+    if file.latest > last_before { panic("a plan has each file once") }
     id = state.record(Change {
       token_id: first.token_id,
       file_id: first.file_id,

@@ -11,7 +11,7 @@ pub State is saved_state.Stored {
 
   fn rules(before: State, after: State, edit tx: Tx) {
     // A new table won't compile until it's listed here.
-    State { files, changes, tokens, incidents, limits, last_change_id: _ } = after
+    State { files, changes, tokens, incidents, limits, last_change_id } = after
 
     is_admin = tx.role >= admin_role
     same_credentials = tokens.all_changes(before.tokens, (_, old_token, new_token) => {
@@ -41,6 +41,18 @@ pub State is saved_state.Stored {
 
     kept_is_recorded = tx.keeps_rule("whatever a change displaces is kept", is_recorded)
     proved require kept_is_recorded
+
+    is_truthful = changes.all_changes(before.changes, (id, _, new_change) => {
+      change = new_change else return true
+      file = files.get(change.file_id) else return false
+      file.latest == id
+        and change.at == tx.now
+        and change.displaced == before.files.get(change.file_id)?.version
+        and change.result == file.version.map(it => it.listing())
+    })
+
+    kept_is_truthful = tx.keeps_rule("the history says what happened, and when", is_truthful)
+    proved require kept_is_truthful
 
     is_chained = files.all_changes(before.files, (_, old_file, new_file) => {
       file = new_file else return true
@@ -83,6 +95,27 @@ pub State is saved_state.Stored {
     )
     proved require kept_not_frozen
 
+    is_counted = changes.all_changes(before.changes, (_, _, new_change) => {
+      change = new_change else return true
+      if change.undoes_from is not none { return change.harm is none }
+      replacement = files.get(change.file_id)?.version
+      change.harm == watch.harm_of(change.displaced, replacement, limits)
+        and change.round == tokens.get(change.token_id)?.round
+    })
+
+    counts_go_on = tokens.all_changes(before.tokens, (_, old_token, new_token) => {
+      was = old_token else return true
+      token = new_token else return false
+      is_thawed = was.is_frozen() and not token.is_frozen()
+      if is_thawed { token.round > was.round } else { token.round == was.round }
+    })
+
+    kept_is_counted = tx.keeps_rule(
+      "all harm is counted, and only closing an incident starts the counts again",
+      is_counted and counts_go_on,
+    )
+    proved require kept_is_counted
+
     within_limits = changes.all_changes(before.changes, (_, _, new_change) => {
       change = new_change else return true
       harm = change.harm else return true
@@ -92,6 +125,21 @@ pub State is saved_state.Stored {
 
     kept_within_limits = tx.keeps_rule("a token that crosses a limit is frozen", within_limits)
     proved require kept_within_limits
+
+    frozen_for_cause = tokens.all_changes(before.tokens, (id, old_token, new_token) => {
+      if old_token?.is_frozen() == new_token?.is_frozen() { return true }
+      change = changes.get(last_change_id) else return false
+      harm = change.harm else return false
+      change.token_id == id
+        and not before.changes.has(last_change_id)
+        and after.burst(change, harm).count() > limits.most(harm)
+    })
+
+    kept_frozen_for_cause = tx.keeps_rule(
+      "only the administrator freezes a token that hasn't just crossed a limit",
+      is_admin or frozen_for_cause,
+    )
+    proved require kept_frozen_for_cause
 
     opening_freezes = incidents.all_changes(before.incidents, (id, _, new_incident) => {
       incident = new_incident else return false

@@ -9,6 +9,7 @@ import server/saved_state { Tx }
 import server/store
 import ./distribution { Distribution, Percent }
 import ./paths { FilePath }
+import ./watch
 
 pub type MemberName = Text where not it.is_blank() and it.size <= 200
 
@@ -111,6 +112,11 @@ pub data Limits is Json {
 pub fn Limits.retention(self) -> Duration { 24h * @retention_days }
 
 pub fn Limits.most(self, harm: Harm) -> Size {
+  // The rules and the code both call this, so only these claims would notice a mix-up.
+  claim if harm is :deleted { result == @max_deleted }
+  claim if harm is :emptied { result == @max_emptied }
+  claim if harm is :scrambled { result == @max_scrambled }
+
   match harm {
     :deleted => @max_deleted
     :emptied => @max_emptied

@@ -24,16 +24,35 @@ fn sample() -> State {
   state
 }
 
+// Returns the name of the first rule that this edit of the sample breaks.
+fn broken_rule(
+  user_id: Str,
+  make_edit: fn(edit State, edit Tx) fails error.Error,
+  days: Int = 0,
+) -> Text? {
+  before = sample()
+  var after = copy before, tx = tx_of(user_id, days)
+  make_edit(edit after, edit tx)
+  saved_state.run_rules(before, after, edit tx)
+  tx.broken_rule.map(it => "{it.text()}")
+}
+
 fn is_allowed(
   user_id: Str,
   make_edit: fn(edit State, edit Tx) fails error.Error,
   days: Int = 0,
 ) -> Bool {
-  before = sample()
-  var after = copy before, tx = tx_of(user_id, days)
-  make_edit(edit after, edit tx)
-  saved_state.run_rules(before, after, edit tx)
-  tx.broken_rule is none
+  broken_rule(user_id, make_edit, days) is none
+}
+
+// Naming the rule keeps another one from passing the test in its place.
+fn breaks(
+  rule: Str,
+  user_id: Str,
+  make_edit: fn(edit State, edit Tx) fails error.Error,
+  days: Int = 0,
+) -> Bool {
+  broken_rule(user_id, make_edit, days)?.contains(rule) == true
 }
 
 fn overwrite(edit state: State, edit tx: Tx) {
@@ -83,12 +102,88 @@ test "a frozen token changes no file, and stays frozen while its incident is ope
   expect not is_allowed("admin", (state, _) => state.incidents.put("new", incident))
 }
 
-test "a token that crosses a limit has to be frozen" {
-  expect is_allowed("bo", (state, tx) => history.change_file(edit state, edit tx, "a", none))
-  expect not is_allowed("bo", (state, tx) => {
+test "the history can't misreport a change, or have one that didn't happen" {
+  lie = each(0..3)
+  expect breaks("the history says what happened", "bo", (state, tx) => {
     overwrite(edit state, edit tx)
-    _ = state.changes.update(5, change => { change.harm = :deleted })
+    var change = state.change(5)
+    match lie {
+      0 => change.at = change.at - 1h
+      1 => change.result = none
+      else => change.file_id = "b"
+    }
+
+    state.changes.put(if lie == 2 { 6 } else { 5 }, change)
   })
+}
+
+fn delete(edit state: State, edit tx: Tx) { history.change_file(edit state, edit tx, "a", none) }
+
+test "harm can't be hidden, made up, or counted in another round" {
+  rule = "all harm is counted"
+  other = each(Harm.emptied, none)
+  expect breaks(rule, "bo", (state, tx) => {
+    delete(edit state, edit tx)
+    _ = state.changes.update(5, change => { change.harm = other })
+  })
+
+  expect breaks(rule, "bo", (state, tx) => {
+    overwrite(edit state, edit tx)
+    _ = state.changes.update(5, change => { change.harm = :scrambled })
+  })
+
+  expect breaks(rule, "bo", (state, tx) => {
+    delete(edit state, edit tx)
+    _ = state.changes.update(5, change => { change.round = 7 })
+  })
+
+  expect breaks(rule, "admin", (state, _) => {
+    _ = state.tokens.update("bo", token => { token.round += 1 })
+  })
+}
+
+test "a token is frozen if it crosses a limit, and not otherwise" {
+  expect is_allowed("bo", delete)
+  expect breaks("a token that crosses a limit is frozen", "bo", (state, tx) => {
+    state.limits.max_deleted = 1
+    delete(edit state, edit tx)
+    state.limits.max_deleted = 0
+  })
+
+  expect breaks("only the administrator freezes", "bo", (state, tx) => {
+    overwrite(edit state, edit tx)
+    _ = incidents.freeze(edit state, edit tx, "bo", :by_hand)
+  })
+}
+
+type Who = ann | anna
+type Round = Int where 0 <= it <= 1
+type HalfSeconds = Int where -4 <= it <= 4
+data Deed { by: Who, round: Round, harm: Harm?, at: HalfSeconds }
+
+// The rules and the code both count with `burst`, so this counts without its index.
+test "a burst is the same harm by the same token in its round and window" (deeds: List<Deed>) {
+  var state = State { limits: Limits { window_seconds: 1 } }
+  for deed in deeds {
+    _ = state.record(Change {
+      token_id: deed.by.name,
+      file_id: "a",
+      at: Moment.from_ms(deed.at * 500),
+      displaced: none,
+      result: none,
+      previous: none,
+      undoes_from: none,
+      harm: deed.harm,
+      round: deed.round,
+    })
+  }
+
+  for position, deed in deeds {
+    harm = deed.harm else continue
+    alike = deeds.filter(it => it.by == deed.by and it.round == deed.round and it.harm == harm)
+    expect state.burst(state.change(position + 1), harm).count()
+      == alike.count(it => deed.at - it.at < 2)
+  }
 }
 
 test "a change is never edited, nor removed early or while its incident is open" {
