@@ -6,6 +6,7 @@ import server/saved_state { Tx }
 import server/verbs { Verbs }
 import ./files
 import ./pages { Page }
+import ./period { Period }
 import ./state { Change, ChangeId, File, Harm, Listing, State, Version, database }
 import ./watch
 
@@ -55,11 +56,11 @@ pub fn change_file(edit state: State, edit tx: Tx, file_id: Str, version: Versio
 
 // Takes the file of each of these changes back to what that change displaced, and keeps the version
 // that it had.
-pub fn undo(edit state: State, tx: Tx, first_ids: [ChangeId]) {
+pub fn undo(edit state: State, tx: Tx, period: Period, first_ids: [ChangeId]) {
   last_before = state.last_change_id
   for first_id in first_ids {
     invariant every id: ChangeId {
-      if (old state).changes.row(id) is not none { state.changes.row(id) is not none }
+      if (old state).changes.row(id) is some(kept) { state.changes.row(id) == kept }
     }
 
     invariant state.last_change_id >= last_before
@@ -71,6 +72,17 @@ pub fn undo(edit state: State, tx: Tx, first_ids: [ChangeId]) {
     invariant every id: ChangeId {
       if state.changes.row(id) is some(added) and (old state).changes.row(id) is none {
         id > last_before and state.files.row(added.file_id)?.latest == id
+      }
+    }
+
+    invariant every id: ChangeId {
+      if state.changes.row(id) is some(added) and (old state).changes.row(id) is none {
+        added.period == period
+          and added.undoes_from is some(undone)
+          and first_ids.has(undone)
+          and if (old state).changes.row(undone) is some(it) {
+            it.token_id == added.token_id and it.file_id == added.file_id
+          }
       }
     }
 
@@ -87,6 +99,7 @@ pub fn undo(edit state: State, tx: Tx, first_ids: [ChangeId]) {
       undoes_from: first_id,
       harm: none,
       round: first.round,
+      period,
     })
 
     state.files.put(first.file_id, File {

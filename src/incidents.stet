@@ -35,6 +35,7 @@ pub fn find_open(state: State, id: Str) -> Incident {
     fail error.conflict("That incident is closed.", code: "incident_closed")
   }
 
+  if state.token_of(incident).open_incident != id { panic("an open incident is its token's") }
   incident
 }
 
@@ -95,7 +96,6 @@ fn close(admin: Staff<Text>, request: Request, id: Str) -> Response {
     tx.allow_when_full()
     incident = find_open(state, id)
     var token = state.token_of(incident)
-    if token.open_incident != id { panic("an open incident is its token's") }
     token.open_incident = none
     token.round += 1
     state.tokens.put(incident.token_id, token)

@@ -5,6 +5,7 @@ import sha256
 import server/saved_state
 import ./history
 import ./incidents
+import ./period { Period }
 import ./plan
 import ./reversal
 import ./rewind { Scope }
@@ -90,7 +91,8 @@ fn reverse_in_state(edit state: State, client: Str, from: Int, to: Int, time: In
     _ = incidents.freeze(edit it, edit tx, client, :by_hand)
   })
 
-  scope = Scope { token_id: client, from: Moment.from_seconds(from), to: Moment.from_seconds(to) }
+  period = Period { from: Moment.from_seconds(from), to: Moment.from_seconds(to) }
+  scope = Scope { token_id: client, period }
   whole = plan.make(state, scope, plan.find_damage(state, scope))
   for batch in whole.batches(1) {
     change(edit state, "admin", time, (it, tx) => {

@@ -38,9 +38,23 @@ pub fn find_damage(state: State, scope: Scope) -> List<Damage> {
   first_changes.map((file_id, first_change) => Damage { file_id, first_change })
 }
 
+// Whether this takes only changes in scope off the top of the file's chain.
+pub spec fn Restore.is_safe(self, state: State, scope: Scope) -> Bool {
+  opaque
+  state.files.row(@damage.file_id)?.head is some(head)
+    and rewind.is_clear(state, scope, head, @undoes_from)
+    and state.changes.row(@undoes_from)?.file_id == @damage.file_id
+}
+
 pub fn make(state: State, scope: Scope, damaged: [Damage]) -> Plan {
+  claim every group in result.groups {
+    every restore in group { restore.is_safe(state, scope) }
+  }
+
   var restores = List<Restore>(), conflicts = List<Conflict>()
   for damage in damaged {
+    invariant every restore in restores { restore.is_safe(state, scope) }
+
     match judge(state, scope, damage) {
       :restore(restore) => restores.push(restore)
       :conflict(reason) =>
@@ -51,6 +65,7 @@ pub fn make(state: State, scope: Scope, damaged: [Damage]) -> Plan {
 
   // Of several files that want one path, this favors the one that had it last.
   restores.sort_by_int(restore => restore.undoes_from)
+  prove every restore in restores { restore.is_safe(state, scope) }
   moves = restores.map(restore => Move { from: restore.current?.path, to: restore.earlier?.path })
   groups = ordering.in_groups(moves, path => state.file_at(path) is not none)
 
@@ -87,7 +102,7 @@ fn judge(state: State, scope: Scope, damage: Damage) -> Verdict {
 
   // A file whose newest change is someone else's, or is outside the period, is never restored.
   claim if result is :restore(restore) {
-    is_runaways and rewind.is_in_scope(state, scope, restore.undoes_from)
+    is_runaways and restore.damage == damage and restore.is_safe(state, scope)
   }
 
   // If it is the runaway's, nobody else is blamed for it.
@@ -110,7 +125,9 @@ fn judge(state: State, scope: Scope, damage: Damage) -> Verdict {
     return :conflict(if is_own { :changed_after_period } else { :changed_by_others })
   }
 
+  first = state.change(undoes_from)
+  if first.file_id != damage.file_id { panic("a file's chain has only its own changes") }
   current = file.version.map(it => it.listing())
-  earlier = state.change(undoes_from).displaced.map(it => it.listing())
+  earlier = first.displaced.map(it => it.listing())
   :restore(Restore { damage, undoes_from, current, earlier })
 }

@@ -6,6 +6,7 @@ import server/saved_state { Tx }
 import server/verbs { Verbs }
 import ./history
 import ./incidents
+import ./period { Period }
 import ./plan { Conflict, Damage, Plan, Reason, Restore }
 import ./rewind { Scope }
 import ./state { ChangeId, Listing, State, database }
@@ -20,16 +21,13 @@ pub fn add_routes(edit router: http.Router<Text>) {
   })
 }
 
-data Period { from: Moment, to: Moment? }
-Period is http.Query { null_is_none = false }
-
 fn scope_of(state: State, incident_id: Str, period: Period) -> Scope {
   incident = incidents.find_open(state, incident_id)
   if period.to is some(to) and to < period.from {
     fail error.bad_request("The period ends before it begins.", code: "bad_period")
   }
 
-  Scope { token_id: incident.token_id, from: period.from, to: period.to }
+  Scope { token_id: incident.token_id, period }
 }
 
 pub data RestoreView { current: Listing?, earlier: Listing?, is_partial: Bool }
@@ -65,7 +63,7 @@ fn report_of(state: State, scope: Scope, planned: Plan) -> Report {
       group => group.filter(it => it.is_visible()).map(restore_view)
     ),
     conflicts: planned.conflicts.map(conflict => conflict_view(state, conflict)),
-    is_history_complete: not (forgotten is some(time) and scope.from <= time),
+    is_history_complete: not (forgotten is some(time) and scope.period.from <= time),
   }
 }
 
@@ -80,6 +78,13 @@ fn preview(_: Staff<Text>, request: Request, id: Str, period: Period) -> Report 
 // between. If it's cut short, each file is either restored or untouched, and a repeat does the
 // rest.
 fn apply(admin: Staff<Text>, request: Request, id: Str, period: Period) -> Report {
+  // What's saved is for the period that was asked for, and the token of the incident that was.
+  claim before history.undo(state, _, saved_period, first_ids) {
+    saved_period == period and every first_id in first_ids {
+      state.changes.row(first_id)?.token_id == state.incidents.row(id)?.token_id
+    }
+  }
+
   (batches, left_alone) = database.read(request, state => {
     scope = scope_of(state, id, period)
     whole = plan.make(state, scope, plan.find_damage(state, scope))
@@ -107,7 +112,14 @@ fn apply(admin: Staff<Text>, request: Request, id: Str, period: Period) -> Repor
 pub fn apply_batch(edit state: State, tx: Tx, scope: Scope, batch: [Damage]) -> Report {
   planned = plan.make(state, scope, batch)
   firsts = planned.groups.flat_map(group => group.map(restore => restore.undoes_from))
-  history.undo(edit state, tx, firsts)
+  prove every first_id in firsts {
+    state.changes.row(first_id) is some(first)
+      and first.token_id == scope.token_id
+      and state.files.row(first.file_id)?.head is some(head)
+      and rewind.is_clear(state, scope, head, first_id)
+  }
+
+  history.undo(edit state, tx, scope.period, firsts)
 
   report_of(state, scope, planned)
 }

@@ -13,7 +13,7 @@ fn undoable_times(edits: [(Str, Int)], from: Int, to: Int?) -> List<Int> {
     history.change_file(edit state, edit tx, "file", version("a", "{seconds}"))
   }
 
-  scope = Scope { token_id: "ann", from: at(from), to: to.map(it => at(it)) }
+  scope = Scope { token_id: "ann", period: Period { from: at(from), to: to.map(it => at(it)) } }
   ids = undoable_changes(state, scope, state.files.get("file")?.head)
   ids.filter_map(id => state.changes.get(id)?.at.seconds())
 }

@@ -64,24 +64,32 @@ pub State is saved_state.Stored {
     kept_is_chained = tx.keeps_rule("a member's change goes on top of its file's chain", is_chained)
     proved require kept_is_chained
 
-    restores_exactly = files.all_changes(before.files, (id, old_file, new_file) => {
+    restores_exactly = files.all_changes(before.files, (id, _, new_file) => {
       file = new_file else return true
       change = changes.get(file.latest) else return false
       first_id = change.undoes_from else return true
       first = before.changes.get(first_id) else return false
-      head_id = old_file?.head else return false
-      before.changes.get(head_id)?.token_id == change.token_id
-        and before.tokens.get(change.token_id)?.is_frozen() == true
-        and first.token_id == change.token_id
-        and first.file_id == id
-        and file.version == first.displaced
-        and file.head == first.previous
+      first.file_id == id and file.version == first.displaced and file.head == first.previous
     })
 
-    tx.guard_rule(
-      "a reversal restores what its token displaced, unless another's change is on top",
-      restores_exactly,
+    kept_restores_exactly =
+      tx.keeps_rule("a reversal restores the exact path and contents", restores_exactly)
+    proved require kept_restores_exactly
+
+    spares_others = changes.all_changes(before.changes, (_, _, new_change) => {
+      change = new_change else return true
+      first_id = change.undoes_from else return true
+      period = change.period else return false
+      head = before.files.get(change.file_id)?.head else return false
+      before.tokens.get(change.token_id)?.is_frozen() == true
+        and before.has_only(Scope { token_id: change.token_id, period }, head, first_id)
+    })
+
+    kept_spares_others = tx.keeps_rule(
+      "a reversal undoes only its frozen token's changes in its period",
+      spares_others,
     )
+    proved require kept_spares_others
 
     not_frozen = changes.all_changes(before.changes, (_, _, new_change) => {
       change = new_change else return true
@@ -167,5 +175,22 @@ pub State is saved_state.Stored {
     kept_only_expires =
       tx.keeps_rule("a change is kept for its time, and while its incident is open", only_expires)
     proved require kept_only_expires
+  }
+}
+
+// Whether every change in the chain from `top` down to `first` is in scope.
+fn State.has_only(self, scope: Scope, top: ChangeId, first: ChangeId) -> Bool {
+  claim result == rewind.is_clear(self, scope, top, first)
+
+  var id = top
+  loop {
+    invariant rewind.is_clear(self, scope, id, first) == rewind.is_clear(self, scope, top, first)
+
+    change = @changes.get(id) else return false
+    if not scope.covers(change.token_id, change.at) { return false }
+    if id == first { return true }
+    below = change.previous else return false
+    if not (first <= below < id) { return false }
+    id = below
   }
 }

@@ -9,6 +9,8 @@ import server/saved_state { Tx }
 import server/store
 import ./distribution { Distribution, Percent }
 import ./paths { FilePath }
+import ./period { Period }
+import ./rewind { Scope }
 import ./watch
 
 pub type MemberName = Text where not it.is_blank() and it.size <= 200
@@ -69,7 +71,8 @@ pub type Harm = deleted | emptied | scrambled
 // deleted it. Contents stay on the disk for as long as a file or a change holds them.
 //
 // A reversal's changes go in the history of the token that it reverses, so its incident holds them
-// too. Each undoes that token's changes to the file from `undoes_from` on.
+// too. Each undoes that token's changes to the file from `undoes_from` on, and keeps the `period`
+// that was asked for, so that the rules can hold it to that.
 pub data Change {
   token_id: Text,
   file_id: Text,
@@ -80,6 +83,7 @@ pub data Change {
   undoes_from: ChangeId?,
   harm: Harm?,
   round: Size,
+  period: Period? = none,
 }
 
 pub type HarmKey = (Text, Int, Text, Moment)  // a token, a round, a harm and a time

@@ -10,12 +10,20 @@ fn tx_of(user_id: Str, days: Int = 0) -> Tx {
 }
 
 // Changes 1 and 2 are Bo's and then Ann's to file a. Changes 3 and 4 are Ann's and then Bo's to
-// file b. Ann is frozen, and nobody may delete anything.
+// file b. Changes 5 to 7 are Ann's, Bo's and Ann's to file c. Changes 8 to 10 are Ann's to file d,
+// and the clock was a day ahead for the second. Ann is frozen, and nobody may delete anything.
 fn sample() -> State {
   var state = state_with_tokens(["ann", "bo"])
-  for (by, file) in [("bo", "a"), ("ann", "a"), ("ann", "b"), ("bo", "b")] {
-    var tx = tx_of(by)
-    history.change_file(edit state, edit tx, file, version(file, by))
+  for (file, authors) in [
+    ("a", "bo ann"),
+    ("b", "ann bo"),
+    ("c", "ann bo ann"),
+    ("d", "ann ann ann"),
+  ] {
+    for by in authors.words() {
+      var tx = tx_of(by, days: if state.last_change_id == 8 { 1 } else { 0 })
+      history.change_file(edit state, edit tx, file, version(file, by))
+    }
   }
 
   var tx = tx_of("admin", days: 1)  // Two fakes with the same time would make the same id.
@@ -23,6 +31,8 @@ fn sample() -> State {
   state.limits.max_deleted = 0
   state
 }
+
+const new_id = 11  // of the next change to the sample
 
 // Returns the name of the first rule that this edit of the sample breaks.
 fn broken_rule(
@@ -72,7 +82,7 @@ test "a change has to keep what it displaces, and go on top of the chain" {
   expect not is_allowed("bo", (state, _) => state.files.remove("a"))
   expect not is_allowed("bo", (state, tx) => {
     overwrite(edit state, edit tx)
-    _ = state.changes.update(5, change => { change.displaced = none })
+    _ = state.changes.update(new_id, change => { change.displaced = none })
   })
 
   expect not is_allowed("bo", (state, tx) => {
@@ -81,14 +91,49 @@ test "a change has to keep what it displaces, and go on top of the chain" {
   })
 }
 
+const all_time = Period { from: Moment.epoch(), to: none }
+
 test "a reversal is the administrator's, of a frozen token, and not from under another's change" {
-  expect is_allowed("admin", (state, tx) => history.undo(edit state, tx, [2]))
-  expect not is_allowed("bo", (state, tx) => history.undo(edit state, tx, [2]))
-  expect not is_allowed("admin", (state, tx) => history.undo(edit state, tx, [3]))
-  expect not is_allowed("admin", (state, tx) => history.undo(edit state, tx, [4]))
+  expect is_allowed("admin", (state, tx) => history.undo(edit state, tx, all_time, [2]))
+  expect not is_allowed("bo", (state, tx) => history.undo(edit state, tx, all_time, [2]))
+  expect not is_allowed("admin", (state, tx) => history.undo(edit state, tx, all_time, [3]))
+  expect not is_allowed("admin", (state, tx) => history.undo(edit state, tx, all_time, [4]))
   expect not is_allowed("admin", (state, tx) => {
-    history.undo(edit state, tx, [2])
+    history.undo(edit state, tx, all_time, [2])
     _ = state.files.update("a", file => { file.version = version("a", "other bytes") })
+  })
+}
+
+const spares_others = "a reversal undoes only its frozen token's changes in its period"
+
+test "a reversal can't reach past another's change that's between two of its token's" {
+  expect is_allowed("admin", (state, tx) => history.undo(edit state, tx, all_time, [7]))
+  expect breaks(spares_others, "admin", (state, tx) => history.undo(edit state, tx, all_time, [5]))
+}
+
+test "a reversal undoes nothing outside its period, at either end or in the middle" {
+  first_day = Period { from: Moment.epoch(), to: Moment.epoch() + 1h }
+  second_day = Period { from: Moment.epoch() + 24h, to: none }
+  expect is_allowed("admin", (state, tx) => history.undo(edit state, tx, all_time, [8]))
+  expect is_allowed("admin", (state, tx) => history.undo(edit state, tx, first_day, [10]))
+  for (period, first_id) in [(first_day, 9), (first_day, 8), (second_day, 9)] {
+    expect breaks(spares_others, "admin", (state, tx) => history.undo(edit state, tx, period, [
+      first_id,
+    ]))
+  }
+
+  expect breaks(spares_others, "admin", (state, tx) => {
+    history.undo(edit state, tx, all_time, [8])
+    _ = state.changes.update(new_id, change => { change.period = none })
+  })
+}
+
+test "a reversal can't restore another path or other bytes, even if the history owns up to it" {
+  wrong = each(version("elsewhere", "bo"), version("a", "other bytes"))
+  expect breaks("a reversal restores the exact", "admin", (state, tx) => {
+    history.undo(edit state, tx, all_time, [2])
+    _ = state.files.update("a", file => { file.version = wrong })
+    _ = state.changes.update(new_id, change => { change.result = wrong.listing() })
   })
 }
 
@@ -106,14 +151,14 @@ test "the history can't misreport a change, or have one that didn't happen" {
   lie = each(0..3)
   expect breaks("the history says what happened", "bo", (state, tx) => {
     overwrite(edit state, edit tx)
-    var change = state.change(5)
+    var change = state.change(new_id)
     match lie {
       0 => change.at = change.at - 1h
       1 => change.result = none
       else => change.file_id = "b"
     }
 
-    state.changes.put(if lie == 2 { 6 } else { 5 }, change)
+    state.changes.put(if lie == 2 { new_id + 1 } else { new_id }, change)
   })
 }
 
@@ -124,17 +169,17 @@ test "harm can't be hidden, made up, or counted in another round" {
   other = each(Harm.emptied, none)
   expect breaks(rule, "bo", (state, tx) => {
     delete(edit state, edit tx)
-    _ = state.changes.update(5, change => { change.harm = other })
+    _ = state.changes.update(new_id, change => { change.harm = other })
   })
 
   expect breaks(rule, "bo", (state, tx) => {
     overwrite(edit state, edit tx)
-    _ = state.changes.update(5, change => { change.harm = :scrambled })
+    _ = state.changes.update(new_id, change => { change.harm = :scrambled })
   })
 
   expect breaks(rule, "bo", (state, tx) => {
     delete(edit state, edit tx)
-    _ = state.changes.update(5, change => { change.round = 7 })
+    _ = state.changes.update(new_id, change => { change.round = 7 })
   })
 
   expect breaks(rule, "admin", (state, _) => {
