@@ -3,9 +3,18 @@
 // A path is given to one file at most, and only if it's free or its present file is leaving it. So
 // the moves form chains, which can be made one at a time starting at a free path, and cycles, which
 // have to be made at once. A chain that starts at a file that's staying can't be made at all.
+part ordering_proof
 
 // A file's path now and its earlier one. Either is none if it doesn't exist at that time.
 pub data Move { from: Text?, to: Text? }
+
+// The positions of the moves that these groups make.
+pub spec fn made_by(groups: [List<Size>]) -> [Size] { groups.flat_map(group => group) }
+
+// Whether one of the moves that are made takes a file away from this path.
+pub spec fn is_vacated(moves: [Move], made: [Size], path: Text) -> Bool {
+  any at in made { moves.get(at)?.from == path }
+}
 
 // Each group is the positions of moves that have to be saved together. Making the groups in order
 // never puts two files at one path. The moves that are in none of them are blocked.
@@ -13,33 +22,90 @@ pub data Move { from: Text?, to: Text? }
 // If several files want one path, it goes to the one that's already there, or else to the last in
 // `moves`.
 pub fn in_groups(moves: [Move], is_taken: fn(Str) -> Bool) -> List<List<Size>> {
-  var arriving = Map<Text, Size>()
-  for at, move in moves {
-    if move.to is some(path) { arriving[path] = at }
+  spec made = made_by(result)
+  claim every at in made { at < moves.size }
+
+  // A path is given to one file at most.
+  claim every at in made {
+    every other in made {
+      at == other or moves[at].to is none or moves[at].to != moves[other].to
+    }
   }
 
-  for at, move in moves {
-    if move.to is some(path) and move.from == move.to { arriving[path] = at }
+  // And only if it's free, or its file is leaving.
+  claim every at in made {
+    if moves[at].to is some(path) and is_taken(path) { is_vacated(moves, made, path) }
   }
 
+  // A move is only blocked if another wants its path, or the file that's there isn't leaving.
+  claim every at, move in moves {
+    if not made.has(at) {
+      move.to is some(path)
+        and (any other in 0..moves.size { other != at and moves[other].to == path }
+          or (is_taken(path) and not is_vacated(moves, made, path)))
+    }
+  }
+
+  arriving = arrivals(moves)
   var groups = List<List<Size>>(), is_seen = List.filled(moves.size, false)
   for at, move in moves {
+    invariant is_seen.size == moves.size and is_sound(moves, arriving, made_by(groups), is_taken)
+    invariant every it in 0..moves.size { is_seen[it] == made_by(groups).has(it) }
+    invariant every it in 0..at {
+      made_by(groups).has(it) or has_to_wait(moves, arriving, it, is_taken)
+    }
+
     can_go_first = match move.to {
       none => true
       some(path) => arriving.get(path) == at and (move.from == move.to or not is_taken(path))
     }
 
     if not can_go_first { continue }
-    for step in follow(moves, arriving, at, edit is_seen) { groups.push([step]) }
+    steps = follow(moves, arriving, at, edit is_seen)
+    spec earlier = made_by(groups)
+    proof stays_sound(moves, arriving, earlier, steps, is_taken)
+    for done, step in steps {
+      invariant made_by(groups) == earlier + steps[..done]
+
+      groups.push([step])
+    }
   }
 
   for at, move in moves {
+    invariant is_seen.size == moves.size and is_sound(moves, arriving, made_by(groups), is_taken)
+    invariant every it in 0..moves.size {
+      made_by(groups).has(it) or has_to_wait(moves, arriving, it, is_taken)
+    }
+
     if move.to is not some(path) or arriving.get(path) != at { continue }
     steps = follow(moves, arriving, at, edit is_seen)
-    if steps.last() is some(last) and moves[last].from == move.to { groups.push(steps) }
+    if steps.last() is some(last) and moves[last].from == move.to {
+      proof stays_sound(moves, arriving, made_by(groups), steps, is_taken)
+      groups.push(steps)
+    }
   }
 
   groups
+}
+
+// Returns the position of the move that gets each path, if any does.
+fn arrivals(moves: [Move]) -> Map<Text, Size> {
+  claim is_allotted(moves, result)
+
+  var arriving = Map<Text, Size>()
+  for at, move in moves {
+    invariant is_allotted(moves[..at], arriving)
+
+    if move.to is some(path) { arriving[path] = at }
+  }
+
+  for at, move in moves {
+    invariant is_allotted(moves, arriving)
+
+    if move.to is some(path) and move.from == move.to { arriving[path] = at }
+  }
+
+  arriving
 }
 
 // Returns `first`, then the move into the path that it leaves, and so on, as far as any that has
@@ -50,6 +116,15 @@ fn follow(
   first: Size,
   edit is_seen: List<Bool>,
 ) -> List<Size> {
+  proved require is_allotted(moves, arriving) and first < moves.size and is_seen.size == moves.size
+  claim is_seen.size == moves.size and is_seen[first]
+  claim every it in 0..moves.size { is_seen[it] == ((old is_seen)[it] or result.has(it)) }
+  claim result.is_empty() or result[0] == first
+  claim is_linked(moves, arriving, result)
+  claim if result.last() is some(last) and next(moves, arriving, last) is some(then) {
+    is_seen[then]
+  }
+
   var steps = List<Size>(), at = first
   while not is_seen[at] {
     is_seen[at] = true
