@@ -3,6 +3,7 @@ import codec
 import random
 import sha256
 import server/saved_state
+import ./damage
 import ./history
 import ./incidents
 import ./period { Period }
@@ -93,7 +94,7 @@ fn reverse_in_state(edit state: State, client: Str, from: Int, to: Int, time: In
 
   period = Period { from: Moment.from_seconds(from), to: Moment.from_seconds(to) }
   scope = Scope { token_id: client, period }
-  whole = plan.make(state, scope, plan.find_damage(state, scope))
+  whole = plan.make(state, scope, damage.find(state, scope))
   for batch in whole.batches(1) {
     change(edit state, "admin", time, (it, tx) => {
       expect reversal.apply_batch(edit it, tx, scope, batch).conflicts.is_empty()
@@ -101,7 +102,7 @@ fn reverse_in_state(edit state: State, client: Str, from: Int, to: Int, time: In
   }
 
   // A repeat finds nothing more to restore.
-  expect plan.make(state, scope, plan.find_damage(state, scope)).groups.is_empty()
+  expect plan.make(state, scope, damage.find(state, scope)).groups.is_empty()
   _ = state.tokens.update(client, token => { token.open_incident = none })
   whole.conflicts.size
 }

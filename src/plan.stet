@@ -1,10 +1,8 @@
 // Works out what a reversal would do. It reads the state, and changes nothing.
+import ./damage { Damage }
 import ./ordering { Move }
 import ./rewind { Scope }
 import ./state { ChangeId, Listing, State }
-
-// A file that the token changed in the period, and the first of those changes that's in effect.
-pub data Damage { file_id: Text, first_change: ChangeId }
 
 // Takes a file back to what `undoes_from` displaced. If that's later than the damage's first
 // change, someone else changed the file in between.
@@ -21,22 +19,6 @@ pub data Conflict { file_id: Text, reason: Reason, change_id: ChangeId }
 
 // The groups have to be saved in order, and each one whole.
 pub data Plan { groups: List<List<Restore>>, conflicts: List<Conflict> }
-
-pub fn find_damage(state: State, scope: Scope) -> List<Damage> {
-  var first_changes = Map<Text, ChangeId>()
-  for row in state.changes.all_with_key(it => it.token, scope.token_id) {
-    change = row.value()
-    if change.undoes_from is some(undone) {
-      if first_changes.get(change.file_id) is some(first) and first >= undone {
-        _ = first_changes.swap_remove(change.file_id)
-      }
-    } else if scope.covers(change.token_id, change.at) {
-      _ = first_changes.get_or_insert(change.file_id, row.key())
-    }
-  }
-
-  first_changes.map((file_id, first_change) => Damage { file_id, first_change })
-}
 
 // Whether this takes only changes in scope off the top of the file's chain.
 pub spec fn Restore.is_safe(self, state: State, scope: Scope) -> Bool {

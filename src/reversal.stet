@@ -4,10 +4,11 @@ import json { Json }
 import server/http { Request, Staff }
 import server/saved_state { Tx }
 import server/verbs { Verbs }
+import ./damage { Damage }
 import ./history
 import ./incidents
 import ./period { Period }
-import ./plan { Conflict, Damage, Plan, Reason, Restore }
+import ./plan { Conflict, Plan, Reason, Restore }
 import ./rewind { Scope }
 import ./state { ChangeId, Listing, State, database }
 
@@ -70,7 +71,7 @@ fn report_of(state: State, scope: Scope, planned: Plan) -> Report {
 fn preview(_: Staff<Text>, request: Request, id: Str, period: Period) -> Report {
   database.read(request, state => {
     scope = scope_of(state, id, period)
-    report_of(state, scope, plan.make(state, scope, plan.find_damage(state, scope)))
+    report_of(state, scope, plan.make(state, scope, damage.find(state, scope)))
   })
 }
 
@@ -87,7 +88,7 @@ fn apply(admin: Staff<Text>, request: Request, id: Str, period: Period) -> Repor
 
   (batches, left_alone) = database.read(request, state => {
     scope = scope_of(state, id, period)
-    whole = plan.make(state, scope, plan.find_damage(state, scope))
+    whole = plan.make(state, scope, damage.find(state, scope))
     (
       whole.batches(files_per_batch),
       report_of(state, scope, Plan { groups: [], conflicts: whole.conflicts }),
