@@ -3,7 +3,6 @@ import codec
 import random
 import sha256
 import server/saved_state
-import ./damage
 import ./history
 import ./incidents
 import ./period { Period }
@@ -94,7 +93,7 @@ fn reverse_in_state(edit state: State, client: Str, from: Int, to: Int, time: In
 
   period = Period { from: Moment.from_seconds(from), to: Moment.from_seconds(to) }
   scope = Scope { token_id: client, period }
-  whole = plan.make(state, scope, damage.find(state, scope))
+  whole = plan.whole(state, scope)
   for batch in whole.batches(1) {
     change(edit state, "admin", time, (it, tx) => {
       expect reversal.apply_batch(edit it, tx, scope, batch).conflicts.is_empty()
@@ -102,7 +101,7 @@ fn reverse_in_state(edit state: State, client: Str, from: Int, to: Int, time: In
   }
 
   // A repeat finds nothing more to restore.
-  expect plan.make(state, scope, damage.find(state, scope)).groups.is_empty()
+  expect plan.whole(state, scope).groups.is_empty()
   _ = state.tokens.update(client, token => { token.open_incident = none })
   whole.conflicts.size
 }

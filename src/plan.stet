@@ -20,22 +20,76 @@ pub data Conflict { file_id: Text, reason: Reason, change_id: ChangeId }
 // The groups have to be saved in order, and each one whole.
 pub data Plan { groups: List<List<Restore>>, conflicts: List<Conflict> }
 
-// Whether this takes only changes in scope off the top of the file's chain.
-pub spec fn Restore.is_safe(self, state: State, scope: Scope) -> Bool {
+pub spec fn Plan.restores(self) -> [Restore] { @groups.flat_map(group => group) }
+
+// Whether this takes all the changes in scope off the top of the file's chain, and no others, and
+// shows the file as it is and as it would be.
+pub spec fn Restore.is_right(self, state: State, scope: Scope) -> Bool {
   opaque
-  state.files.row(@damage.file_id)?.head is some(head)
+  file = state.files.row(@damage.file_id) else return false
+  first = state.changes.row(@undoes_from) else return false
+  file.head is some(head)
     and rewind.is_clear(state, scope, head, @undoes_from)
-    and state.changes.row(@undoes_from)?.file_id == @damage.file_id
+    and not (first.previous is some(below) and rewind.is_in_scope(state, scope, below))
+    and first.file_id == @damage.file_id
+    and @current == file.version.map(it => it.listing())
+    and @earlier == first.displaced.map(it => it.listing())
 }
 
+// Whether the file has already been taken back to before this damage.
+pub spec fn is_mended(state: State, damage: Damage) -> Bool {
+  file = state.files.row(damage.file_id) else return false
+  not (file.head is some(head) and head >= damage.first_change)
+}
+
+spec fn is_runaways(state: State, scope: Scope, file_id: Text) -> Bool {
+  state.files.row(file_id)?.head is some(head) and rewind.is_in_scope(state, scope, head)
+}
+
+// Whether the plan restores this file, or lists it as a conflict.
+pub spec fn Plan.covers(self, file_id: Text) -> Bool {
+  any restore in @restores() { restore.damage.file_id == file_id }
+    or any conflict in @conflicts { conflict.file_id == file_id }
+}
+
+pub fn whole(state: State, scope: Scope) -> Plan {
+  // Every change that the token made in the period is dealt with, unless it has been undone.
+  claim every id: ChangeId {
+    if state.changes.row(id) is some(change)
+        and damage.is_damage(state, scope, change.file_id, id) {
+      result.covers(change.file_id)
+        or damage.is_reversed(state, id)
+        or is_mended(state, Damage { file_id: change.file_id, first_change: id })
+    }
+  }
+
+  make(state, scope, damage.find(state, scope))
+}
+
+// Plans the reversal of just these files.
 pub fn make(state: State, scope: Scope, damaged: [Damage]) -> Plan {
-  claim every group in result.groups {
-    every restore in group { restore.is_safe(state, scope) }
+  claim every restore in result.restores() { restore.is_right(state, scope) }
+
+  // No damaged file is passed over.
+  claim every damage in damaged { is_mended(state, damage) or result.covers(damage.file_id) }
+
+  // Only its path can keep back a file that nobody has changed since.
+  claim every conflict in result.conflicts {
+    (conflict.reason is :path_taken) == is_runaways(state, scope, conflict.file_id)
   }
 
   var restores = List<Restore>(), conflicts = List<Conflict>()
-  for damage in damaged {
-    invariant every restore in restores { restore.is_safe(state, scope) }
+  for done, damage in damaged {
+    invariant every restore in restores { restore.is_right(state, scope) }
+    invariant every conflict in conflicts {
+      conflict.reason is not :path_taken and not is_runaways(state, scope, conflict.file_id)
+    }
+
+    invariant every it in damaged[..done] {
+      is_mended(state, it)
+        or any restore in restores { restore.damage == it }
+        or any conflict in conflicts { conflict.file_id == it.file_id }
+    }
 
     match judge(state, scope, damage) {
       :restore(restore) => restores.push(restore)
@@ -46,13 +100,44 @@ pub fn make(state: State, scope: Scope, damaged: [Damage]) -> Plan {
   }
 
   // Of several files that want one path, this favors the one that had it last.
+  spec unsorted = restores
   restores.sort_by_int(restore => restore.undoes_from)
-  prove every restore in restores { restore.is_safe(state, scope) }
+  prove every restore in restores { restore.is_right(state, scope) }
+  prove every restore in restores { is_runaways(state, scope, restore.damage.file_id) }
+  prove every restore in unsorted { restores.has(restore) }
+  placed = place(state, restores)
+  Plan { groups: placed.groups, conflicts: conflicts + placed.conflicts }
+}
+
+// Puts these in an order in which they can be saved. Those whose paths are taken are conflicts.
+fn place(state: State, restores: [Restore]) -> Plan {
+  claim every restore in result.restores() { restores.has(restore) }
+  claim every restore in restores {
+    result.restores().has(restore)
+      or any conflict in result.conflicts { conflict.file_id == restore.damage.file_id }
+  }
+
+  claim every conflict in result.conflicts {
+    conflict.reason is :path_taken
+      and any restore in restores { conflict.file_id == restore.damage.file_id }
+  }
+
   moves = restores.map(restore => Move { from: restore.current?.path, to: restore.earlier?.path })
   groups = ordering.in_groups(moves, path => state.file_at(path) is not none)
 
   possible = Set.of(groups.flat_map(group => group))
+  spec made = ordering.made_by(groups)
+  var conflicts = List<Conflict>()
   for at, restore in restores {
+    invariant every it in 0..at {
+      made.has(it) or any conflict in conflicts { conflict.file_id == restores[it].damage.file_id }
+    }
+
+    invariant every conflict in conflicts {
+      conflict.reason is :path_taken
+        and any it in restores { conflict.file_id == it.damage.file_id }
+    }
+
     if possible.has(at) { continue }
     conflicts.push(Conflict {
       file_id: restore.damage.file_id,
@@ -61,13 +146,34 @@ pub fn make(state: State, scope: Scope, damaged: [Damage]) -> Plan {
     })
   }
 
-  Plan { groups: groups.map(group => group.map(at => restores[at])), conflicts }
+  Plan { groups: pick(restores, groups), conflicts }
+}
+
+// Replaces each position by the restore that's there.
+fn pick(restores: [Restore], groups: [List<Size>]) -> List<List<Restore>> {
+  spec made = ordering.made_by(groups)
+  proved require every at in made { at < restores.size }
+  claim result.flat_map(group => group) == made.map(at => restores[at])
+
+  var picked = List<List<Restore>>()
+  for done, group in groups {
+    invariant picked.flat_map(it => it) == ordering.made_by(groups[..done]).map(at => restores[at])
+
+    picked.push(group.map(at => restores[at]))
+  }
+
+  picked
 }
 
 // Cuts the plan into parts of about `size` files, between its groups.
 pub fn Plan.batches(self, size: Size) -> List<List<Damage>> {
+  claim result.flat_map(batch => batch) == @restores().map(restore => restore.damage)
+
   var batches = List<List<Damage>>(), batch = List<Damage>()
-  for group in @groups {
+  for done, group in @groups {
+    invariant batches.flat_map(it => it) + batch
+      == @groups[..done].flat_map(it => it).map(it => it.damage)
+
     batch.append(group.map(restore => restore.damage))
     if batch.size >= size { batches.push(replace(edit batch, [])) }
   }
@@ -79,21 +185,18 @@ pub fn Plan.batches(self, size: Size) -> List<List<Damage>> {
 type Verdict = restore(Restore) | conflict(Reason) | nothing_to_do
 
 fn judge(state: State, scope: Scope, damage: Damage) -> Verdict {
-  spec newest = state.files.row(damage.file_id)?.head
-  spec is_runaways = newest is some(id) and rewind.is_in_scope(state, scope, id)
+  spec is_on_top = is_runaways(state, scope, damage.file_id)
 
   // A file whose newest change is someone else's, or is outside the period, is never restored.
   claim if result is :restore(restore) {
-    is_runaways and restore.damage == damage and restore.is_safe(state, scope)
+    is_on_top and restore.damage == damage and restore.is_right(state, scope)
   }
 
   // If it is the runaway's, nobody else is blamed for it.
-  claim if is_runaways { result is not :conflict(_) }
+  claim if result is :conflict(reason) { not is_on_top and reason is not :path_taken }
 
-  // Damage that's under another change is always reported.
-  claim if newest is some(id) and id >= damage.first_change and not is_runaways {
-    result is :conflict(_)
-  }
+  // So damage that's under another change is always reported.
+  claim (result is :nothing_to_do) == is_mended(state, damage)
 
   // The row is gone if someone else deleted the file, and that change has expired.
   file = state.files.get(damage.file_id) else return :conflict(:changed_by_others)

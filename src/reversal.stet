@@ -58,6 +58,18 @@ fn conflict_view(state: State, conflict: Conflict) -> ConflictView {
 }
 
 fn report_of(state: State, scope: Scope, planned: Plan) -> Report {
+  // It has every conflict, and every file whose restoring makes a difference.
+  claim result.conflicts.size == planned.conflicts.size
+  claim every at, conflict in planned.conflicts {
+    result.conflicts[at].change_id == conflict.change_id
+      and result.conflicts[at].reason == conflict.reason
+  }
+
+  claim result.restores.map(it => (it.current, it.earlier))
+    == planned.restores()
+      .filter(it => it.current is not none or it.earlier is not none)
+      .map(it => (it.current, it.earlier))
+
   forgotten = state.tokens.get(scope.token_id)?.forgotten_through
   Report {
     restores: planned.groups.flat_map(
@@ -71,7 +83,7 @@ fn report_of(state: State, scope: Scope, planned: Plan) -> Report {
 fn preview(_: Staff<Text>, request: Request, id: Str, period: Period) -> Report {
   database.read(request, state => {
     scope = scope_of(state, id, period)
-    report_of(state, scope, plan.make(state, scope, damage.find(state, scope)))
+    report_of(state, scope, plan.whole(state, scope))
   })
 }
 
@@ -88,7 +100,7 @@ fn apply(admin: Staff<Text>, request: Request, id: Str, period: Period) -> Repor
 
   (batches, left_alone) = database.read(request, state => {
     scope = scope_of(state, id, period)
-    whole = plan.make(state, scope, damage.find(state, scope))
+    whole = plan.whole(state, scope)
     (
       whole.batches(files_per_batch),
       report_of(state, scope, Plan { groups: [], conflicts: whole.conflicts }),
