@@ -54,11 +54,23 @@ pub fn change_file(edit state: State, edit tx: Tx, file_id: Str, version: Versio
   watch.freeze_if_over_limit(edit state, edit tx, change)
 }
 
+// Whether this change's file has been saved again, as it was before that change.
+pub spec fn is_taken_back(before: State, after: State, first_id: ChangeId) -> Bool {
+  first = before.changes.row(first_id) else return true
+  after.files.row(first.file_id) is some(file)
+    and file.latest > before.last_change_id
+    and file.version == first.displaced
+    and file.head == first.previous
+}
+
 // Takes the file of each of these changes back to what that change displaced, and keeps the version
 // that it had.
 pub fn undo(edit state: State, tx: Tx, period: Period, first_ids: [ChangeId]) {
+  claim every first_id in first_ids { is_taken_back(old state, state, first_id) }
+
   last_before = state.last_change_id
-  for first_id in first_ids {
+  for done, first_id in first_ids {
+    invariant every earlier in first_ids[..done] { is_taken_back(old state, state, earlier) }
     invariant every id: ChangeId {
       if (old state).changes.row(id) is some(kept) { state.changes.row(id) == kept }
     }

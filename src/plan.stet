@@ -42,7 +42,7 @@ pub spec fn is_mended(state: State, damage: Damage) -> Bool {
   not (file.head is some(head) and head >= damage.first_change)
 }
 
-spec fn is_runaways(state: State, scope: Scope, file_id: Text) -> Bool {
+pub spec fn is_runaways(state: State, scope: Scope, file_id: Text) -> Bool {
   state.files.row(file_id)?.head is some(head) and rewind.is_in_scope(state, scope, head)
 }
 
@@ -78,11 +78,22 @@ pub fn make(state: State, scope: Scope, damaged: [Damage]) -> Plan {
     (conflict.reason is :path_taken) == is_runaways(state, scope, conflict.file_id)
   }
 
+  // Each conflict names a change to its own file, from which that can be mended by hand.
+  claim if every damage in damaged {
+    state.changes.row(damage.first_change)?.file_id == damage.file_id
+  } {
+    every conflict in result.conflicts {
+      state.changes.row(conflict.change_id)?.file_id == conflict.file_id
+    }
+  }
+
   var restores = List<Restore>(), conflicts = List<Conflict>()
   for done, damage in damaged {
     invariant every restore in restores { restore.is_right(state, scope) }
     invariant every conflict in conflicts {
-      conflict.reason is not :path_taken and not is_runaways(state, scope, conflict.file_id)
+      conflict.reason is not :path_taken
+        and not is_runaways(state, scope, conflict.file_id)
+        and damaged.has(Damage { file_id: conflict.file_id, first_change: conflict.change_id })
     }
 
     invariant every it in damaged[..done] {
@@ -118,8 +129,9 @@ fn place(state: State, restores: [Restore]) -> Plan {
   }
 
   claim every conflict in result.conflicts {
-    conflict.reason is :path_taken
-      and any restore in restores { conflict.file_id == restore.damage.file_id }
+    conflict.reason is :path_taken and any restore in restores {
+      conflict.file_id == restore.damage.file_id and conflict.change_id == restore.undoes_from
+    }
   }
 
   moves = restores.map(restore => Move { from: restore.current?.path, to: restore.earlier?.path })
@@ -134,8 +146,9 @@ fn place(state: State, restores: [Restore]) -> Plan {
     }
 
     invariant every conflict in conflicts {
-      conflict.reason is :path_taken
-        and any it in restores { conflict.file_id == it.damage.file_id }
+      conflict.reason is :path_taken and any it in restores {
+        conflict.file_id == it.damage.file_id and conflict.change_id == it.undoes_from
+      }
     }
 
     if possible.has(at) { continue }
@@ -163,6 +176,13 @@ fn pick(restores: [Restore], groups: [List<Size>]) -> List<List<Restore>> {
   }
 
   picked
+}
+
+// Returns the change that each restore goes back to.
+pub fn Plan.first_changes(self) -> List<ChangeId> {
+  claim result == @restores().map(restore => restore.undoes_from)
+
+  @groups.flat_map(group => group.map(restore => restore.undoes_from))
 }
 
 // Cuts the plan into parts of about `size` files, between its groups.

@@ -121,10 +121,50 @@ fn apply(admin: Staff<Text>, request: Request, id: Str, period: Period) -> Repor
   report
 }
 
+// Whether this file has been saved again, and its newest change is no longer one in scope.
+spec fn is_restored(before: State, after: State, scope: Scope, file_id: Text) -> Bool {
+  file = after.files.row(file_id) else return false
+  file.latest > before.last_change_id
+    and not (file.head is some(head) and rewind.is_in_scope(before, scope, head))
+}
+
 // The batch is planned again here, since members may have changed its files in the meantime.
 pub fn apply_batch(edit state: State, tx: Tx, scope: Scope, batch: [Damage]) -> Report {
+  spec before = old state
+
+  // All that it adds to the history is the undoing of changes in this scope.
+  claim every id: ChangeId {
+    if state.changes.row(id) is some(added) and before.changes.row(id) is none {
+      added.token_id == scope.token_id
+        and added.period == scope.period
+        and added.undoes_from is some(first_id)
+        and before.files.row(added.file_id)?.head is some(head)
+        and rewind.is_clear(before, scope, head, first_id)
+    }
+  }
+
+  // Each file is saved as it was before the token's changes, or else reported as a conflict.
+  claim if every it in batch { before.changes.row(it.first_change)?.file_id == it.file_id } {
+    every it in batch {
+      plan.is_mended(before, it)
+        or is_restored(before, state, scope, it.file_id)
+        or any conflict in result.conflicts {
+          before.changes.row(conflict.change_id)?.file_id == it.file_id
+        }
+    }
+  }
+
+  // What's reported as restored has been.
+  claim every shown in result.restores {
+    any id: Text {
+      is_restored(before, state, scope, id)
+        and before.files.row(id)?.version.map(it => it.listing()) == shown.current
+        and state.files.row(id)?.version.map(it => it.listing()) == shown.earlier
+    }
+  }
+
   planned = plan.make(state, scope, batch)
-  firsts = planned.groups.flat_map(group => group.map(restore => restore.undoes_from))
+  firsts = planned.first_changes()
   prove every first_id in firsts {
     state.changes.row(first_id) is some(first)
       and first.token_id == scope.token_id
@@ -133,6 +173,28 @@ pub fn apply_batch(edit state: State, tx: Tx, scope: Scope, batch: [Damage]) -> 
   }
 
   history.undo(edit state, tx, scope.period, firsts)
+  prove every restore in planned.restores() {
+    is_restored(before, state, scope, restore.damage.file_id)
+      and before.files.row(restore.damage.file_id)?.version.map(it => it.listing())
+        == restore.current
+      and state.files.row(restore.damage.file_id)?.version.map(it => it.listing())
+        == restore.earlier
+  } by {
+    prove firsts.has(restore.undoes_from)
+    prove restore.is_right(before, scope)
+      and history.is_taken_back(before, state, restore.undoes_from)
+  }
 
-  report_of(state, scope, planned)
+  report = report_of(state, scope, planned)
+  prove every shown in report.restores {
+    any restore in planned.restores() {
+      shown.current == restore.current and shown.earlier == restore.earlier
+    }
+  }
+
+  prove every conflict in planned.conflicts {
+    any shown in report.conflicts { shown.change_id == conflict.change_id }
+  }
+
+  report
 }
