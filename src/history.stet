@@ -68,6 +68,14 @@ pub spec fn is_taken_back(before: State, after: State, first_id: ChangeId) -> Bo
 pub fn undo(edit state: State, tx: Tx, period: Period, first_ids: [ChangeId]) {
   claim every first_id in first_ids { is_taken_back(old state, state, first_id) }
 
+  // No other file is touched.
+  claim if every first_id in first_ids { (old state).changes.row(first_id) is not none } {
+    every id: Text {
+      state.files.row(id) == (old state).files.row(id)
+        or any first_id in first_ids { (old state).changes.row(first_id)?.file_id == id }
+    }
+  }
+
   last_before = state.last_change_id
   for done, first_id in first_ids {
     invariant every earlier in first_ids[..done] { is_taken_back(old state, state, earlier) }

@@ -6,7 +6,8 @@
 part ordering_proof
 
 // A file's path now and its earlier one. Either is none if it doesn't exist at that time.
-pub data Move { from: Text?, to: Text? }
+// `is_taken` says whether any file is at `to` now.
+pub data Move { from: Text?, to: Text?, is_taken: Bool }
 
 // The positions of the moves that these groups make.
 pub spec fn made_by(groups: [List<Size>]) -> [Size] { groups.flat_map(group => group) }
@@ -21,7 +22,7 @@ pub spec fn is_vacated(moves: [Move], made: [Size], path: Text) -> Bool {
 //
 // If several files want one path, it goes to the one that's already there, or else to the last in
 // `moves`.
-pub fn in_groups(moves: [Move], is_taken: fn(Str) -> Bool) -> List<List<Size>> {
+pub fn in_groups(moves: [Move]) -> List<List<Size>> {
   spec made = made_by(result)
   claim every at in made { at < moves.size }
 
@@ -34,7 +35,7 @@ pub fn in_groups(moves: [Move], is_taken: fn(Str) -> Bool) -> List<List<Size>> {
 
   // And only if it's free, or its file is leaving.
   claim every at in made {
-    if moves[at].to is some(path) and is_taken(path) { is_vacated(moves, made, path) }
+    if moves[at].to is some(path) and moves[at].is_taken { is_vacated(moves, made, path) }
   }
 
   // A move is only blocked if another wants its path, or the file that's there isn't leaving.
@@ -42,28 +43,26 @@ pub fn in_groups(moves: [Move], is_taken: fn(Str) -> Bool) -> List<List<Size>> {
     if not made.has(at) {
       move.to is some(path)
         and (any other in 0..moves.size { other != at and moves[other].to == path }
-          or (is_taken(path) and not is_vacated(moves, made, path)))
+          or (move.is_taken and not is_vacated(moves, made, path)))
     }
   }
 
   arriving = arrivals(moves)
   var groups = List<List<Size>>(), is_seen = List.filled(moves.size, false)
   for at, move in moves {
-    invariant is_seen.size == moves.size and is_sound(moves, arriving, made_by(groups), is_taken)
+    invariant is_seen.size == moves.size and is_sound(moves, arriving, made_by(groups))
     invariant every it in 0..moves.size { is_seen[it] == made_by(groups).has(it) }
-    invariant every it in 0..at {
-      made_by(groups).has(it) or has_to_wait(moves, arriving, it, is_taken)
-    }
+    invariant every it in 0..at { made_by(groups).has(it) or has_to_wait(moves, arriving, it) }
 
     can_go_first = match move.to {
       none => true
-      some(path) => arriving.get(path) == at and (move.from == move.to or not is_taken(path))
+      some(path) => arriving.get(path) == at and (move.from == move.to or not move.is_taken)
     }
 
     if not can_go_first { continue }
     steps = follow(moves, arriving, at, edit is_seen)
     spec earlier = made_by(groups)
-    proof stays_sound(moves, arriving, earlier, steps, is_taken)
+    proof stays_sound(moves, arriving, earlier, steps)
     for done, step in steps {
       invariant made_by(groups) == earlier + steps[..done]
 
@@ -72,15 +71,15 @@ pub fn in_groups(moves: [Move], is_taken: fn(Str) -> Bool) -> List<List<Size>> {
   }
 
   for at, move in moves {
-    invariant is_seen.size == moves.size and is_sound(moves, arriving, made_by(groups), is_taken)
+    invariant is_seen.size == moves.size and is_sound(moves, arriving, made_by(groups))
     invariant every it in 0..moves.size {
-      made_by(groups).has(it) or has_to_wait(moves, arriving, it, is_taken)
+      made_by(groups).has(it) or has_to_wait(moves, arriving, it)
     }
 
     if move.to is not some(path) or arriving.get(path) != at { continue }
     steps = follow(moves, arriving, at, edit is_seen)
     if steps.last() is some(last) and moves[last].from == move.to {
-      proof stays_sound(moves, arriving, made_by(groups), steps, is_taken)
+      proof stays_sound(moves, arriving, made_by(groups), steps)
       groups.push(steps)
     }
   }

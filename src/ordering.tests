@@ -2,10 +2,15 @@
 fn order(written: [Str], staying: [Str] = []) -> List<List<Size>> {
   moves = written.map(text => {
     (from, to) = text.cut('>')
-    Move { from: if from == "" { none } else { from }, to: if to == "" { none } else { to } }
+    is_taken = to is some(path) and (staying.has(path) or written.any(it => it.cut('>').0 == path))
+    Move {
+      from: if from == "" { none } else { from },
+      to: if to == "" { none } else { to },
+      is_taken,
+    }
   })
 
-  in_groups(moves, path => staying.has(path) or moves.any(move => move.from == path))
+  in_groups(moves)
 }
 
 test "a file waits for the one in its place to leave" {
@@ -32,11 +37,15 @@ test "no path ever has two files, and a move is only left out if its path is tak
   places: List<Text?> = [none, "a", "b", "c", "d"]
   froms = [each(0, 1), each(0, 2), each(0, 3)]
   tos = [each(0..5), each(0..5), each(0..5)]
-  moves = List.filled_by(3, i => Move { from: places[froms[i]], to: places[tos[i]] })
 
   // The fourth file stays at d.
-  var paths = moves.map(move => move.from) + [some("d")]
-  groups = in_groups(moves, path => paths.has(some(path)))
+  var paths = froms.map(from => places[from]) + [some("d")]
+  moves = List.filled_by(3, i => {
+    to = places[tos[i]]
+    Move { from: paths[i], to, is_taken: to is not none and paths.has(to) }
+  })
+
+  groups = in_groups(moves)
   for group in groups {
     for at in group { paths[at] = moves[at].to }
     expect paths.all(path => path is none or paths.count(other => other == path) == 1)

@@ -21,64 +21,38 @@ spec fn is_linked(moves: [Move], arriving: Map<Text, Size>, steps: [Size]) -> Bo
     and every i in 1..steps.size { next(moves, arriving, steps[i - 1]) == steps[i] }
 }
 
-spec fn has_to_wait(
-  moves: [Move],
-  arriving: Map<Text, Size>,
-  at: Int,
-  is_taken: fn(Str) -> Bool,
-) -> Bool {
-  moves.get(at)?.to is some(path) and (arriving.get(path) != at or is_taken(path))
+spec fn has_to_wait(moves: [Move], arriving: Map<Text, Size>, at: Int) -> Bool {
+  moves.get(at)?.to is some(path) and (arriving.get(path) != at or moves[at].is_taken)
 }
 
-spec fn has_room(
-  moves: [Move],
-  arriving: Map<Text, Size>,
-  made: [Size],
-  at: Size,
-  is_taken: fn(Str) -> Bool,
-) -> Bool {
+spec fn has_room(moves: [Move], arriving: Map<Text, Size>, made: [Size], at: Size) -> Bool {
   at < moves.size
     and if moves[at].to is some(path) {
-      arriving.get(path) == at and (not is_taken(path) or is_vacated(moves, made, path))
+      arriving.get(path) == at and (not moves[at].is_taken or is_vacated(moves, made, path))
     }
 }
 
 // Whether each move that's made has room, and so is any that was waiting for it.
-spec fn is_sound(
-  moves: [Move],
-  arriving: Map<Text, Size>,
-  made: [Size],
-  is_taken: fn(Str) -> Bool,
-) -> Bool {
+spec fn is_sound(moves: [Move], arriving: Map<Text, Size>, made: [Size]) -> Bool {
   every at in made {
-    has_room(moves, arriving, made, at, is_taken)
+    has_room(moves, arriving, made, at)
       and if next(moves, arriving, at) is some(then) { made.has(then) }
   }
 }
 
-proof fn stays_sound(
-  moves: [Move],
-  arriving: Map<Text, Size>,
-  made: [Size],
-  steps: [Size],
-  is_taken: fn(Str) -> Bool,
-) {
-  require is_allotted(moves, arriving) and is_sound(moves, arriving, made, is_taken)
+proof fn stays_sound(moves: [Move], arriving: Map<Text, Size>, made: [Size], steps: [Size]) {
+  require is_allotted(moves, arriving) and is_sound(moves, arriving, made)
   require is_linked(moves, arriving, steps)
-  require if steps.first() is some(first) {
-    has_room(moves, arriving, made + steps, first, is_taken)
-  }
+  require if steps.first() is some(first) { has_room(moves, arriving, made + steps, first) }
 
   require if steps.last() is some(last) and next(moves, arriving, last) is some(then) {
     (made + steps).has(then)
   }
 
-  claim is_sound(moves, arriving, made + steps, is_taken)
+  claim is_sound(moves, arriving, made + steps)
 
-  prove every at in made { has_room(moves, arriving, made + steps, at, is_taken) }
-  prove every i in 1..steps.size {
-    has_room(moves, arriving, made + steps, steps[i], is_taken)
-  } by {
+  prove every at in made { has_room(moves, arriving, made + steps, at) }
+  prove every i in 1..steps.size { has_room(moves, arriving, made + steps, steps[i]) } by {
     prove (made + steps)[made.size + i - 1] == steps[i - 1]
   }
 

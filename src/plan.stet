@@ -46,6 +46,18 @@ pub spec fn is_runaways(state: State, scope: Scope, file_id: Text) -> Bool {
   state.files.row(file_id)?.head is some(head) and rewind.is_in_scope(state, scope, head)
 }
 
+// Whether each of these has a path to itself, which is free or which another of them leaves.
+pub spec fn has_room(state: State, restores: [Restore]) -> Bool {
+  opaque
+  every restore in restores {
+    if restore.earlier?.path is some(path) {
+      every other in restores { other == restore or other.earlier?.path != path }
+        and (every id: Text { state.path_of(id) != path }
+          or any other in restores { other.current?.path == path })
+    }
+  }
+}
+
 // Whether the plan restores this file, or lists it as a conflict.
 pub spec fn Plan.covers(self, file_id: Text) -> Bool {
   any restore in @restores() { restore.damage.file_id == file_id }
@@ -69,6 +81,8 @@ pub fn whole(state: State, scope: Scope) -> Plan {
 // Plans the reversal of just these files.
 pub fn make(state: State, scope: Scope, damaged: [Damage]) -> Plan {
   claim every restore in result.restores() { restore.is_right(state, scope) }
+
+  claim has_room(state, result.restores())
 
   // No damaged file is passed over.
   claim every damage in damaged { is_mended(state, damage) or result.covers(damage.file_id) }
@@ -122,6 +136,7 @@ pub fn make(state: State, scope: Scope, damaged: [Damage]) -> Plan {
 
 // Puts these in an order in which they can be saved. Those whose paths are taken are conflicts.
 fn place(state: State, restores: [Restore]) -> Plan {
+  claim has_room(state, result.restores())
   claim every restore in result.restores() { restores.has(restore) }
   claim every restore in restores {
     result.restores().has(restore)
@@ -134,8 +149,8 @@ fn place(state: State, restores: [Restore]) -> Plan {
     }
   }
 
-  moves = restores.map(restore => Move { from: restore.current?.path, to: restore.earlier?.path })
-  groups = ordering.in_groups(moves, path => state.file_at(path) is not none)
+  moves = restores.map(restore => move_of(state, restore))
+  groups = ordering.in_groups(moves)
 
   possible = Set.of(groups.flat_map(group => group))
   spec made = ordering.made_by(groups)
@@ -160,6 +175,19 @@ fn place(state: State, restores: [Restore]) -> Plan {
   }
 
   Plan { groups: pick(restores, groups), conflicts }
+}
+
+fn move_of(state: State, restore: Restore) -> Move {
+  claim result.from == restore.current?.path and result.to == restore.earlier?.path
+  claim result.is_taken
+    == (result.to is not none and any id: Text { state.path_of(id) == result.to })
+
+  to = restore.earlier?.path
+  Move {
+    from: restore.current?.path,
+    to,
+    is_taken: to is some(path) and state.file_at(path) is not none,
+  }
 }
 
 // Replaces each position by the restore that's there.

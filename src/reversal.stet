@@ -163,6 +163,8 @@ pub fn apply_batch(edit state: State, tx: Tx, scope: Scope, batch: [Damage]) -> 
     }
   }
 
+  claim if before.has_distinct_paths() { state.has_distinct_paths() }
+
   planned = plan.make(state, scope, batch)
   firsts = planned.first_changes()
   prove every first_id in firsts {
@@ -185,6 +187,12 @@ pub fn apply_batch(edit state: State, tx: Tx, scope: Scope, batch: [Damage]) -> 
       and history.is_taken_back(before, state, restore.undoes_from)
   }
 
+  prove every id: Text {
+    state.files.row(id) == before.files.row(id)
+      or any restore in planned.restores() { restore.damage.file_id == id }
+  }
+
+  proof paths_stay_distinct(before, state, planned.restores())
   report = report_of(state, scope, planned)
   prove every shown in report.restores {
     any restore in planned.restores() {
@@ -197,4 +205,19 @@ pub fn apply_batch(edit state: State, tx: Tx, scope: Scope, batch: [Damage]) -> 
   }
 
   report
+}
+
+proof fn paths_stay_distinct(before: State, after: State, restores: [Restore]) {
+  require plan.has_room(before, restores)
+  require every restore in restores {
+    before.path_of(restore.damage.file_id) == restore.current?.path
+      and after.path_of(restore.damage.file_id) == restore.earlier?.path
+  }
+
+  require every id: Text {
+    after.files.row(id) == before.files.row(id)
+      or any restore in restores { restore.damage.file_id == id }
+  }
+
+  claim if before.has_distinct_paths() { after.has_distinct_paths() }
 }

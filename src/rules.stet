@@ -175,6 +175,11 @@ pub State is saved_state.Stored {
     kept_only_expires =
       tx.keeps_rule("a change is kept for its time, and while its incident is open", only_expires)
     proved require kept_only_expires
+
+    // The unique index would refuse such a change. This says that it never has to.
+    if not tx.skips_proof {
+      proved require if before.has_distinct_paths() { after.has_distinct_paths() }
+    }
   }
 }
 
@@ -194,3 +199,15 @@ fn State.has_only(self, scope: Scope, top: ChangeId, first: ChangeId) -> Bool {
     id = below
   }
 }
+
+pub spec fn State.path_of(self, file_id: Text) -> Text? { @files.row(file_id)?.version?.path }
+
+pub spec fn State.has_distinct_paths(self) -> Bool {
+  every id: Text {
+    every other: Text {
+      id == other or @path_of(id) is none or @path_of(id) != @path_of(other)
+    }
+  }
+}
+
+pub proof fn new_state_has_distinct_paths() { claim State {}.has_distinct_paths() }

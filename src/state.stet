@@ -161,6 +161,14 @@ pub fn State.change(self, id: ChangeId) -> Change {
 
 // Returns the id and the version of the file that has this path now.
 pub fn State.file_at(self, path: Str) -> (Text, Version)? {
+  claim if result is some((id, version)) {
+    @files.row(id)?.version == version and version.path == path
+  }
+
+  claim if result is none {
+    every id: Text { @path_of(id) != path }
+  }
+
   (id, file) = try @files.find(it => it.path, path)
   (id, file.version else panic("only a file that has a version is in the index"))
 }
