@@ -3,7 +3,7 @@
 import server/http
 import server/jobs
 import server/saved_state { Tx }
-import ./state { State, database }
+import ./state { ChangeId, State, database }
 
 pub const sweep_interval = 1h
 const changes_per_sweep = 1000
@@ -19,12 +19,36 @@ pub fn add_job(edit router: http.Router<Text>) {
 }
 
 pub fn sweep(edit state: State, edit tx: Tx, token_id: Str, most: Size) {
+  // What's left of a token's history has no gaps, so no change outlasts the reversal that undid it.
+  claim every id: ChangeId {
+    every later: ChangeId {
+      if id < later
+          and state.changes.row(id)?.token_id == token_id
+          and (old state).changes.row(later) is not none {
+        state.changes.row(later) is not none
+      }
+    }
+  }
+
   var token = state.tokens.get(token_id) else panic("a row that's due is there")
   if token.is_frozen() { return }
   tx.allow_when_full()
 
   var forgotten = 0
-  for id in state.changes.all_with_key(it => it.token, token_id).limit(most).keys() {
+  oldest = state.changes.all_with_key(it => it.token, token_id).limit(most).keys()
+  for done, id in oldest {
+    invariant every it: ChangeId {
+      state.changes.row(it)
+        == if oldest[..done].has(it) { none } else { (old state).changes.row(it) }
+    }
+
+    invariant every it: Text {
+      state.files.row(it) == (old state).files.row(it)
+        or (state.files.row(it) is none
+          and (old state).files.row(it) is some(removed)
+          and state.changes.row(removed.latest) is none)
+    }
+
     change = state.change(id)
     if tx.now < change.at + state.limits.retention() { break }
     state.changes.remove(id)

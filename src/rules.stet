@@ -176,6 +176,15 @@ pub State is saved_state.Stored {
       tx.keeps_rule("a change is kept for its time, and while its incident is open", only_expires)
     proved require kept_only_expires
 
+    stays_restorable = files.all_changes(before.files, (_, old_file, new_file) => {
+      file = old_file else return true
+      new_file is not none or not changes.has(file.latest)
+    })
+
+    kept_restorable =
+      tx.keeps_rule("a deleted file isn't forgotten before its deletion is", stays_restorable)
+    proved require kept_restorable
+
     // The unique index would refuse such a change. This says that it never has to.
     if not tx.skips_proof {
       proved require if before.has_distinct_paths() { after.has_distinct_paths() }

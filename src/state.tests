@@ -231,6 +231,15 @@ test "a burst is the same harm by the same token in its round and window" (deeds
   }
 }
 
+test "a file that a frozen token deleted isn't forgotten" {
+  var before = sample(), tx = tx_of("bo")
+  delete(edit before, edit tx)
+  var after = copy before, job = tx_of("", days: 9000)
+  after.files.remove("a")
+  saved_state.run_rules(before, after, edit job)
+  expect job.broken_rule is some(rule) and "{rule.text()}".contains("isn't forgotten")
+}
+
 test "a change is never edited, nor removed early or while its incident is open" {
   expect is_allowed("", (state, _) => state.changes.remove(1), days: 30)
   expect not is_allowed("", (state, _) => state.changes.remove(1), days: 29)
