@@ -1,14 +1,18 @@
 // The shared files, which every member may read and change.
+//
+// Each handler only passes its inputs to a function that privacy.stet covers, so put new logic
+// there.
 import error
 import json { Json }
 import server/attachments
 import server/http { Request, Response, SignedIn }
+import server/saved_state { Tx }
 import server/verbs { Verbs }
 import ./distribution
 import ./history
 import ./pages { Page }
 import ./paths { FilePath }
-import ./state { Listing, Version, database }
+import ./state { Listing, State, Version, database }
 
 // An upload is held in memory until it's stored.
 const max_file_bytes = 128 << 20
@@ -23,20 +27,23 @@ pub fn add_routes(edit router: http.Router<Text>) {
   })
 }
 
-data Folder is http.Query { prefix: Text = "", cursor: Text = "", limit: pages.Limit = 100 }
+pub data Folder is http.Query { prefix: Text = "", cursor: Text = "", limit: pages.Limit = 100 }
 
 fn list(_: SignedIn<Text>, request: Request, wanted: Folder) -> Page<Listing> {
-  database.read(request, state => {
-    rows = state.files.all_by(it => it.path).with_prefix(wanted.prefix)
-    page = rows.page(wanted.cursor, wanted.limit, (_, file) => file.version.map(it => it.listing()))
-    Page { items: page.items, next: page.next }
-  })
+  database.read(request, state => page_of(state, wanted))
+}
+
+pub fn page_of(state: State, wanted: Folder) -> Page<Listing> {
+  rows = state.files.all_by(it => it.path).with_prefix(wanted.prefix)
+  page = rows.page(wanted.cursor, wanted.limit, (_, file) => file.version.map(it => it.listing()))
+  Page { items: page.items, next: page.next }
 }
 
 fn download(_: SignedIn<Text>, edit out: http.Stream, path: http.Rest, request: Request) {
-  (_, version) = database.read(request, state => error.found(state.file_at(path.text)))
-  send(request, version, edit out)
+  send(request, database.read(request, state => version_at(state, path.text)), edit out)
 }
+
+pub fn version_at(state: State, path: Str) -> Version { error.found(state.file_at(path)).1 }
 
 pub fn send(request: Request, version: Version, edit out: http.Stream) {
   (whole, name) = version.path.cut_last('/')
@@ -66,38 +73,49 @@ fn upload(caller: SignedIn<Text>, request: Request, rest: http.Rest, body: http.
     [body.bytes],
     database,
     (state, tx, stored) => {
-      history.check_writer(state, tx.user_id)
-      version = Version { path, contents: stored[0], distribution: measured }
-      existing = state.file_at(path)
-      file_id = if existing is some((id, _)) { id } else { tx.new_id() }
-      history.change_file(edit state, edit tx, file_id, version)
-      http.json_of(if existing is none { 201 } else { 200 }, version.listing())
+      save_upload(edit state, edit tx, Version {
+        path,
+        contents: stored[0],
+        distribution: measured,
+      })
     },
   )
 }
 
-data Rename is Json { from: FilePath, to: FilePath }
+pub fn save_upload(edit state: State, edit tx: Tx, version: Version) -> Response {
+  history.check_writer(state, tx.user_id)
+  existing = state.file_at(version.path)
+  file_id = if existing is some((id, _)) { id } else { tx.new_id() }
+  history.change_file(edit state, edit tx, file_id, version)
+  http.json_of(if existing is none { 201 } else { 200 }, version.listing())
+}
+
+pub data Rename is Json { from: FilePath, to: FilePath }
+
+fn rename(caller: SignedIn<Text>, request: Request, wanted: Rename) -> Response {
+  database.write(request, caller, (state, tx) => save_rename(edit state, edit tx, wanted))
+}
 
 // A rename never replaces a file, so each change is to just one.
-fn rename(caller: SignedIn<Text>, request: Request, wanted: Rename) -> Response {
-  database.write(request, caller, (state, tx) => {
-    history.check_writer(state, tx.user_id)
-    (id, version) = error.found(state.file_at(wanted.from))
-    if state.file_at(wanted.to) is not none {
-      fail error.conflict("A file already has that path.", code: "path_taken")
-    }
+pub fn save_rename(edit state: State, edit tx: Tx, wanted: Rename) -> Response {
+  history.check_writer(state, tx.user_id)
+  (id, version) = error.found(state.file_at(wanted.from))
+  if state.file_at(wanted.to) is not none {
+    fail error.conflict("A file already has that path.", code: "path_taken")
+  }
 
-    moved = Version { ..version, path: wanted.to }
-    history.change_file(edit state, edit tx, id, moved)
-    http.json_of(200, moved.listing())
-  })
+  moved = Version { ..version, path: wanted.to }
+  history.change_file(edit state, edit tx, id, moved)
+  http.json_of(200, moved.listing())
 }
 
 fn delete(caller: SignedIn<Text>, request: Request, path: http.Rest) -> Response {
-  database.write(request, caller, (state, tx) => {
-    history.check_writer(state, tx.user_id)
-    (id, _) = error.found(state.file_at(path.text))
-    history.change_file(edit state, edit tx, id, none)
-    http.empty(204)
-  })
+  database.write(request, caller, (state, tx) => save_deletion(edit state, edit tx, path.text))
+}
+
+pub fn save_deletion(edit state: State, edit tx: Tx, path: Str) -> Response {
+  history.check_writer(state, tx.user_id)
+  (id, _) = error.found(state.file_at(path))
+  history.change_file(edit state, edit tx, id, none)
+  http.empty(204)
 }

@@ -34,6 +34,9 @@ pub fn check_writer(state: State, token_id: Str, quota: Int = max_kept_changes) 
 // Gives a file a new version, or deletes it if that's none, and keeps the one that it had. Every
 // change by a member goes through here.
 pub fn change_file(edit state: State, edit tx: Tx, file_id: Str, version: Version?) {
+  // So no refusal can depend on what's in the history.
+  claim if (old state).tokens.row(old tx.user_id)?.is_frozen() == false { never fails }
+
   file = state.files.get(file_id)
   displaced = file?.version
   token = state.tokens.get(tx.user_id) else panic("check_writer has found the token")

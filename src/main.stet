@@ -11,12 +11,20 @@ import ./expiry
 import ./files
 import ./history
 import ./incidents
+import ./privacy
 import ./reversal
 import ./state { admin_role, database, store_options }
 import ./tokens
 import ./watch
 
 fn add_routes(edit router: http.Router<Text>) {
+  // Every route is the administrator's, but for these. A new one also needs a case in privacy.stet.
+  claim before http.Router.adds(_, route, _) {
+    route.entry is :staff
+      or route.text is "GET /files" | "GET /files/*" | "PUT /files/*" | "DELETE /files/*"
+        | "POST /renames" | "GET /healthz"
+  }
+
   tokens.add_routes(edit router)
   files.add_routes(edit router)
   history.add_routes(edit router)
