@@ -11,6 +11,7 @@ import ./expiry
 import ./files
 import ./history
 import ./incidents
+import ./later_work
 import ./privacy
 import ./reversal
 import ./state { admin_role, database, store_options }
