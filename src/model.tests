@@ -3,43 +3,58 @@ import codec
 import random
 import sha256
 import server/saved_state
+import ./expiry
 import ./history
 import ./incidents
 import ./period { Period }
 import ./plan
-import ./reversal
+import ./reversal { Report }
 import ./rewind { Scope }
 import ./samples { state_with_tokens, version }
-import ./state { State, admin_role }
+import ./state { Listing, State, admin_role }
 
-// An edit with no path deletes its file.
-data Edit { by: Text, time: Int, path: Text?, contents: Text }
+// An edit with no path deletes its file. `step` is its place in the run, and `hour` is what the
+// clock said.
+data Edit { by: Text, step: Int, hour: Int, path: Text?, contents: Text, has_expired: Bool = false }
 type Model { files: List<List<Edit>> = [] }
 
 fn path_of(edits: [Edit]) -> Text? { edits.last()?.path }
 fn Model.find(self, path: Str) -> Size? { @files.find_where(edits => path_of(edits) == path) }
 
-fn Model.listing(self) -> List<Text> {
-  lines = @files.filter_map(edits => {
-    last = try edits.last()
-    "{try last.path} {codec.hex(sha256.sha256(last.contents))}"
-  })
-
-  lines.sorted()
+// The path, size and hash of a file after these edits.
+fn describe(edits: [Edit]) -> Text {
+  last = edits.last() else return "nothing"
+  path = last.path else return "nothing"
+  "{path} {last.contents.size} {codec.hex(sha256.sha256(last.contents))}"
 }
 
-// Returns the number of conflicts.
-fn Model.reverse(edit self, client: Str, from: Int, to: Int) -> Int {
-  var wanted = copy @files, conflicts = 0
+fn Model.listing(self) -> List<Text> {
+  @files.filter(edits => path_of(edits) is not none).map(edits => describe(edits)).sorted()
+}
+
+fn Model.expire(edit self, client: Str, hour: Int) {
+  for edit edits in @files {
+    for edit it in edits {
+      if it.by == client and hour - it.hour >= 24 { it.has_expired = true }
+    }
+  }
+}
+
+fn Edit.is_damage(self, client: Str, from: Int, to: Int) -> Bool {
+  @by == client and from <= @hour <= to and not @has_expired
+}
+
+// Returns a line for each entry that the report should have.
+fn Model.reverse(edit self, client: Str, from: Int, to: Int) -> List<Text> {
+  var wanted = copy @files, report = List<Text>()
   for edit edits in wanted {
-    size = edits.size
-    while edits.last() is some(last) and last.by == client and from <= last.time <= to {
-      _ = edits.pop()
+    first = edits.find_where(it => it.is_damage(client, from, to)) else continue
+    if edits.last() is some(last) and not last.is_damage(client, from, to) {
+      reason = if last.by == client { "changed_after_period" } else { "changed_by_others" }
+      report.push("{reason}: {describe(edits)} > {describe(edits[..first])}")
     }
 
-    if edits.size == size and edits.any(it => it.by == client and from <= it.time <= to) {
-      conflicts += 1
-    }
+    while edits.last()?.is_damage(client, from, to) == true { _ = edits.pop() }
   }
 
   // A file gives up if another wants its path and had it more recently, or if another is staying
@@ -55,29 +70,55 @@ fn Model.reverse(edit self, client: Str, from: Int, to: Int) -> Int {
         is_staying = path_of(@files[other]) == path and path_of(wanted[other]) == path
         had_it_later = path_of(hoped[other]) == path
           and hoped[other].size < @files[other].size
-          and @files[other][hoped[other].size].time > @files[file][hoped[file].size].time
+          and @files[other][hoped[other].size].step > @files[file][hoped[file].size].step
         is_staying or had_it_later
       })
     }) else break
 
+    report.push("path_taken: {describe(@files[loser])} > {describe(wanted[loser])}")
     wanted[loser] = @files[loser]
-    conflicts += 1
+  }
+
+  for file, edits in wanted {
+    if edits == @files[file] or (path_of(edits) is none and path_of(@files[file]) is none) {
+      continue
+    }
+
+    kind = if edits.any(it => it.is_damage(client, from, to)) { "partial" } else { "whole" }
+    report.push("{kind}: {describe(@files[file])} > {describe(edits)}")
   }
 
   @files = wanted
-  conflicts
+  report.sorted()
+}
+
+fn show(listing: Listing?) -> Text {
+  it = listing else return "nothing"
+  "{it.path} {it.size} {it.sha256}"
 }
 
 fn listing(state: State) -> List<Text> {
   versions = state.files.all().values().filter_map(file => file.version)
-  versions.map(it => "{it.path} {it.contents.sha256}").sorted()
+  versions.map(it => show(it.listing())).sorted()
 }
 
+fn lines_of(report: Report) -> List<Text> {
+  restores = report.restores.map(it => {
+    "{if it.is_partial { "partial" } else { "whole" }}: {show(it.current)} > {show(it.earlier)}"
+  })
+
+  conflicts = report.conflicts.map(it => "{it.reason}: {show(it.current)} > {show(it.earlier)}")
+  (restores + conflicts).sorted()
+}
+
+// It starts a day in, since every fake from before 1970 makes the same id.
+fn time_at(hour: Int) -> Moment { Moment.epoch() + 1h * (24 + hour) }
+
 // Makes a change as the server would, and expects it to pass the stored data's rules.
-fn change(edit state: State, by: Str, time: Int, f: fn(edit State, edit saved_state.Tx)) {
+fn change(edit state: State, by: Str, time: Moment, f: fn(edit State, edit saved_state.Tx)) {
   before = copy state
   role = if by == "admin" { admin_role } else { 0 }
-  var tx = saved_state.fake_tx(by, Moment.from_seconds(time), role)
+  var tx = saved_state.fake_tx(by, time, role)
   f(edit state, edit tx)
   saved_state.run_rules(before, state, edit tx)
   expect tx.broken_rule is none
@@ -85,25 +126,29 @@ fn change(edit state: State, by: Str, time: Int, f: fn(edit State, edit saved_st
   expect Set.of(paths).size == paths.size
 }
 
-// Reverses one group at a time, which tests their order too. Returns the number of conflicts.
-fn reverse_in_state(edit state: State, client: Str, from: Int, to: Int, time: Int) -> Int {
+// Reverses one group at a time, which tests their order too. Returns the lines of the preview.
+fn reverse_in_state(edit state: State, scope: Scope, time: Moment) -> List<Text> {
   change(edit state, "admin", time, (it, tx) => {
-    _ = incidents.freeze(edit it, edit tx, client, :by_hand)
+    _ = incidents.freeze(edit it, edit tx, scope.token_id, :by_hand)
   })
 
-  period = Period { from: Moment.from_seconds(from), to: Moment.from_seconds(to) }
-  scope = Scope { token_id: client, period }
   whole = plan.whole(state, scope)
+  preview = reversal.report_of(state, scope, whole)
+  var restored = List<reversal.RestoreView>()
   for batch in whole.batches(1) {
     change(edit state, "admin", time, (it, tx) => {
-      expect reversal.apply_batch(edit it, tx, scope, batch).conflicts.is_empty()
+      done = reversal.apply_batch(edit it, tx, scope, batch)
+      expect done.conflicts.is_empty()
+      restored.append(done.restores)
     })
   }
 
+  expect lines_of(Report { ..preview, restores: restored }) == lines_of(preview)
+
   // A repeat finds nothing more to restore.
   expect plan.whole(state, scope).groups.is_empty()
-  _ = state.tokens.update(client, token => { token.open_incident = none })
-  whole.conflicts.size
+  _ = state.tokens.update(scope.token_id, token => { token.open_incident = none })
+  lines_of(preview)
 }
 
 // Gives the file at `path` this edit in both, or creates one if there's none.
@@ -114,45 +159,78 @@ fn edit_both(edit model: Model, edit state: State, path: Str, made: Edit) {
     model.files.push([made])
   }
 
-  id = if state.file_at(path) is some((found, _)) { found } else { "file {made.time}" }
+  id = if state.file_at(path) is some((found, _)) { found } else { "file {made.step}" }
   replacement = made.path.map(it => version(it, made.contents))
   change(
     edit state,
     made.by,
-    made.time,
+    time_at(made.hour),
     (it, tx) => history.change_file(edit it, edit tx, id, replacement),
   )
 }
 
-test "a reversal agrees with the model, after any history" (seed: u64) {
-  set_time_limit(120s)
-  var rng = random.new(seed), model = Model {}, state = state_with_tokens(["ann", "bo"])
+// Besides the members' work, changes may expire, or the clock may be set back again and again.
+type Trouble = nothing | expiry | bad_clock
+
+fn compare_with_model(seed: u64, trouble: Trouble) {
+  var rng = random.new(seed), model = Model {}, state = state_with_tokens(["ann", "bo", "cy"])
+  state.limits.retention_days = 1
   paths: List<Text> = ["a", "b", "c", "d"]
-  for time in 0..60 {
-    by = if rng.below(4) == 0 { "bo" } else { "ann" }
+  for step in 0..60 {
+    hour = if trouble is :bad_clock { step - rng.below(8) } else { step }
+    by: Text = match rng.below(8) {
+      0 => "cy"
+      1 | 2 => "bo"
+      else => "ann"
+    }
+
     (path, other) = (paths[rng.below(4)], paths[rng.below(4)])
     file = model.find(path)
+    made = Edit { by, step, hour, path, contents: "{step}" }
     match rng.below(12) {
       0 => {
-        from = rng.below(time + 1)
-        to = if rng.below(3) == 0 { from + rng.below(10) } else { time }
-        expect reverse_in_state(edit state, by, from, to, time) == model.reverse(by, from, to)
+        from = rng.below(step + 1)
+        to = if rng.below(3) == 0 { from + rng.below(10) } else { step }
+        scope = Scope { token_id: by, period: Period { from: time_at(from), to: time_at(to) } }
+
+        // Two fakes with the same time would give their incidents the same id.
+        report = reverse_in_state(edit state, scope, time_at(hour) + 1ms * step)
+        expect report == model.reverse(by, from, to)
       }
-      1..=3 => edit_both(edit model, edit state, path, Edit { by, time, path, contents: "{time}" })
+      1..=3 => edit_both(edit model, edit state, path, made)
       4 => if file is not none {
-        edit_both(edit model, edit state, path, Edit { by, time, path: none, contents: "" })
+        edit_both(edit model, edit state, path, Edit { ..made, path: none })
       }
       else => if file is some(at) and model.find(other) is none {
         last = model.files[at].last() else panic("a file that has a path has an edit")
         edit_both(edit model, edit state, path, Edit {
-          by,
-          time,
+          ..made,
           path: other,
           contents: last.contents,
         })
       }
     }
 
+    if trouble is :expiry and rng.below(3) == 0 {
+      change(edit state, "", time_at(hour), (it, tx) => expiry.sweep(edit it, edit tx, by, 1000))
+      model.expire(by, hour)
+    }
+
     expect listing(state) == model.listing()
   }
+}
+
+test "a reversal agrees with the model, after any history" (seed: u64) {
+  set_time_limit(120s)
+  compare_with_model(seed, :nothing)
+}
+
+test "a reversal agrees with the model while changes expire" (seed: u64) {
+  set_time_limit(120s)
+  compare_with_model(seed, :expiry)
+}
+
+test "a reversal agrees with the model when the clock is set back" (seed: u64) {
+  set_time_limit(120s)
+  compare_with_model(seed, :bad_clock)
 }

@@ -57,7 +57,7 @@ fn conflict_view(state: State, conflict: Conflict) -> ConflictView {
   }
 }
 
-fn report_of(state: State, scope: Scope, planned: Plan) -> Report {
+pub fn report_of(state: State, scope: Scope, planned: Plan) -> Report {
   // It has every conflict, and every file whose restoring makes a difference.
   claim result.conflicts.size == planned.conflicts.size
   claim every at, conflict in planned.conflicts {
