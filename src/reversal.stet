@@ -70,6 +70,11 @@ pub fn report_of(state: State, scope: Scope, planned: Plan) -> Report {
       .filter(it => it.current is not none or it.earlier is not none)
       .map(it => (it.current, it.earlier))
 
+  // It only calls the history complete if nothing from the period's start on has expired.
+  claim result.is_history_complete
+    == (state.tokens.row(scope.token_id)?.forgotten_through is not some(time)
+      or time < scope.period.from)
+
   forgotten = state.tokens.get(scope.token_id)?.forgotten_through
   Report {
     restores: planned.groups.flat_map(
@@ -81,6 +86,10 @@ pub fn report_of(state: State, scope: Scope, planned: Plan) -> Report {
 }
 
 fn preview(_: Staff<Text>, request: Request, id: Str, period: Period) -> Report {
+  claim before plan.whole(state, scope) {
+    scope.period == period and scope.token_id == state.incidents.row(id)?.token_id
+  }
+
   database.read(request, state => {
     scope = scope_of(state, id, period)
     report_of(state, scope, plan.whole(state, scope))
@@ -96,6 +105,10 @@ fn apply(admin: Staff<Text>, request: Request, id: Str, period: Period) -> Repor
     saved_period == period and every first_id in first_ids {
       state.changes.row(first_id)?.token_id == state.incidents.row(id)?.token_id
     }
+  }
+
+  claim before plan.whole(state, scope) {
+    scope.period == period and scope.token_id == state.incidents.row(id)?.token_id
   }
 
   (batches, left_alone) = database.read(request, state => {

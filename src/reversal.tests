@@ -156,7 +156,10 @@ test "changes outside the period stay, and can be reversed later" {
     for path in ["b", "c"] { _ = ann.upload(path, "late") }
 
     incident = ann.freeze()
-    report = admin().post("/incidents/{incident}/reversal?from={from}&to={to}", "")
+    route = "/incidents/{incident}/reversal?from={from}&to={to}"
+    previewed = admin().get(route)
+    report = admin().post(route, "")
+    expect previewed.body == report.body
     expect outline(report) == ["a>a", "changed_after_period b>b"]
     expect all_files() == ["a=early", "b=late", "c=late", "d=d"]
     _ = apply_from(incident, began)

@@ -165,6 +165,17 @@ pub State is saved_state.Stored {
     )
     proved require kept_frozen
 
+    only_closes = incidents.all_changes(before.incidents, (_, old_incident, new_incident) => {
+      was = old_incident else return true
+      was.is_open()
+        and new_incident == Incident { ..was, closed_at: tx.now }
+        and tokens.get(was.token_id)?.is_frozen() == false
+    })
+
+    kept_only_closes =
+      tx.keeps_rule("an incident is only ever closed, which thaws its token", only_closes)
+    proved require kept_only_closes
+
     only_expires = changes.all_changes(before.changes, (_, old_change, new_change) => {
       change = old_change else return true
       new_change is none
@@ -175,6 +186,22 @@ pub State is saved_state.Stored {
     kept_only_expires =
       tx.keeps_rule("a change is kept for its time, and while its incident is open", only_expires)
     proved require kept_only_expires
+
+    expiry_is_noted = changes.all_changes(before.changes, (_, old_change, _) => {
+      change = old_change else return true
+      tokens.get(change.token_id)?.forgotten_through is some(time) and time >= change.at
+    })
+
+    note_stays = tokens.all_changes(before.tokens, (_, old_token, new_token) => {
+      earlier = old_token?.forgotten_through else return true
+      new_token?.forgotten_through is some(time) and time >= earlier
+    })
+
+    kept_expiry_is_noted = tx.keeps_rule(
+      "a token remembers how much of its history has expired",
+      expiry_is_noted and note_stays,
+    )
+    proved require kept_expiry_is_noted
 
     stays_restorable = files.all_changes(before.files, (_, old_file, new_file) => {
       file = old_file else return true

@@ -231,7 +231,26 @@ test "a burst is the same harm by the same token in its round and window" (deeds
   }
 }
 
-test "a file that a frozen token deleted isn't forgotten" {
+test "an incident isn't edited, or closed while its token stays frozen" {
+  edited = each(false, true)
+  expect breaks("an incident is only ever closed", "admin", (state, tx) => {
+    _ = state.incidents.update(state.tokens.get("ann")?.open_incident else "", incident => {
+      if edited { incident.opened_at = tx.now } else { incident.closed_at = tx.now }
+    })
+  })
+}
+
+fn forget(edit state: State, id: ChangeId) {
+  change = state.change(id)
+  state.changes.remove(id)
+  _ = state.tokens.update(change.token_id, token => { token.forgotten_through = change.at })
+}
+
+test "a change can't expire without its token's noting that" {
+  expect breaks("how much of its history", "", (state, _) => state.changes.remove(1), days: 30)
+}
+
+test "a deleted file isn't forgotten while its deletion is kept" {
   var before = sample(), tx = tx_of("bo")
   delete(edit before, edit tx)
   var after = copy before, job = tx_of("", days: 9000)
@@ -241,9 +260,9 @@ test "a file that a frozen token deleted isn't forgotten" {
 }
 
 test "a change is never edited, nor removed early or while its incident is open" {
-  expect is_allowed("", (state, _) => state.changes.remove(1), days: 30)
-  expect not is_allowed("", (state, _) => state.changes.remove(1), days: 29)
-  expect not is_allowed("admin", (state, _) => state.changes.remove(2), days: 9000)
+  expect is_allowed("", (state, _) => forget(edit state, 1), days: 30)
+  expect not is_allowed("", (state, _) => forget(edit state, 1), days: 29)
+  expect not is_allowed("admin", (state, _) => forget(edit state, 2), days: 9000)
   expect not is_allowed("bo", (state, _) => {
     _ = state.changes.update(4, change => { change.displaced = none })
   }, days: 30)
