@@ -1,6 +1,6 @@
 // Races, crashes and failing disks. `simulate` runs each test many times.
 import tasks
-import server/scenarios { kill, set_disk_fault, start, wait }
+import server/scenarios { kill, main_host, set_disk_fault, start, wait }
 import ./scenes { admin, all_files, apply_from, join, now, outline, with_server }
 
 with scenarios
@@ -131,5 +131,20 @@ test "a reversal of several batches keeps work that's saved between them, and su
 
     expect admin().get("/files?limit=1000").int_at("items.size") == 260
     expect bo.client.get("/files/259").body == "bo's"
+  })
+}
+
+test "a runaway that fills the disk can still be frozen and reversed" {
+  with_server(() => {
+    (ann, bo) = (join("ann"), join("bo"))
+    _ = bo.upload("a", "a")
+    _ = ann.upload("a", "rubbish")
+    main_host().edit_disk(disk => { disk.free_bytes = 0 })
+    expect ann.upload("b", "more").status() == 507
+    expect ann.rename("a", "b").status() == 507
+
+    incident = ann.freeze()
+    expect outline(apply_from(incident, Moment.epoch())) == ["a>a"]
+    expect all_files() == ["a=a"]
   })
 }
