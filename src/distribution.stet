@@ -47,11 +47,7 @@ pub fn Distribution.differs_by(self, other: Distribution, percent: Percent) -> B
   claim result == (@overlap(other, 256) * 100 <= (100 - percent) * whole)
 
   var overlap = 0
-  for value in 0..256 {
-    invariant overlap == @overlap(other, value)
-
-    overlap += min(@shares[value], other.shares[value])
-  }
+  for value in 0..256 { overlap += min(@shares[value], other.shares[value]) }
 
   (whole - overlap) * 100 >= percent * whole
 }

@@ -66,10 +66,30 @@ pub spec fn is_taken_back(before: State, after: State, first_id: ChangeId) -> Bo
     and file.head == first.previous
 }
 
+// Whether this is the record of undoing one of these changes, in that change's history.
+pub spec fn is_undoing(
+  before: State,
+  added: Change,
+  period: Period,
+  first_ids: [ChangeId],
+) -> Bool {
+  added.period == period
+    and added.undoes_from is some(undone)
+    and first_ids.has(undone)
+    and if before.changes.row(undone) is some(first) {
+      first.token_id == added.token_id and first.file_id == added.file_id
+    }
+}
+
 // Takes the file of each of these changes back to what that change displaced, and keeps the version
 // that it had.
 pub fn undo(edit state: State, tx: Tx, period: Period, first_ids: [ChangeId]) {
   claim every first_id in first_ids { is_taken_back(old state, state, first_id) }
+  claim every id: ChangeId {
+    if state.changes.row(id) is some(added) and (old state).changes.row(id) is none {
+      is_undoing(old state, added, period, first_ids)
+    }
+  }
 
   // No other file is touched.
   claim if every first_id in first_ids { (old state).changes.row(first_id) is not none } {
@@ -94,18 +114,9 @@ pub fn undo(edit state: State, tx: Tx, period: Period, first_ids: [ChangeId]) {
 
     invariant every id: ChangeId {
       if state.changes.row(id) is some(added) and (old state).changes.row(id) is none {
-        id > last_before and state.files.row(added.file_id)?.latest == id
-      }
-    }
-
-    invariant every id: ChangeId {
-      if state.changes.row(id) is some(added) and (old state).changes.row(id) is none {
-        added.period == period
-          and added.undoes_from is some(undone)
-          and first_ids.has(undone)
-          and if (old state).changes.row(undone) is some(it) {
-            it.token_id == added.token_id and it.file_id == added.file_id
-          }
+        id > last_before
+          and state.files.row(added.file_id)?.latest == id
+          and is_undoing(old state, added, period, first_ids)
       }
     }
 

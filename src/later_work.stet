@@ -31,7 +31,6 @@ pub fn my_work_is_never_undone(
   spec saved = state.last_change_id
   spec time = runaways.now
   for version in later_versions {
-    invariant runaways.user_id == scope.token_id and runaways.now == time
     invariant is_stacked(state, scope, saved, time, work)
     invariant state.files.row(file_id)?.head == state.last_change_id
     invariant if state.last_change_id == saved { state.files.row(file_id)?.version == work }
@@ -42,8 +41,6 @@ pub fn my_work_is_never_undone(
   damaged = state.files.get(file_id)?.version
   prove every first: ChangeId {
     if rewind.is_clear(state, scope, state.last_change_id, first) { first > saved }
-  } by {
-    stops_above(state, scope, saved, time, work, state.last_change_id, first)
   }
 
   _ = reversal.apply_batch(edit state, admins, scope, batch)
@@ -72,20 +69,4 @@ spec fn is_stacked(
           and (id > saved + 1 or change.displaced == work)
       }
     }
-}
-
-proof fn stops_above(
-  state: State,
-  scope: Scope,
-  saved: ChangeId,
-  time: Moment,
-  work: Version?,
-  top: ChangeId,
-  first: ChangeId,
-) {
-  require is_stacked(state, scope, saved, time, work) and saved <= top <= state.last_change_id
-  claim if rewind.is_clear(state, scope, top, first) { first > saved }
-  decreases top - saved
-
-  if top > saved { stops_above(state, scope, saved, time, work, top - 1, first) }
 }

@@ -50,6 +50,7 @@ pub fn in_groups(moves: [Move]) -> List<List<Size>> {
   arriving = arrivals(moves)
   var groups = List<List<Size>>(), is_seen = List.filled(moves.size, false)
   for at, move in moves {
+    // This is the heart of the proof, and each run of steps keeps it true.
     invariant is_seen.size == moves.size and is_sound(moves, arriving, made_by(groups))
     invariant every it in 0..moves.size { is_seen[it] == made_by(groups).has(it) }
     invariant every it in 0..at { made_by(groups).has(it) or has_to_wait(moves, arriving, it) }
@@ -72,9 +73,6 @@ pub fn in_groups(moves: [Move]) -> List<List<Size>> {
 
   for at, move in moves {
     invariant is_seen.size == moves.size and is_sound(moves, arriving, made_by(groups))
-    invariant every it in 0..moves.size {
-      made_by(groups).has(it) or has_to_wait(moves, arriving, it)
-    }
 
     if move.to is not some(path) or arriving.get(path) != at { continue }
     steps = follow(moves, arriving, at, edit is_seen)
@@ -99,8 +97,6 @@ fn arrivals(moves: [Move]) -> Map<Text, Size> {
   }
 
   for at, move in moves {
-    invariant is_allotted(moves, arriving)
-
     if move.to is some(path) and move.from == move.to { arriving[path] = at }
   }
 

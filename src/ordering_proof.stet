@@ -50,15 +50,4 @@ proof fn stays_sound(moves: [Move], arriving: Map<Text, Size>, made: [Size], ste
   }
 
   claim is_sound(moves, arriving, made + steps)
-
-  prove every at in made { has_room(moves, arriving, made + steps, at) }
-  prove every i in 1..steps.size { has_room(moves, arriving, made + steps, steps[i]) } by {
-    prove (made + steps)[made.size + i - 1] == steps[i - 1]
-  }
-
-  prove every i in 0..steps.size {
-    if next(moves, arriving, steps[i]) is some(then) { (made + steps).has(then) }
-  } by {
-    prove if i + 1 < steps.size { next(moves, arriving, steps[i]) == steps[i + 1] }
-  }
 }

@@ -103,7 +103,6 @@ pub fn make(state: State, scope: Scope, damaged: [Damage]) -> Plan {
 
   var restores = List<Restore>(), conflicts = List<Conflict>()
   for done, damage in damaged {
-    invariant every restore in restores { restore.is_right(state, scope) }
     invariant every conflict in conflicts {
       conflict.reason is not :path_taken
         and not is_runaways(state, scope, conflict.file_id)
@@ -125,11 +124,8 @@ pub fn make(state: State, scope: Scope, damaged: [Damage]) -> Plan {
   }
 
   // Of several files that want one path, this favors the one that had it last.
-  spec unsorted = restores
   restores.sort_by_int(restore => restore.undoes_from)
   prove every restore in restores { restore.is_right(state, scope) }
-  prove every restore in restores { is_runaways(state, scope, restore.damage.file_id) }
-  prove every restore in unsorted { restores.has(restore) }
   placed = place(state, restores)
   Plan { groups: placed.groups, conflicts: conflicts + placed.conflicts }
 }
@@ -153,19 +149,8 @@ fn place(state: State, restores: [Restore]) -> Plan {
   groups = ordering.in_groups(moves)
 
   possible = Set.of(groups.flat_map(group => group))
-  spec made = ordering.made_by(groups)
   var conflicts = List<Conflict>()
   for at, restore in restores {
-    invariant every it in 0..at {
-      made.has(it) or any conflict in conflicts { conflict.file_id == restores[it].damage.file_id }
-    }
-
-    invariant every conflict in conflicts {
-      conflict.reason is :path_taken and any it in restores {
-        conflict.file_id == it.damage.file_id and conflict.change_id == it.undoes_from
-      }
-    }
-
     if possible.has(at) { continue }
     conflicts.push(Conflict {
       file_id: restore.damage.file_id,

@@ -188,6 +188,16 @@ pub fn apply_batch(edit state: State, tx: Tx, scope: Scope, batch: [Damage]) -> 
   }
 
   history.undo(edit state, tx, scope.period, firsts)
+  prove every id: ChangeId {
+    if state.changes.row(id) is some(added) and before.changes.row(id) is none {
+      added.token_id == scope.token_id
+        and added.period == scope.period
+        and added.undoes_from is some(first_id)
+        and before.files.row(added.file_id)?.head is some(head)
+        and rewind.is_clear(before, scope, head, first_id)
+    }
+  }
+
   prove every restore in planned.restores() {
     is_restored(before, state, scope, restore.damage.file_id)
       and before.files.row(restore.damage.file_id)?.version.map(it => it.listing())

@@ -68,9 +68,6 @@ pub fn undoable_changes(state: State, scope: Scope, head: ChangeId?) -> List<Cha
       and state.changes.get(id) is some(change)
       and scope.covers(change.token_id, change.at) {
     invariant next == next_after(state, head, ids)
-    invariant if ids.last() is some(last) {
-      head is some(top) and is_clear(state, scope, top, last)
-    }
 
     if ids.last() is some(last) {
       if id >= last { panic("a chain only leads to older changes") }

@@ -225,8 +225,6 @@ fn State.has_only(self, scope: Scope, top: ChangeId, first: ChangeId) -> Bool {
 
   var id = top
   loop {
-    invariant rewind.is_clear(self, scope, id, first) == rewind.is_clear(self, scope, top, first)
-
     change = @changes.get(id) else return false
     if not scope.covers(change.token_id, change.at) { return false }
     if id == first { return true }
