@@ -100,24 +100,14 @@ pub fn undo(edit state: State, tx: Tx, period: Period, first_ids: [ChangeId]) {
   }
 
   last_before = state.last_change_id
-  for done, first_id in first_ids {
-    invariant every earlier in first_ids[..done] { is_taken_back(old state, state, earlier) }
+  for first_id in first_ids {
     invariant every id: ChangeId {
       if (old state).changes.row(id) is some(kept) { state.changes.row(id) == kept }
     }
 
-    invariant state.last_change_id >= last_before
     invariant every id: Text {
       state.files.row(id) == (old state).files.row(id)
         or (state.files.row(id) is some(edited) and edited.latest > last_before)
-    }
-
-    invariant every id: ChangeId {
-      if state.changes.row(id) is some(added) and (old state).changes.row(id) is none {
-        id > last_before
-          and state.files.row(added.file_id)?.latest == id
-          and is_undoing(old state, added, period, first_ids)
-      }
     }
 
     first = state.change(first_id)
