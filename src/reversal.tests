@@ -147,6 +147,18 @@ test "a file that was damaged, saved by someone else and damaged again goes back
   })
 }
 
+test "a path goes to the file that had it last, even if its damage began first" {
+  with_files((ann, bo, began) => {
+    _ = ann.upload("a", "rubbish")
+    _ = ann.delete("b")
+    _ = bo.upload("a", "mended")
+    _ = bo.rename("a", "b")
+    _ = ann.delete("b")
+    expect outline(apply_from(ann.freeze(), began)) == ["partial >b", "path_taken >b"]
+    expect all_files() == ["b=mended", "c=c", "d=d"]
+  })
+}
+
 test "changes outside the period stay, and can be reversed later" {
   with_files((ann, _, began) => {
     _ = ann.upload("a", "early")
