@@ -4,69 +4,100 @@ import error
 import server/saved_state { Tx }
 import ./damage { Damage }
 import ./history
-import ./period { Period }
 import ./reversal
 import ./rewind { Scope }
 import ./state { ChangeId, State, Version }
 
-// After any history at all, I save or delete a file, and a runaway then changes it any number of
-// times. Reversing the runaway gives me back exactly what I saved, or else leaves the file alone.
-// It never goes back to anything older, whatever the period is.
+// One change to the file, by whoever `tx` says and at its time.
+pub data Edit { tx: Tx, version: Version? }
+
+// After any history at all, I save or delete a file, and anyone then changes it, any number of
+// times. Reversing someone else's token never takes the file back to before my work. If all of
+// those changes are that token's, in the period, I get back exactly what I saved, or the file is
+// left alone.
 pub fn my_work_is_never_undone(
   edit state: State,
   edit mine: Tx,
-  edit runaways: Tx,
-  admins: Tx,
   file_id: Text,
   work: Version?,
-  later_versions: [Version?],
-  period: Period,
+  later: [Edit],
+  admins: Tx,
+  scope: Scope,
   batch: [Damage],
 ) -> Bool fails error.Error {
   claim if succeeds { result }
 
-  scope = Scope { token_id: runaways.user_id, period }
   if mine.user_id == scope.token_id { return true }
   history.change_file(edit state, edit mine, file_id, work)
   spec saved = state.last_change_id
-  spec time = runaways.now
-  for version in later_versions {
-    invariant is_stacked(state, scope, saved, time, work)
-    invariant state.files.row(file_id)?.head == state.last_change_id
-    invariant if state.last_change_id == saved { state.files.row(file_id)?.version == work }
+  for done, it in later {
+    invariant state.last_change_id == saved + done
+    invariant is_stacked(state, scope, saved, work, later[..done])
+    invariant state.files.row(file_id) is some(file)
+      and file.head == saved + done
+      and file.version == version_after(work, later, done)
 
-    history.change_file(edit state, edit runaways, file_id, version)
+    var tx = copy it.tx
+
+    // allow(lost-edit): nothing is saved here.
+    history.change_file(edit state, edit tx, file_id, it.version)
   }
 
   damaged = state.files.get(file_id)?.version
   prove every first: ChangeId {
     if rewind.is_clear(state, scope, state.last_change_id, first) { first > saved }
+  } by {
+    stops_above(state, scope, saved, work, later, state.last_change_id, first)
   }
 
   _ = reversal.apply_batch(edit state, admins, scope, batch)
   restored = state.files.get(file_id)?.version
-  restored == work or restored == damaged
+  if later.all(it => scope.covers(it.tx.user_id, it.tx.now)) {
+    restored == work or restored == damaged
+  } else {
+    restored == work or later.any(it => it.version == restored)
+  }
 }
 
-// Whether every change since the one that `saved` the work is the runaway's, each on top of the
-// last.
+spec fn version_after(work: Version?, later: [Edit], count: Int) -> Version? {
+  if later.get(count - 1) is some(it) { it.version } else { work }
+}
+
+// Whether these edits follow the change that `saved` the work, each on top of the last.
 spec fn is_stacked(
   state: State,
   scope: Scope,
   saved: ChangeId,
-  time: Moment,
   work: Version?,
+  later: [Edit],
 ) -> Bool {
-  saved <= state.last_change_id
+  state.changes.row(saved) is not none
     and not rewind.is_in_scope(state, scope, saved)
-    and state.changes.row(saved) is not none
     and every id: ChangeId {
-      if saved < id <= state.last_change_id {
+      if saved < id <= saved + later.size {
         state.changes.row(id) is some(change)
-          and change.token_id == scope.token_id
-          and change.at == time
+          and change.token_id == later[id - saved - 1].tx.user_id
+          and change.at == later[id - saved - 1].tx.now
           and change.previous == id - 1
-          and (id > saved + 1 or change.displaced == work)
+          and change.displaced == version_after(work, later, id - saved - 1)
       }
     }
+}
+
+proof fn stops_above(
+  state: State,
+  scope: Scope,
+  saved: ChangeId,
+  work: Version?,
+  later: [Edit],
+  top: ChangeId,
+  first: ChangeId,
+) {
+  require is_stacked(state, scope, saved, work, later) and saved <= top <= saved + later.size
+  claim if rewind.is_clear(state, scope, top, first) { first > saved }
+  decreases top - saved
+
+  if top > saved {
+    stops_above(state, scope, saved, work, later, top - 1, first)
+  }
 }
