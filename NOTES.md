@@ -16,8 +16,10 @@
    the period, unless another file now has that path.
 3. Whatever is overwritten, renamed or deleted is kept, even when a reversal displaces it.
 4. Displaced contents never expire while their incident is open, nor before their time.
-5. A token is frozen by the change that takes it over a limit, and a frozen token changes no file.
+5. A token is frozen by the change that takes it over a limit, or by the administrator, and in no
+   other way. A frozen token changes no file.
 6. Only the administrator manages tokens, limits and incidents, or sees displaced contents.
+7. A reversal undoes nothing outside its period, and no two files ever share a path.
 
 ## Other rules
 - Every member can read and change every file. The administrator can read files, but changes them
@@ -43,5 +45,7 @@
   file is either restored or untouched, and a repeat does the rest. It can't itself be reversed, but
   what it displaced can be downloaded.
 - Files that have traded paths in a circle go back in one step, and other writers wait for it.
+- On a disk that's completely full, a token can still be frozen and a few files restored. A larger
+  reversal gets 507 until there's room, and a repeat then does the rest.
 - A token may have 250,000 changes in its history, and 1 TiB in a million uploads that are still
   kept. Past that its writes are refused, and it isn't frozen.

@@ -81,27 +81,58 @@ distribution. That isn't noticed, but it can be reversed once the token is froze
 - `is_history_complete`: false if changes since `from` had expired before the incident was opened.
 
 ## What's proved, and what's tested
-The proofs trust the library that stores rows and files, and its sign-in.
+The proofs trust the library that stores rows and files, and its sign-in. They speak of a file's
+contents by the library's handle, so that the bytes on the disk come back unchanged is only tested.
 
-**Proved for every route and job,** and checked again at each change:
+**Proved of what every route and job saves,** and checked again at each change (src/rules.stet):
+- A reversal undoes a file's changes from the newest back, and every one of them is its frozen
+  token's and in its period. The file gets exactly the path and contents that the oldest displaced.
 - Whenever a file is overwritten, renamed, deleted or restored, the history gets the version that it
-  had. A change in the history is never edited.
-- A change doesn't expire before its retention has passed, or while its token is frozen. Opening an
-  incident freezes its token, and only the administrator's closing it thaws that.
+  had and the time. A change in the history is never edited.
+- A change doesn't expire before its retention has passed, or while its token is frozen, and a
+  deleted file isn't forgotten before its deletion is. Opening an incident freezes its token, and
+  only the administrator's closing it thaws that.
 - A frozen token changes no file, and only the administrator saves a reversal, issues or revokes a
   token, or sets the limits.
-- A change that takes a token's count over a limit leaves it frozen. Labeling each change as harm,
-  counting it within the window and finding its limit are only tested.
+- Each deletion, emptying and scrambling is saved as that harm, and nothing else is. A change that
+  takes a token's count over its limit leaves it frozen, and only the administrator can freeze it
+  otherwise, or start the counts again. Counting the changes in the window is only tested.
+- No two files share a path. This one is proved from an empty store on.
 
-**Proved of the choice for each file:** a reversal undoes only the token's own changes in the period,
-from the newest back, with none skipped, and stops only at one that isn't such a change. A file whose
-newest change is anyone else's is never chosen to be restored. Finding the damaged files, and passing
-these choices on to be saved and reported, are only tested.
+**Proved of a reversal:**
+- Once you've saved or deleted a file, a batch of another token's reversal never takes it back to
+  anything older. If every change since is that token's and in the period, you get back exactly what
+  you saved, or the file is left alone (src/later_work.stet).
+- A preview and a reversal are for the period that was asked for, and the incident's token.
+- The plan has every file that the token changed in the period, as a restore or a conflict, unless
+  that change has expired or been undone. If nobody has changed a file since, only its path can make
+  it a conflict.
+- A plan's report has all of its conflicts, and all of its restores but those of files that exist
+  neither before nor after. It calls the history complete only if nothing since `from` has expired.
+- The batches hold every restore in the plan. Each batch restores each of its files, reports it as a
+  conflict or finds it already undone, and has saved whatever it reports as restored.
 
-**Checked at each change, but not proved:** a restored file gets exactly the path and contents that
-one of the token's changes displaced, and has no other token's change on top. No two files share a
-path.
+Only tested, against a slow model or through the server: which file gets a contested path, that files
+in a circle do go back, that a plan still works when it's cut into batches, and the loop that saves
+the batches and joins their reports. So are `is_partial`, what a conflict shows of its file, and
+whether it's `changed_by_others` or `changed_after_period`.
 
-**Only tested:** which file gets a contested path, and that all the others are restored, against a
-slow model. Also who may read what, that contents do expire, races, crashes, power failures and full
-disks. test/runaway.stet runs the built server with the largest file and 2,000 renamed ones.
+**Proved of scrambling:** each upload is measured from the bytes that were sent. If a file of 64
+bytes or more is overwritten and not emptied, it's scrambled if the two distributions are
+`scramble_percent` apart, and isn't if they fall 0.4 points short of that. In between, it depends on
+rounding. That a rename keeps a file's measurement is only tested.
+
+**Proved of who sees what:** every route is the administrator's, but for the members' five and
+`/healthz`. Replacing what any change displaced makes no difference to the reply or refusal that
+those five work out (src/privacy.stet). That leaves out what their handlers and the library add, such
+as a download's headers and the quota of bytes, which counts a token's own displaced uploads. So a
+test also calls every route as a member in two worlds that differ only in displaced contents. Neither
+looks at timing.
+
+**Checked on every call,** and relied on by those proofs: that the changes being undone are in order
+and the oldest is its file's own, that a batch has no file twice, and that an open incident is its
+token's. If one of those fails, that batch saves nothing.
+
+**Also only tested:** that valid requests are accepted, that contents do expire, races, crashes,
+power failures and full disks. test/runaway.stet runs the built server with the largest file and
+2,000 renamed ones.

@@ -134,7 +134,7 @@ test "a reversal of several batches keeps work that's saved between them, and su
   })
 }
 
-test "a runaway that fills the disk can still be frozen and reversed" {
+test "on a full disk, a runaway can still be frozen, and a little damage reversed" {
   with_server(() => {
     (ann, bo) = (join("ann"), join("bo"))
     _ = bo.upload("a", "a")
