@@ -208,3 +208,14 @@ test "a file that was made and deleted in a reversed period doesn't come back in
     expect all_files() == originals
   })
 }
+
+test "swapped files go back, even if a deleted file had one of their paths in between" {
+  with_files((ann, bo, began) => {
+    _ = ann.rename("a", "spare")
+    _ = bo.upload("a", "a new a")
+    _ = ann.delete("a")
+    for (from, to) in [("b", "a"), ("spare", "b")] { _ = ann.rename(from, to) }
+    expect outline(apply_from(ann.freeze(), began)) == ["b>a", "a>b", "path_taken >a"]
+    expect all_files() == originals
+  })
+}
