@@ -57,3 +57,43 @@ test "no path ever has two files, and a move is only left out if its path is tak
     expect paths.has(move.to) or moves.count(other => other.to == move.to) > 1
   }
 }
+
+type Place = a | b | c | d | e
+
+// A file that's being restored. One that's at an earlier one's path is taken to be deleted.
+data Wish { from: Place?, to: Place? }
+
+fn are_distinct(paths: [Text?]) -> Bool {
+  paths.all(path => path is none or paths.count(other => other == path) == 1)
+}
+
+// This doesn't know who should get a contested path, only that refusing must never be needless.
+test "no set of the moves that are left out could be made as well" (
+  wishes: [Wish; 5],
+  staying: Place?,
+) {
+  var paths = List<Text?>()
+  for from in wishes.map(wish => wish.from) + [staying] {
+    path: Text? = from.map(it => it.name)
+    paths.push(if paths.has(path) { none } else { path })
+  }
+
+  moves = List.filled_by(wishes.size, at => {
+    to: Text? = wishes[at].to.map(it => it.name)
+    Move { from: paths[at], to, is_taken: to is not none and paths.has(to) }
+  })
+
+  for group in in_groups(moves) {
+    for at in group { paths[at] = moves[at].to }
+    expect are_distinct(paths)
+  }
+
+  for chosen in 1..(1 << moves.size) {
+    var further = copy paths
+    for at, move in moves {
+      if (chosen >> at) & 1 == 1 { further[at] = move.to }
+    }
+
+    expect further == paths or not are_distinct(further)
+  }
+}
