@@ -37,8 +37,8 @@
 - An open incident holds all of its token's history, and not just the burst.
 - A reversal removes the files that the token created in the period, unless they're conflicts. It
   doesn't list one that the token also deleted.
-- If several files had one path, it goes to the one that's still there, or else to the one that had it
-  last. The others are conflicts.
+- If several files had one path, it goes to the one that's still there, or to one that has traded
+  paths with that in a circle, or else to the one that had it last. The others are conflicts.
 - A change that has been reversed no longer counts as touching its file. So if two runaways damaged
   one file, reverse the later one first, and then the other.
 - A reversal can be repeated, with any period, while its incident is open. If it's cut short, each

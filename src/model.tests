@@ -44,6 +44,18 @@ fn Edit.is_damage(self, client: Str, from: Int, to: Int) -> Bool {
   @by == client and from <= @hour <= to and not @has_expired
 }
 
+// Whether going from each file to the one that's at its hoped-for path leads back to this one.
+fn Model.is_in_circle(self, hoped: [List<Edit>], file: Size) -> Bool {
+  var at = file
+  for _ in @files {
+    path = path_of(hoped[at]) else return false
+    at = @find(path) else return false
+    if at == file { return true }
+  }
+
+  false
+}
+
 // Returns a line for each entry that the report should have.
 fn Model.reverse(edit self, client: Str, from: Int, to: Int) -> List<Text> {
   var wanted = copy @files, report = List<Text>()
@@ -57,21 +69,22 @@ fn Model.reverse(edit self, client: Str, from: Int, to: Int) -> List<Text> {
     while edits.last()?.is_damage(client, from, to) == true { _ = edits.pop() }
   }
 
-  // A file gives up if another wants its path and had it more recently, or if another is staying
-  // there. That can make a third give up.
+  // A file that isn't in a circle gives up if another is staying at its path, or if another wants
+  // that and had it more recently or is in a circle. That can make a third give up.
   hoped = copy wanted
   positions = List.filled_by(@files.size, file => file)
   loop {
     loser = positions.first_where(file => {
       path = path_of(wanted[file]) else return false
-      if path == path_of(@files[file]) { return false }
+      if path == path_of(@files[file]) or @is_in_circle(hoped, file) { return false }
       positions.any(other => {
         if other == file { return false }
         is_staying = path_of(@files[other]) == path and path_of(wanted[other]) == path
-        had_it_later = path_of(hoped[other]) == path
+        comes_first = path_of(hoped[other]) == path
           and hoped[other].size < @files[other].size
-          and @files[other][hoped[other].size].step > @files[file][hoped[file].size].step
-        is_staying or had_it_later
+          and (@files[other][hoped[other].size].step > @files[file][hoped[file].size].step
+            or @is_in_circle(hoped, other))
+        is_staying or comes_first
       })
     }) else break
 

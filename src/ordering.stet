@@ -20,7 +20,8 @@ pub spec fn is_vacated(moves: [Move], made: [Size], path: Text) -> Bool {
 // Each group is the positions of moves that have to be saved together. Making the groups in order
 // never puts two files at one path. The moves that are in none of them are blocked.
 //
-// If several files want one path, it goes to the one that's already there, or else to the last in
+// If several files want one path, it goes to the one that's already there, or to one that's in a
+// cycle with that, since the path would never come free for another. Or else it goes to the last in
 // `moves`.
 pub fn in_groups(moves: [Move]) -> List<List<Size>> {
   spec made = made_by(result)
@@ -96,11 +97,37 @@ fn arrivals(moves: [Move]) -> Map<Text, Size> {
     if move.to is some(path) { arriving[path] = at }
   }
 
+  for at in in_cycles(moves) {
+    if moves[at].to is some(path) { arriving[path] = at }
+  }
+
   for at, move in moves {
     if move.to is some(path) and move.from == move.to { arriving[path] = at }
   }
 
   arriving
+}
+
+// Returns the positions of the moves that wait for each other's paths in a cycle of two or more.
+fn in_cycles(moves: [Move]) -> List<Size> {
+  var leaving = Map<Text, Size>()
+  for at, move in moves {
+    if move.from is some(path) and move.from != move.to { leaving[path] = at }
+  }
+
+  var found = List<Size>(), is_seen = List.filled(moves.size, false)
+  for start in 0..moves.size {
+    var trail = List<Size>(), awaited: Size? = start
+    while awaited is some(at) and not is_seen[at] {
+      is_seen[at] = true
+      trail.push(at)
+      awaited = if moves[at].to is some(path) { leaving.get(path) } else { none }
+    }
+
+    if awaited is some(at) and trail.find(at) is some(first) { found.extend(trail[first..]) }
+  }
+
+  found
 }
 
 // Returns `first`, then the move into the path that it leaves, and so on, as far as any that has

@@ -30,7 +30,11 @@ test "a path goes to the file that's there, or else to the last that wants it" {
   expect order([">a", ">a"]) == [[1]]
   expect order(["a>a", ">a"]) == [[0]]
   expect order([">b", "b>a", ">a"]) == [[2]]
-  expect order(["a>b", "b>a", ">a"]).is_empty()
+}
+
+test "a cycle keeps its paths from a file that wants one of them" {
+  expect order(["a>b", "b>a", ">a"]) == [[0, 1]]
+  expect order(["x>c", "a>b", "b>a", "c>a"]) == [[1, 2]]
 }
 
 test "no path ever has two files, and a move is only left out if its path is taken" {
