@@ -147,6 +147,22 @@ test "a file that was damaged, saved by someone else and damaged again goes back
   })
 }
 
+test "damage that stays under someone else's change is a conflict, even if later damage is undone" {
+  with_files((ann, bo, began) => {
+    _ = ann.upload("a", "rubbish")
+    _ = bo.rename("a", "moved")
+    _ = ann.delete("moved")
+
+    incident = ann.freeze()
+    previewed = preview_from(incident, began)
+    report = apply_from(incident, began)
+    expect bo.client.get("/files/moved").body == "rubbish"
+    expect outline(report) == ["partial >moved", "changed_by_others moved>a"]
+    expect previewed.body == report.body
+    expect admin().get("/changes/{report.int_at("conflicts.0.change_id")}/displaced").body == "a"
+  })
+}
+
 test "a path goes to the file that had it last, even if its damage began first" {
   with_files((ann, bo, began) => {
     _ = ann.upload("a", "rubbish")
