@@ -158,8 +158,11 @@ fn reverse_in_state(edit state: State, scope: Scope, time: Moment) -> List<Text>
 
   expect lines_of(Report { ..preview, restores: restored }) == lines_of(preview)
 
-  // A repeat finds nothing more to restore.
-  expect plan.whole(state, scope).groups.is_empty()
+  // A repeat finds nothing more to restore, and no damage that the preview didn't list.
+  repeat = plan.whole(state, scope)
+  expect repeat.groups.is_empty()
+  expect lines_of(reversal.report_of(state, scope, repeat))
+    == lines_of(Report { ..preview, restores: [] })
   _ = state.tokens.update(scope.token_id, token => { token.open_incident = none })
   lines_of(preview)
 }

@@ -156,11 +156,11 @@ pub fn apply_batch(edit state: State, tx: Tx, scope: Scope, batch: [Damage]) -> 
     }
   }
 
-  // Each file is saved as it was before the token's changes, or else reported as a conflict.
+  // Each file is saved as it was before all of its damage, or else reported as a conflict.
   claim if every it in batch { before.changes.row(it.first_change)?.file_id == it.file_id } {
     every it in batch {
       plan.is_mended(before, it)
-        or is_restored(before, state, scope, it.file_id)
+        or plan.is_mended(state, it)
         or any conflict in result.conflicts {
           before.changes.row(conflict.change_id)?.file_id == it.file_id
         }
