@@ -4,14 +4,15 @@
 - **A file that the client damaged, someone else saved, and the client damaged again.** The spec
   leaves alone "files changed later by someone else", but also keeps "everyone else's later work".
   The reversal undoes the last damage, which brings back the other person's version, and marks the
-  file `is_partial`. It never goes back past that version.
+  file `is_partial`. It never goes back past that version, and lists the older damage as a conflict.
+  Should it leave such a file as the client left it instead?
 - **What is "one client"?** One token. Another token of the same member counts as someone else.
 - **The change that crosses a limit** is saved, and freezes the token in the same step. It can be
   reversed like the others. Should it be refused instead?
 
 ## Rules that must always hold
-1. A reversal never costs me my work: a file that anyone else has changed since is left alone, and
-   listed as a conflict.
+1. A reversal never costs me my work: damage that's under anyone else's change is left alone, and
+   its file is listed as a conflict.
 2. A reversal brings back the exact bytes and path of every other file that the client changed in
    the period, unless another file now has that path.
 3. Whatever is overwritten, renamed or deleted is kept, even when a reversal displaces it.

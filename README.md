@@ -74,10 +74,11 @@ distribution. That isn't noticed, but it can be reversed once the token is froze
 
 `from` and `to` are RFC 3339 times, both included, and `to` may be left out. A reversal reports:
 - `restores`: each file's `current` and `earlier` state, either of which is null if it doesn't exist
-  then. `is_partial` means that it goes back only as far as someone else's change.
-- `conflicts`: the files that are left alone. The `reason` is `changed_by_others`,
-  `changed_after_period` (by the same token) or `path_taken`, and `change_id` is the change whose
-  displaced contents you can download to mend it by hand.
+  then. `is_partial` means that it goes back only as far as someone else's change, so it's among the
+  conflicts too.
+- `conflicts`: the files whose damage is left alone, with the `current` state that they stay in. The
+  `reason` is `changed_by_others`, `changed_after_period` (by the same token) or `path_taken`, and
+  `change_id` is the change whose displaced contents you can download to mend it by hand.
 - `is_history_complete`: false if changes since `from` had expired before the incident was opened.
 
 ## What's proved, and what's tested

@@ -56,14 +56,19 @@ fn Model.is_in_circle(self, hoped: [List<Edit>], file: Size) -> Bool {
   false
 }
 
+// For a file whose damage begins at `first`, and is under an edit that has to stay.
+fn conflict_line(edits: [Edit], first: Size, client: Str) -> Text {
+  reason = if edits.last()?.by == client { "changed_after_period" } else { "changed_by_others" }
+  "{reason}: {describe(edits)} > {describe(edits[..first])}"
+}
+
 // Returns a line for each entry that the report should have.
 fn Model.reverse(edit self, client: Str, from: Int, to: Int) -> List<Text> {
   var wanted = copy @files, report = List<Text>()
   for edit edits in wanted {
     first = edits.find_where(it => it.is_damage(client, from, to)) else continue
-    if edits.last() is some(last) and not last.is_damage(client, from, to) {
-      reason = if last.by == client { "changed_after_period" } else { "changed_by_others" }
-      report.push("{reason}: {describe(edits)} > {describe(edits[..first])}")
+    if edits.last()?.is_damage(client, from, to) == false {
+      report.push(conflict_line(edits, first, client))
     }
 
     while edits.last()?.is_damage(client, from, to) == true { _ = edits.pop() }
@@ -97,7 +102,9 @@ fn Model.reverse(edit self, client: Str, from: Int, to: Int) -> List<Text> {
       continue
     }
 
-    kind = if edits.any(it => it.is_damage(client, from, to)) { "partial" } else { "whole" }
+    left = edits.find_where(it => it.is_damage(client, from, to))
+    if left is some(first) { report.push(conflict_line(edits, first, client)) }
+    kind = if left is none { "whole" } else { "partial" }
     report.push("{kind}: {describe(@files[file])} > {describe(edits)}")
   }
 
@@ -147,16 +154,16 @@ fn reverse_in_state(edit state: State, scope: Scope, time: Moment) -> List<Text>
 
   whole = plan.whole(state, scope)
   preview = reversal.report_of(state, scope, whole)
-  var restored = List<reversal.RestoreView>()
+  var applied = reversal.report_of(state, scope, plan.Plan { ..whole, groups: [] })
   for batch in whole.batches(1) {
     change(edit state, "admin", time, (it, tx) => {
       done = reversal.apply_batch(edit it, tx, scope, batch)
-      expect done.conflicts.is_empty()
-      restored.append(done.restores)
+      applied.restores.append(done.restores)
+      applied.conflicts.append(done.conflicts)
     })
   }
 
-  expect lines_of(Report { ..preview, restores: restored }) == lines_of(preview)
+  expect lines_of(applied) == lines_of(preview)
 
   // A repeat finds nothing more to restore, and no damage that the preview didn't list.
   repeat = plan.whole(state, scope)

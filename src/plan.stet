@@ -5,8 +5,14 @@ import ./rewind { Scope }
 import ./state { ChangeId, Listing, State }
 
 // Takes a file back to what `undoes_from` displaced. If that's later than the damage's first
-// change, someone else changed the file in between.
-pub data Restore { damage: Damage, undoes_from: ChangeId, current: Listing?, earlier: Listing? }
+// change, `stopped_by` says why it goes no further, and the rest of the damage stays.
+pub data Restore {
+  damage: Damage,
+  undoes_from: ChangeId,
+  current: Listing?,
+  earlier: Listing?,
+  stopped_by: Reason?,
+}
 
 // It isn't if the token made the file and deleted it again. Those changes still have to be undone,
 // or a later reversal of just the deletion would bring the file back.
@@ -23,7 +29,7 @@ pub data Plan { groups: List<List<Restore>>, conflicts: List<Conflict> }
 pub spec fn Plan.restores(self) -> [Restore] { @groups.flat_map(group => group) }
 
 // Whether this takes all the changes in scope off the top of the file's chain, and no others, and
-// shows the file as it is and as it would be.
+// shows the file as it is and as it would be, and whether any damage would stay.
 pub spec fn Restore.is_right(self, state: State, scope: Scope) -> Bool {
   opaque
   file = state.files.row(@damage.file_id) else return false
@@ -34,6 +40,7 @@ pub spec fn Restore.is_right(self, state: State, scope: Scope) -> Bool {
     and first.file_id == @damage.file_id
     and @current == file.version.map(it => it.listing())
     and @earlier == first.displaced.map(it => it.listing())
+    and (@stopped_by is not none) == (first.previous is some(top) and top >= @damage.first_change)
 }
 
 // Whether the file has already been taken back to before this damage.
@@ -85,7 +92,11 @@ pub fn make(state: State, scope: Scope, damaged: [Damage]) -> Plan {
   claim has_room(state, result.restores())
 
   // No damaged file is passed over.
-  claim every damage in damaged { is_mended(state, damage) or result.covers(damage.file_id) }
+  claim every damage in damaged {
+    is_mended(state, damage)
+      or any restore in result.restores() { restore.damage == damage }
+      or any conflict in result.conflicts { conflict.file_id == damage.file_id }
+  }
 
   // Only its path can keep back a file that nobody has changed since.
   claim every conflict in result.conflicts {
@@ -238,14 +249,24 @@ fn judge(state: State, scope: Scope, damage: Damage) -> Verdict {
   head = file.head else return :nothing_to_do
   if head < damage.first_change { return :nothing_to_do }
 
-  undoes_from = rewind.undoable_changes(state, scope, head).last() else {
-    is_own = state.changes.get(head)?.token_id == scope.token_id
-    return :conflict(if is_own { :changed_after_period } else { :changed_by_others })
-  }
+  undoes_from = rewind.undoable_changes(state, scope, head).last()
+    else return :conflict(reason_to_keep(state, scope, head))
 
   first = state.change(undoes_from)
   if first.file_id != damage.file_id { panic("a file's chain has only its own changes") }
   current = file.version.map(it => it.listing())
   earlier = first.displaced.map(it => it.listing())
-  :restore(Restore { damage, undoes_from, current, earlier })
+  stopped_by = if first.previous is some(below) and below >= damage.first_change {
+    reason_to_keep(state, scope, below)
+  } else {
+    none
+  }
+
+  :restore(Restore { damage, undoes_from, current, earlier, stopped_by })
+}
+
+// Why a change that's out of scope isn't undone.
+fn reason_to_keep(state: State, scope: Scope, id: ChangeId) -> Reason {
+  is_own = state.changes.get(id)?.token_id == scope.token_id
+  if is_own { :changed_after_period } else { :changed_by_others }
 }

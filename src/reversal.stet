@@ -44,8 +44,14 @@ pub data Report is Json {
 }
 
 fn restore_view(restore: Restore) -> RestoreView {
-  is_partial = restore.undoes_from > restore.damage.first_change
+  is_partial = restore.stopped_by is not none
   RestoreView { current: restore.current, earlier: restore.earlier, is_partial }
+}
+
+fn restore_views(planned: Plan) -> List<RestoreView> {
+  claim result == planned.restores().filter(it => it.is_visible()).map(restore_view)
+
+  planned.groups.flat_map(group => group.filter(it => it.is_visible()).map(restore_view))
 }
 
 fn conflict_view(state: State, conflict: Conflict) -> ConflictView {
@@ -57,12 +63,26 @@ fn conflict_view(state: State, conflict: Conflict) -> ConflictView {
   }
 }
 
+// The damage that a partial restore leaves, which is shown as a repeat of the reversal would.
+fn remainder_view(state: State, restore: Restore) -> ConflictView? {
+  reason = try restore.stopped_by
+  change_id = restore.damage.first_change
+  earlier = state.change(change_id).displaced.map(it => it.listing())
+  ConflictView { reason, current: restore.earlier, earlier, change_id }
+}
+
 pub fn report_of(state: State, scope: Scope, planned: Plan) -> Report {
   // It has every conflict, and every file whose restoring makes a difference.
-  claim result.conflicts.size == planned.conflicts.size
+  claim result.conflicts.size
+    == planned.conflicts.size + planned.restores().count(it => it.stopped_by is not none)
   claim every at, conflict in planned.conflicts {
     result.conflicts[at].change_id == conflict.change_id
       and result.conflicts[at].reason == conflict.reason
+  }
+
+  claim every restore in planned.restores() {
+    restore.stopped_by is none
+      or any shown in result.conflicts { shown.change_id == restore.damage.first_change }
   }
 
   claim result.restores.map(it => (it.current, it.earlier))
@@ -76,11 +96,10 @@ pub fn report_of(state: State, scope: Scope, planned: Plan) -> Report {
       or time < scope.period.from)
 
   forgotten = state.tokens.get(scope.token_id)?.forgotten_through
+  remainders = planned.groups.flat_map(group => group.filter_map(it => remainder_view(state, it)))
   Report {
-    restores: planned.groups.flat_map(
-      group => group.filter(it => it.is_visible()).map(restore_view)
-    ),
-    conflicts: planned.conflicts.map(conflict => conflict_view(state, conflict)),
+    restores: restore_views(planned),
+    conflicts: planned.conflicts.map(conflict => conflict_view(state, conflict)) + remainders,
     is_history_complete: not (forgotten is some(time) and scope.period.from <= time),
   }
 }
@@ -159,11 +178,9 @@ pub fn apply_batch(edit state: State, tx: Tx, scope: Scope, batch: [Damage]) -> 
   // Each file is saved as it was before all of its damage, or else reported as a conflict.
   claim if every it in batch { before.changes.row(it.first_change)?.file_id == it.file_id } {
     every it in batch {
-      plan.is_mended(before, it)
-        or plan.is_mended(state, it)
-        or any conflict in result.conflicts {
-          before.changes.row(conflict.change_id)?.file_id == it.file_id
-        }
+      plan.is_mended(before, it) or plan.is_mended(state, it) or any conflict in result.conflicts {
+        before.changes.row(conflict.change_id)?.file_id == it.file_id
+      }
     }
   }
 
@@ -225,6 +242,15 @@ pub fn apply_batch(edit state: State, tx: Tx, scope: Scope, batch: [Damage]) -> 
 
   prove every conflict in planned.conflicts {
     any shown in report.conflicts { shown.change_id == conflict.change_id }
+  }
+
+  prove every restore in planned.restores() {
+    plan.is_mended(state, restore.damage)
+      or any shown in report.conflicts { shown.change_id == restore.damage.first_change }
+  } by {
+    prove firsts.has(restore.undoes_from)
+    prove restore.is_right(before, scope)
+      and history.is_taken_back(before, state, restore.undoes_from)
   }
 
   report

@@ -142,7 +142,7 @@ test "a file that was damaged, saved by someone else and damaged again goes back
     _ = ann.upload("a", "rubbish")
     _ = bo.upload("a", "mended")
     _ = ann.delete("a")
-    expect outline(apply_from(ann.freeze(), began)) == ["partial >a"]
+    expect outline(apply_from(ann.freeze(), began)) == ["partial >a", "changed_by_others a>a"]
     expect bo.client.get("/files/a").body == "mended"
   })
 }
@@ -170,7 +170,8 @@ test "a path goes to the file that had it last, even if its damage began first" 
     _ = bo.upload("a", "mended")
     _ = bo.rename("a", "b")
     _ = ann.delete("b")
-    expect outline(apply_from(ann.freeze(), began)) == ["partial >b", "path_taken >b"]
+    expect outline(apply_from(ann.freeze(), began))
+      == ["partial >b", "path_taken >b", "changed_by_others b>a"]
     expect all_files() == ["b=mended", "c=c", "d=d"]
   })
 }
