@@ -48,6 +48,17 @@ test "a path is percent-decoded, and a bad one is refused" {
   })
 }
 
+test "a resumed upload is refused, and doesn't replace the file with its last part" {
+  with_server(() => {
+    ann = join("ann")
+    _ = ann.upload("a", "0123456789")
+    resumed = ann.client.with_header("content-range", "bytes 8-9/10")
+    reply = resumed.call_with_bytes("PUT", "/files/a", "89")
+    expect all_files() == ["a=0123456789"]
+    expect reply.status() == 400
+  })
+}
+
 test "files are renamed and deleted, and a rename never replaces one" {
   with_server(() => {
     ann = join("ann")
