@@ -60,6 +60,9 @@ fn upload(caller: SignedIn<Text>, request: Request, rest: http.Rest, body: http.
 
   path =
     FilePath.of(rest.text) else fail error.bad_request("That isn't a valid path.", code: "bad_path")
+  if request.header("content-range") is not none {
+    fail error.bad_request("Send the whole file, with no Content-Range.", code: "partial_upload")
+  }
 
   // This saves storing an upload that would be refused. It's the check in the change that counts.
   history.check_writer(database.state(), caller.id)
