@@ -2,78 +2,17 @@
 // thousands of files with the longest paths. Each takes the next one's path, which is the hardest
 // case, since they all have to go back in one change.
 //
-// It starts in an empty folder, with the server's path in PROGRAM, a free port in PORT, and that
-// port's address in URL. FILES sets the number of files. 249998 uses up a token's quota of changes,
-// and takes about five minutes and 8 GB of memory.
+// FILES sets the number of files. 249998 uses up a token's quota of changes, and takes about five
+// minutes and 8 GB of memory.
 import exec
-import json { Json }
-import settings
 import tasks
 import web
-
-const admin_token = "the-administrators-long-token"
-const largest_file = 128 << 20
-
-data Issued is Json { id: Text, token: Text }
-data Incident is Json { id: Text }
-data Listing is Json { path: Text, sha256: Text }
-data Page<Item> { items: List<Item>, next: Text? }
-Page<Item: Json> is Json
-data Entry is Json {}
-data Report is Json { restores: List<Entry>, conflicts: List<Entry> }
-
-// Starts the server, and waits until it says that it's ready.
-fn start() -> exec.Child {
-  program = settings.program("PROGRAM") else panic("PROGRAM isn't set")
-  options = exec.Start {
-    output: :pipe,
-    error: :inherit,
-    settings: [exec.EnvVar { name: "ADMIN_TOKEN", value: admin_token }],
-    overrides: exec.any_environment(),
-  }
-
-  :started(server) = exec.start(program, options) else panic("the server didn't start")
-  if Exec.stream(server, :output)?.next() is none { panic("the server didn't start") }
-  server
-}
-
-fn client(token: Str) -> web.Client {
-  url = settings.url("URL") else panic("URL isn't set")
-  web.Client { site: web.site(url), auth: web.bearer_from_secret(copy token, url), timeout: 10m }
-}
-
-fn join(admin: web.Client) -> web.Client {
-  client(admin.post_json<Issued>("/tokens", `{"member":"someone"}`).token)
-}
-
-fn upload(member: web.Client, path: Str, contents: [u8]) -> u16? {
-  body: web.Body = :bytes("application/octet-stream", contents)
-  member.send("/files/{path}", web.Request { method: "PUT", body }).status()
-}
-
-fn rename(member: web.Client, from: Str, to: Str) {
-  _ = member.post("/renames", :json(json.object().put("from", from).put("to", to).finish()))
+import ./built {
+  Incident, Page, admin_token, all_files, client, join, largest_file, rename, reverse, start,
+  upload,
 }
 
 fn path_of(number: Int) -> Text { number.zero_pad(1024) }
-
-fn all_files(admin: web.Client) -> List<Listing> {
-  var page = admin.get_json<Page<Listing>>("/files?limit=1000"), files = copy page.items
-  while page.next is some(cursor) {
-    page = admin.get_json<Page<Listing>>("/files?limit=1000&cursor={cursor}")
-    files.extend(page.items)
-  }
-
-  files
-}
-
-fn reverse(admin: web.Client, method: Str, incident: Str) -> Report {
-  began = Clock.monotonic()
-  request = web.Request { method, max_body: 4 << 30 }
-  reply = admin.request("/incidents/{incident}/reversal?from=2000-01-01T00:00:00Z", request)
-  Console.print("{method} took {Clock.monotonic() - began} for {reply.body.size} bytes")
-  reply.parse_json<Report>()
-}
 
 fn main() {
   count = Env.get("FILES")?.to_int() else 2000

@@ -1,0 +1,70 @@
+// Starts and calls the built server, for the scripts beside this file.
+//
+// A script starts in an empty folder, with the server's path in PROGRAM, a free port in PORT, and
+// that port's address in URL.
+import exec
+import json { Json }
+import settings
+import web
+
+pub const admin_token = "the-administrators-long-token"
+pub const largest_file = 128 << 20
+
+pub data Issued is Json { id: Text, token: Text }
+pub data Incident is Json { id: Text }
+pub data Listing is Json { path: Text, sha256: Text }
+pub data Page<Item> { items: List<Item>, next: Text? }
+pub Page<Item: Json> is Json
+pub data Entry is Json {}
+pub data Report is Json { restores: List<Entry>, conflicts: List<Entry> }
+
+// Starts the server, and waits until it says that it's ready.
+pub fn start() -> exec.Child {
+  program = settings.program("PROGRAM") else panic("PROGRAM isn't set")
+  options = exec.Start {
+    output: :pipe,
+    error: :inherit,
+    settings: [exec.EnvVar { name: "ADMIN_TOKEN", value: admin_token }],
+    overrides: exec.any_environment(),
+  }
+
+  :started(server) = exec.start(program, options) else panic("the server didn't start")
+  if Exec.stream(server, :output)?.next() is none { panic("the server didn't start") }
+  server
+}
+
+pub fn client(token: Str) -> web.Client {
+  url = settings.url("URL") else panic("URL isn't set")
+  web.Client { site: web.site(url), auth: web.bearer_from_secret(copy token, url), timeout: 10m }
+}
+
+pub fn join(admin: web.Client) -> web.Client {
+  client(admin.post_json<Issued>("/tokens", `{"member":"someone"}`).token)
+}
+
+pub fn upload(member: web.Client, path: Str, contents: [u8]) -> u16? {
+  body: web.Body = :bytes("application/octet-stream", contents)
+  member.send("/files/{path}", web.Request { method: "PUT", body }).status()
+}
+
+pub fn rename(member: web.Client, from: Str, to: Str) {
+  _ = member.post("/renames", :json(json.object().put("from", from).put("to", to).finish()))
+}
+
+pub fn all_files(admin: web.Client) -> List<Listing> {
+  var page = admin.get_json<Page<Listing>>("/files?limit=1000"), files = copy page.items
+  while page.next is some(cursor) {
+    page = admin.get_json<Page<Listing>>("/files?limit=1000&cursor={cursor}")
+    files.extend(page.items)
+  }
+
+  files
+}
+
+pub fn reverse(admin: web.Client, method: Str, incident: Str) -> Report {
+  began = Clock.monotonic()
+  request = web.Request { method, max_body: 4 << 30 }
+  reply = admin.request("/incidents/{incident}/reversal?from=2000-01-01T00:00:00Z", request)
+  Console.print("{method} took {Clock.monotonic() - began} for {reply.body.size} bytes")
+  reply.parse_json<Report>()
+}
