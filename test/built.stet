@@ -19,12 +19,12 @@ pub data Entry is Json {}
 pub data Report is Json { restores: List<Entry>, conflicts: List<Entry> }
 
 // Starts the server, and waits until it says that it's ready.
-pub fn start() -> exec.Child {
+pub fn start(extra: List<exec.EnvVar> = []) -> exec.Child {
   program = settings.program("PROGRAM") else panic("PROGRAM isn't set")
   options = exec.Start {
     output: :pipe,
     error: :inherit,
-    settings: [exec.EnvVar { name: "ADMIN_TOKEN", value: admin_token }],
+    settings: [exec.EnvVar { name: "ADMIN_TOKEN", value: admin_token }] + extra,
     overrides: exec.any_environment(),
   }
 
