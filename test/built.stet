@@ -12,7 +12,7 @@ pub const largest_file = 128 << 20
 
 pub data Issued is Json { id: Text, token: Text }
 pub data Incident is Json { id: Text }
-pub data Listing is Json { path: Text, sha256: Text }
+pub data Listing is Json { path: Text, size: Int, sha256: Text }
 pub data Page<Item> { items: List<Item>, next: Text? }
 pub Page<Item: Json> is Json
 pub data Entry is Json {}

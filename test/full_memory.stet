@@ -1,27 +1,96 @@
-// A runaway writes until the built server has no more room in memory, and is then reversed.
+// A runaway writes until the built server has no more room in memory, and is then reversed. That's
+// tried for each kind of change, with the paths that make a reversal take the most memory.
 import exec
+import io
 import json
 import tasks
-import ./built { Incident, Issued, admin_token, all_files, client, reverse, start, upload }
+import web
+import ./built {
+  Incident, Issued, admin_token, all_files, client, join, largest_file, reverse, start, upload,
+}
 
 const workers = 8
 
-fn main() {
-  var server = start([exec.EnvVar { name: "STET_MEMORY", value: "128M" }])
-  admin = client(admin_token)
+// With 128 MB, the server has to take at least this many files before it's full.
+const min_files = 1500
+
+type Deed = create | overwrite | rename | delete
+
+// A quote takes two bytes in a report.
+fn path_of(number: Int) -> Text { "{number}".pad_end(1024, '"') }
+
+fn status_of(runaway: web.Client, deed: Deed, number: Int) -> u16? {
+  path = path_of(number)
+  match deed {
+    :create | :overwrite => upload(runaway, path, "rubbish")
+    :delete => runaway.send("/files/{path}", web.Request { method: "DELETE" }).status()
+    :rename => {
+      body = json.object().put("from", path).put("to", path_of(-1 - number)).finish()
+      runaway.send("/renames", web.Request { method: "POST", body: :json(body) }).status()
+    }
+  }
+}
+
+fn is_saved(status: u16?) -> Bool {
+  match status {
+    some(200 | 201 | 204) => true
+    some(507) => false
+    else => panic("a write was neither saved nor refused for lack of room")
+  }
+}
+
+fn fill_and_reverse(admin: web.Client, deed: Deed) {
+  _ = admin.request("/limits", web.Request {
+    method: "PATCH",
+    body: :json(`{"max_deleted":250000}`),
+  })
+
   issued = admin.post_json<Issued>("/tokens", `{"member":"runaway"}`)
-  runaway = client(issued.token)
-  _ = tasks.map_index(workers, worker => {
+  (member, runaway) = (join(admin), client(issued.token))
+
+  // The runaway follows the member, so that it has damaged all that there is.
+  uploaded = tasks.map_index(workers, worker => {
+    var paths = List<Text>()
     for number in worker..250_000 by workers {
-      if upload(runaway, number.zero_pad(1024), "") == 507 { return }
+      if deed is not :create {
+        if not is_saved(upload(member, path_of(number), "")) { break }
+        paths.push(path_of(number))
+      }
+
+      if not is_saved(status_of(runaway, deed, number)) { break }
     }
 
-    panic("the server never filled up")
+    paths
   })
 
   incident =
     admin.post_json<Incident>("/incidents", json.object().put("token_id", issued.id).finish())
-  for method in ["GET", "POST"] { _ = reverse(admin, method, incident.id) }
-  if not all_files(admin).is_empty() { panic("the files weren't restored") }
-  if exec.stop(server, :term, 30s) is not :exited(0) { panic("the server didn't stop cleanly") }
+  for method in ["GET", "POST"] {
+    report = reverse(admin, method, incident.id)
+    if report.restores.size < min_files { panic("the server was full too soon") }
+  }
+
+  files = all_files(admin)
+  if files.map(it => it.path) != uploaded.flat_map(paths => paths).sorted()
+      or files.any(it => it.size != 0) {
+    panic("the files weren't restored")
+  }
+}
+
+fn main() {
+  admin = client(admin_token)
+  for deed in Deed.all {
+    var server = start([exec.EnvVar { name: "STET_MEMORY", value: "128M" }])
+    fill_and_reverse(admin, deed)
+    if exec.stop(server, :term, 30s) is not :exited(0) { panic("the server didn't stop cleanly") }
+    io.remove_tree("data")
+  }
+
+  // An upload that's only passing through memory doesn't fill the server.
+  var server = start([exec.EnvVar { name: "STET_MEMORY", value: "520M" }])
+  if upload(join(admin), "large", List.filled(largest_file, u8(0))) != 201 {
+    panic("the largest file was refused")
+  }
+
+  _ = exec.stop(server, :term, 30s)
 }
