@@ -48,5 +48,8 @@
 - Files that have traded paths in a circle go back in one step, and other writers wait for it.
 - On a disk that's completely full, a token can still be frozen and a few files restored. A larger
   reversal gets 507 until there's room, and a repeat then does the rest.
+- Once members' share of memory is full, none of them can write, even to delete, until history
+  expires or the limit is raised. A reversal frees none of it. A circle of nearly all the files can
+  need more than is left, and then takes a restart with more memory.
 - A token may have 250,000 changes in its history, and 1 TiB in a million uploads that are still
   kept. Past that its writes are refused, and it isn't frozen.

@@ -14,7 +14,13 @@ incident. The administrator then previews and applies a reversal of its changes 
     tmp/main &
 
 `ADMIN_TOKEN` needs at least 16 bytes. The server listens on `HOST` and `PORT` (127.0.0.1:8080), and
-keeps its data in the folder `DATA` (data). Here a script is frozen at its first deletion, and undone:
+keeps its data in the folder `DATA` (data).
+
+Members' writes get 507 once the files' rows and their history take a quarter of the memory limit,
+`STET_MEMORY`, since the rest is kept for reversals. Allow about 12 KB for each file and each change
+that's kept, or twice that with the longest paths, and at least 520 MB for the largest upload.
+
+Here a script is frozen at its first deletion, and undone:
 
     admin() { curl -s -H "Authorization: Bearer $ADMIN_TOKEN" "127.0.0.1:8080$@"; }
     member() { curl -s -H "Authorization: Bearer $TOKEN" "127.0.0.1:8080$@"; }
@@ -136,4 +142,4 @@ token's. If one of those fails, that batch saves nothing.
 
 **Also only tested:** that valid requests are accepted, that contents do expire, races, crashes,
 power failures and full disks. test/runaway.stet runs the built server with the largest file and
-2,000 renamed ones.
+2,000 renamed ones, and test/full_memory.stet reverses runaways that have filled its memory.

@@ -66,6 +66,7 @@ fn upload(caller: SignedIn<Text>, request: Request, rest: http.Rest, body: http.
 
   // This saves storing an upload that would be refused. It's the check in the change that counts.
   history.check_writer(database.state(), caller.id)
+  history.check_room()
   measured = request.compute(() => distribution.of(body.bytes))
   prove measured.describes(body.bytes)
   folder = database.upload_folder()
@@ -96,6 +97,7 @@ pub fn save_upload(edit state: State, edit tx: Tx, version: Version) -> Response
 pub data Rename is Json { from: FilePath, to: FilePath }
 
 fn rename(caller: SignedIn<Text>, request: Request, wanted: Rename) -> Response {
+  history.check_room()
   database.write(request, caller, (state, tx) => save_rename(edit state, edit tx, wanted))
 }
 
@@ -113,6 +115,7 @@ pub fn save_rename(edit state: State, edit tx: Tx, wanted: Rename) -> Response {
 }
 
 fn delete(caller: SignedIn<Text>, request: Request, path: http.Rest) -> Response {
+  history.check_room()
   database.write(request, caller, (state, tx) => save_deletion(edit state, edit tx, path.text))
 }
 

@@ -26,6 +26,9 @@ fn add_routes(edit router: http.Router<Text>) {
         | "POST /renames" | "GET /healthz"
   }
 
+  // No route lets a member use the memory that's kept for reversals.
+  claim before history.change_file(_, _, _, _) { history.check_room returned _ }
+
   tokens.add_routes(edit router)
   files.add_routes(edit router)
   history.add_routes(edit router)

@@ -3,7 +3,7 @@
 // case, since they all have to go back in one change.
 //
 // FILES sets the number of files. 249998 uses up a token's quota of changes, and takes about five
-// minutes and 8 GB of memory.
+// minutes and 8 GB of memory, under a limit of 12 GB or more.
 import exec
 import tasks
 import web
