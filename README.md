@@ -112,15 +112,16 @@ contents by the library's handle, so that the bytes on the disk come back unchan
   you saved, or the file is left alone (src/later_work.stet).
 - A preview and a reversal are for the period that was asked for, and the incident's token.
 - The plan has every file that the token changed in the period, as a restore or a conflict, unless
-  that change has expired or been undone. If nobody has changed a file since, only its path can make
-  it a conflict.
-- A plan's report has all of its conflicts, and all of its restores but those of files that exist
-  neither before nor after. It calls the history complete only if nothing since `from` has expired.
-- The batches hold every restore in the plan. Each batch restores each of its files, reports it as a
-  conflict or finds it already undone, and has saved whatever it reports as restored.
+  that change has expired or been undone. If nobody has changed a file since, it's only a conflict
+  if another file gets its earlier path, or has that and isn't leaving.
+- A plan's report has all of its conflicts, one more for each partial restore, and all of its
+  restores but those of files that exist neither before nor after. It calls the history complete only
+  if nothing since `from` has expired.
+- The batches hold every restore in the plan. Each batch leaves each of its files with none of its
+  damage, or reports it as a conflict, and has saved whatever it reports as restored.
 
 Only tested, against a slow model or through the server: which file gets a contested path, that files
-in a circle do go back, that a plan still works when it's cut into batches, and the loop that saves
+which have traded paths in a circle do go back, that a plan still works when it's cut into batches, and the loop that saves
 the batches and joins their reports. So are `is_partial`, what a conflict shows of its file, and
 whether it's `changed_by_others` or `changed_after_period`.
 

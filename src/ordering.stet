@@ -39,12 +39,14 @@ pub fn in_groups(moves: [Move]) -> List<List<Size>> {
     if moves[at].to is some(path) and moves[at].is_taken { is_vacated(moves, made, path) }
   }
 
-  // A move is only blocked if another wants its path, or the file that's there isn't leaving.
+  // A move is only blocked if another gets its path, or another file is there and isn't leaving.
   claim every at, move in moves {
     if not made.has(at) {
       move.to is some(path)
-        and (any other in 0..moves.size { other != at and moves[other].to == path }
-          or (move.is_taken and not is_vacated(moves, made, path)))
+        and (any other in made { moves[other].to == path }
+          or (move.from != path
+            and any it in moves { it.to == path and it.is_taken }
+            and not is_vacated(moves, made, path)))
     }
   }
 
@@ -90,6 +92,13 @@ pub fn in_groups(moves: [Move]) -> List<List<Size>> {
 fn arrivals(moves: [Move]) -> Map<Text, Size> {
   claim is_allotted(moves, result)
 
+  // A file that's already at its path keeps it.
+  claim every move in moves {
+    if move.to is some(path) and move.from == path {
+      result.get(path) is some(at) and moves[at].from == path
+    }
+  }
+
   var arriving = Map<Text, Size>()
   for at, move in moves {
     invariant is_allotted(moves[..at], arriving)
@@ -102,6 +111,12 @@ fn arrivals(moves: [Move]) -> Map<Text, Size> {
   }
 
   for at, move in moves {
+    invariant every it in moves[..at] {
+      if it.to is some(path) and it.from == path {
+        arriving.get(path) is some(kept) and moves[kept].from == path
+      }
+    }
+
     if move.to is some(path) and move.from == move.to { arriving[path] = at }
   }
 

@@ -22,7 +22,8 @@ spec fn is_linked(moves: [Move], arriving: Map<Text, Size>, steps: [Size]) -> Bo
 }
 
 spec fn has_to_wait(moves: [Move], arriving: Map<Text, Size>, at: Int) -> Bool {
-  moves.get(at)?.to is some(path) and (arriving.get(path) != at or moves[at].is_taken)
+  moves.get(at)?.to is some(path)
+    and (arriving.get(path) != at or (moves[at].is_taken and moves[at].from != path))
 }
 
 spec fn has_room(moves: [Move], arriving: Map<Text, Size>, made: [Size], at: Size) -> Bool {

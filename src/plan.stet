@@ -65,6 +65,17 @@ pub spec fn has_room(state: State, restores: [Restore]) -> Bool {
   }
 }
 
+// Whether a file that's at `from` can't go to `to`, because one of these restores takes that path,
+// or another file has it and isn't leaving.
+pub spec fn is_blocked(state: State, made: [Restore], from: Text?, to: Text?) -> Bool {
+  opaque
+  to is not none
+    and (any restore in made { restore.earlier?.path == to }
+      or (from != to
+        and any id: Text { state.path_of(id) == to }
+        and every restore in made { restore.current?.path != to }))
+}
+
 // Whether the plan restores this file, or lists it as a conflict.
 pub spec fn Plan.covers(self, file_id: Text) -> Bool {
   any restore in @restores() { restore.damage.file_id == file_id }
@@ -101,6 +112,18 @@ pub fn make(state: State, scope: Scope, damaged: [Damage]) -> Plan {
   // Only its path can keep back a file that nobody has changed since.
   claim every conflict in result.conflicts {
     (conflict.reason is :path_taken) == is_runaways(state, scope, conflict.file_id)
+  }
+
+  // And then another file really does end up with that path.
+  claim every conflict in result.conflicts {
+    if conflict.reason is :path_taken {
+      is_blocked(
+        state,
+        result.restores(),
+        state.path_of(conflict.file_id),
+        state.changes.row(conflict.change_id)?.displaced?.path,
+      )
+    }
   }
 
   // Each conflict names a change to its own file, from which that can be mended by hand.
@@ -152,7 +175,9 @@ fn place(state: State, restores: [Restore]) -> Plan {
 
   claim every conflict in result.conflicts {
     conflict.reason is :path_taken and any restore in restores {
-      conflict.file_id == restore.damage.file_id and conflict.change_id == restore.undoes_from
+      conflict.file_id == restore.damage.file_id
+        and conflict.change_id == restore.undoes_from
+        and is_blocked(state, result.restores(), restore.current?.path, restore.earlier?.path)
     }
   }
 
@@ -160,9 +185,21 @@ fn place(state: State, restores: [Restore]) -> Plan {
   groups = ordering.in_groups(moves)
 
   possible = Set.of(groups.flat_map(group => group))
+  spec made = ordering.made_by(groups).map(at => restores[at])
   var conflicts = List<Conflict>()
   for at, restore in restores {
+    invariant every conflict in conflicts {
+      conflict.reason is :path_taken and any it in restores {
+        conflict.file_id == it.damage.file_id
+          and conflict.change_id == it.undoes_from
+          and is_blocked(state, made, it.current?.path, it.earlier?.path)
+      }
+    }
+
     if possible.has(at) { continue }
+    prove not ordering.made_by(groups).has(at)
+    prove moves[at].from == restore.current?.path and moves[at].to == restore.earlier?.path
+    prove is_blocked(state, made, restore.current?.path, restore.earlier?.path)
     conflicts.push(Conflict {
       file_id: restore.damage.file_id,
       reason: :path_taken,
