@@ -128,7 +128,7 @@ whether it's `changed_by_others` or `changed_after_period`.
 **Proved of scrambling:** each upload is measured from the bytes that were sent. If a file of 64
 bytes or more is overwritten and not emptied, it's scrambled if the two distributions are
 `scramble_percent` apart, and isn't if they fall 0.4 points short of that. In between, it depends on
-rounding. That a rename keeps a file's measurement is only tested.
+rounding. A rename keeps a file's contents and their measurement.
 
 **Proved of who sees what:** every route is the administrator's, but for the members' five and
 `/healthz`. Replacing what any change displaced makes no difference to the reply or refusal that

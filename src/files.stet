@@ -103,6 +103,13 @@ fn rename(caller: SignedIn<Text>, request: Request, wanted: Rename) -> Response 
 
 // A rename never replaces a file, so each change is to just one.
 pub fn save_rename(edit state: State, edit tx: Tx, wanted: Rename) -> Response {
+  // The file keeps its contents and their measurement, so renaming can't hide a later scrambling.
+  claim before history.change_file(before, _, file_id, saved) {
+    before.files.row(file_id)?.version is some(was)
+      and was.path == wanted.from
+      and saved == Version { ..was, path: wanted.to }
+  }
+
   history.check_writer(state, tx.user_id)
   (id, version) = error.found(state.file_at(wanted.from))
   if state.file_at(wanted.to) is not none {
