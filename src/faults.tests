@@ -1,4 +1,5 @@
 // Races, crashes and failing disks. `simulate` runs each test many times.
+import runtime
 import tasks
 import server/scenarios { kill, main_host, set_disk_fault, start, wait }
 import ./scenes { admin, all_files, apply_from, join, now, outline, with_server }
@@ -145,6 +146,23 @@ test "on a full disk, a runaway can still be frozen, and a little damage reverse
 
     incident = ann.freeze()
     expect outline(apply_from(incident, Moment.epoch())) == ["a>a"]
+    expect all_files() == ["a=a"]
+  })
+}
+
+test "when memory is short, members can't write, but whole batches can still be reversed" {
+  set_time_limit(120s)
+  with_server(() => {
+    (ann, bo) = (join("ann"), join("bo"))
+    for file in 0..260 { _ = ann.upload(file.zero_pad(1024), "") }
+    _ = bo.upload("a", "a")
+    runtime.simulate_memory_shortage(true)
+    for reply in [bo.upload("a", "b"), bo.rename("a", "b"), bo.delete("a")] {
+      expect reply.status() == 507
+    }
+
+    expect admin().patch("/limits", `{"retention_days":1}`).status() == 200
+    expect apply_from(ann.freeze(), Moment.epoch()).int_at("restores.size") == 260
     expect all_files() == ["a=a"]
   })
 }
