@@ -9,6 +9,14 @@
 - **What is "one client"?** One token. Another token of the same member counts as someone else.
 - **The change that crosses a limit** is saved, and freezes the token in the same step. It can be
   reversed like the others. Should it be refused instead?
+- **A script that only creates or renames files** is never frozen, since the spec doesn't call that
+  harm. In minutes it can use up members' share of memory, or the disk, and then nobody can write.
+  Should there be a limit on all changes in the window, which freezes it too?
+- **Damage that isn't noticed:** encrypting a compressed file, scrambling one of under 64 bytes, and
+  cutting one short without emptying it. Should every overwrite count toward a limit of its own?
+- **Conditional and repeated uploads.** `If-Match` and `If-None-Match` are ignored on a write, and an
+  upload ignores its idempotency key, though a rename and a deletion don't. So a stale or retried
+  upload replaces a colleague's newer version, which stays in the history. Should it be refused?
 
 ## Rules that must always hold
 1. A reversal never costs me my work: damage that's under anyone else's change is left alone, and
@@ -25,7 +33,7 @@
 ## Other rules
 - Every member can read and change every file. The administrator can read files, but changes them
   only by a reversal. A frozen token can still read.
-- A path has 1 to 1,024 bytes, and is compared byte for byte. It has no control character or
+- A path has 1 to 1,024 bytes, and is compared byte for byte. It has no ASCII control character or
   backslash, and no part that's empty, `.` or `..`, even between semicolons. There are no folders, so
   `a` and `a/b` can both exist.
 - A file keeps its identity through renames. An upload to a free path is a new file, so it's no
@@ -46,8 +54,8 @@
   file is either restored or untouched, and a repeat does the rest. It can't itself be reversed, but
   what it displaced can be downloaded.
 - Files that have traded paths in a circle go back in one step, and other writers wait for it.
-- On a disk that's completely full, a token can still be frozen and a few files restored. A larger
-  reversal gets 507 until there's room, and a repeat then does the rest.
+- On a disk that's completely full, a token can still be frozen and some files restored, about 250
+  if their paths are short. A larger reversal gets 507 until there's room, and a repeat does the rest.
 - Once members' share of memory is full, none of them can write, even to delete, until history
   expires or the limit is raised. A reversal frees none of it. A circle of nearly all the files can
   need more than is left, and then takes a restart with more memory.

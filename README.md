@@ -17,8 +17,8 @@ incident. The administrator then previews and applies a reversal of its changes 
 keeps its data in the folder `DATA` (data).
 
 Members' writes get 507 once the files' rows and their history take a quarter of the memory limit,
-`STET_MEMORY`, since the rest is kept for reversals. Allow about 12 KB for each file and each change
-that's kept, or twice that with the longest paths, and at least 520 MB for the largest upload.
+`STET_MEMORY`, since the rest is kept for reversals. Allow about 6 KB for each file and each change
+that's kept, or three times that with the longest paths, and at least 520 MB for the largest upload.
 
 Here a script is frozen at its first deletion, and undone:
 
@@ -78,7 +78,9 @@ Send a token as `Authorization: Bearer …`. A failure is `{"error": code, "mess
 Shuffling a file's bytes, or encrypting one that's already compressed, barely moves its
 distribution. That isn't noticed, but it can be reversed once the token is frozen by hand.
 
-`from` and `to` are RFC 3339 times, both included, and `to` may be left out. A reversal reports:
+`from` and `to` are RFC 3339 times, both included, and `to` may be left out. `burst_began_at` is only
+the first change that counted toward the limit, so look in the token's history for earlier damage
+before you choose `from`. A reversal reports:
 - `restores`: each file's `current` and `earlier` state, either of which is null if it doesn't exist
   then. `is_partial` means that it goes back only as far as someone else's change, so it's among the
   conflicts too.
@@ -141,6 +143,9 @@ looks at timing.
 and the oldest is its file's own, that a batch has no file twice, and that an open incident is its
 token's. If one of those fails, that batch saves nothing.
 
-**Also only tested:** that valid requests are accepted, that contents do expire, races, crashes,
-power failures and full disks. test/runaway.stet runs the built server with the largest file and
-2,000 renamed ones, and test/full_memory.stet reverses runaways that have filled its memory.
+**Proved of memory:** no route lets a member change a file without checking that there's room. That
+the check leaves enough for a reversal is only tested, by test/full_memory.stet.
+
+**Also only tested:** that a member's token signs in as a member and not as the administrator, that
+valid requests are accepted, that contents do expire, races, crashes, power failures and full disks.
+test/runaway.stet runs the built server with the largest file and 2,000 renamed ones.

@@ -1,7 +1,7 @@
 // The shared files, which every member may read and change.
 //
-// Each handler only passes its inputs to a function that privacy.stet covers, so put new logic
-// there.
+// Each handler checks its request and passes it to a function that privacy.stet covers, so put any
+// logic that reads the state there.
 import error
 import json { Json }
 import server/attachments
