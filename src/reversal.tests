@@ -1,3 +1,4 @@
+import json
 import server/scenarios { day, move_clock, wait }
 import ./scenes {
   Member, admin, all_files, apply_from, close_incident, join, now, outline, preview_from,
@@ -234,5 +235,27 @@ test "swapped files go back, even if a deleted file had one of their paths in be
     for (from, to) in [("b", "a"), ("spare", "b")] { _ = ann.rename(from, to) }
     expect outline(apply_from(ann.freeze(), began)) == ["b>a", "a>b", "path_taken >a"]
     expect all_files() == originals
+  })
+}
+
+test "a reversal whose end is misspelled, or is in its body, is refused" {
+  with_server(() => {
+    script = join("script")
+    _ = script.upload("junk", "junk")
+    end = admin().get("/tokens/{script.token_id}/changes").text_at("items.0.at")
+    wait(1s)
+    _ = script.upload("report", "good")
+    route = "/incidents/{script.freeze()}/reversal?from=2020-01-01T00:00:00Z"
+
+    misspelled = [admin().get("{route}&too={end}"), admin().post("{route}&too={end}", "")]
+    in_body = admin().post(route, json.object().put("to", end).finish())
+    expect all_files() == ["junk=junk", "report=good"]
+    for reply in misspelled {
+      expect reply.status() == 400 and reply.text_at("message").starts_with("too: ")
+    }
+
+    expect in_body.status() == 400 and in_body.text_at("message").contains("body")
+    expect admin().post("{route}&to={end}", "").status() == 200
+    expect all_files() == ["report=good"]
   })
 }
