@@ -259,3 +259,32 @@ test "a reversal whose end is misspelled, or is in its body, is refused" {
     expect all_files() == ["report=good"]
   })
 }
+
+// The ways in which a client might try to say where a period ends.
+type End = named(Text) | bare(Text) | after_to(Text) | twice | escaped | in_body(List<u8>)
+
+test "no part of a reversal's request is ignored" (end: End) {
+  with_files((ann, _, began) => {
+    _ = ann.delete("a")
+    to = now()
+    _ = ann.delete("b")
+    (query, is_understood) = match end {
+      :named(name) => ("{name.percent_encode()}={to}", name == "to")
+      :bare(name) => ("t{name.percent_encode()}", false)
+      :after_to(name) => ("to={to}&{name.percent_encode()}={began}", false)
+      :twice => ("to={to}&to={to + 1h}", false)
+      :escaped => ("%74o={to}&", true)
+      :in_body(bytes) => ("to={to}", bytes.is_empty())
+    }
+
+    route = "/incidents/{ann.freeze()}/reversal?from={began}&{query}"
+    status = if is_understood { 200 } else { 400 }
+    if end is :in_body(bytes) {
+      expect admin().call_with_bytes("POST", route, bytes).status() == status
+    } else {
+      expect admin().get(route).status() == status and admin().post(route, "").status() == status
+    }
+
+    expect all_files().join(" ") == if is_understood { "a=a c=c d=d" } else { "c=c d=d" }
+  })
+}
