@@ -78,9 +78,10 @@ Send a token as `Authorization: Bearer …`. A failure is `{"error": code, "mess
 Shuffling a file's bytes, or encrypting one that's already compressed, barely moves its
 distribution. That isn't noticed, but it can be reversed once the token is frozen by hand.
 
-`from` and `to` are RFC 3339 times, both included, and `to` may be left out. `burst_began_at` is only
-the first change that counted toward the limit, so look in the token's history for earlier damage
-before you choose `from`. A reversal reports:
+`from` and `to` are RFC 3339 times, both included, and `to` may be left out. Any other name in the
+query gets 400, and so does a reversal with a body. `burst_began_at` is only the first change that
+counted toward the limit, so look in the token's history for earlier damage before you choose `from`.
+A reversal reports:
 - `restores`: each file's `current` and `earlier` state, either of which is null if it doesn't exist
   then. `is_partial` means that it goes back only as far as someone else's change, so it's among the
   conflicts too.

@@ -1,6 +1,7 @@
 // Reversing the changes that an incident's token made in a period.
 import error
 import json { Json }
+import url
 import server/http { Request, Staff }
 import server/saved_state { Tx }
 import server/verbs { Verbs }
@@ -20,6 +21,16 @@ pub fn add_routes(edit router: http.Router<Text>) {
     group.read("GET /incidents/:id/reversal", preview)
     group.write("POST /incidents/:id/reversal", apply)
   })
+}
+
+// The library skips a name that it doesn't know, so a misspelled `to` would leave the period open.
+fn check_query_names(request: Request) {
+  query = request.target().cut('?').1 else return
+  for param in url.parse_query(query) {
+    if param.name is "from" | "to" { continue }
+    unknown = error.bad_request("is unknown. A period has only from and to.", code: "unknown_name")
+    fail error.with_field(unknown, param.name)
+  }
 }
 
 fn scope_of(state: State, incident_id: Str, period: Period) -> Scope {
@@ -109,6 +120,7 @@ fn preview(_: Staff<Text>, request: Request, id: Str, period: Period) -> Report 
     scope.period == period and scope.token_id == state.incidents.row(id)?.token_id
   }
 
+  check_query_names(request)
   database.read(request, state => {
     scope = scope_of(state, id, period)
     report_of(state, scope, plan.whole(state, scope))
@@ -118,7 +130,7 @@ fn preview(_: Staff<Text>, request: Request, id: Str, period: Period) -> Report 
 // Other writers wait for a change, so a reversal is saved in batches, and members can work in
 // between. If it's cut short, each file is either restored or untouched, and a repeat does the
 // rest.
-fn apply(admin: Staff<Text>, request: Request, id: Str, period: Period) -> Report {
+fn apply(admin: Staff<Text>, request: Request, id: Str, period: Period, body: http.Body) -> Report {
   // What's saved is for the period that was asked for, and the token of the incident that was.
   claim before history.undo(state, _, saved_period, first_ids) {
     saved_period == period and every first_id in first_ids {
@@ -128,6 +140,11 @@ fn apply(admin: Staff<Text>, request: Request, id: Str, period: Period) -> Repor
 
   claim before plan.whole(state, scope) {
     scope.period == period and scope.token_id == state.incidents.row(id)?.token_id
+  }
+
+  check_query_names(request)
+  if not body.bytes.is_empty() {
+    fail error.bad_request("Send no body. The period goes in the query.", code: "unexpected_body")
   }
 
   (batches, left_alone) = database.read(request, state => {
