@@ -242,7 +242,7 @@ test "a reversal whose end is misspelled, or is in its body, is refused" {
   with_server(() => {
     script = join("script")
     _ = script.upload("junk", "junk")
-    end = admin().get("/tokens/{script.token_id}/changes").text_at("items.0.at")
+    end = script.history().text_at("items.0.at")
     wait(1s)
     _ = script.upload("report", "good")
     route = "/incidents/{script.freeze()}/reversal?from=2020-01-01T00:00:00Z"

@@ -20,6 +20,10 @@ pub fn join(name: Str) -> Member {
   Member { token_id: issued.text_at("id"), client: as_user(name).with_login(issued) }
 }
 
+pub fn Member.with_header(self, name: Str, value: Str) -> Member {
+  Member { ..self, client: @client.with_header(name, value) }
+}
+
 pub fn Member.upload(self, path: Str, contents: Str) -> Reply {
   @client.call_with_bytes("PUT", "/files/{path}", contents)
 }
@@ -29,6 +33,9 @@ pub fn Member.rename(self, from: Str, to: Str) -> Reply {
 }
 
 pub fn Member.delete(self, path: Str) -> Reply { @client.delete("/files/{path}") }
+
+pub fn Member.history(self) -> Reply { admin().get("/tokens/{@token_id}/changes?limit=1000") }
+pub fn Member.change_count(self) -> Int { @history().int_at("items.size") }
 
 // Downloads every file, and returns them as "path=contents", in order of path.
 pub fn all_files() -> List<Text> {
