@@ -1,5 +1,6 @@
 // Writes that are sent again under an idempotency key.
-import server/scenarios { kill, start }
+import runtime
+import server/scenarios { Reply, kill, power_loss, start }
 import ./scenes { Member, all_files, join, with_server }
 
 with scenarios
@@ -22,5 +23,74 @@ test "a retried upload doesn't replace a colleague's newer work, even after a re
     }
 
     expect all_files() == ["a=two"] and ann.change_count() == 1
+  })
+}
+
+type Name = a | b
+type Write = upload(path: Name, contents: Name) | rename(from: Name, to: Name) | delete(Name)
+data Sent { by: Name, key: Name?, write: Write }
+
+fn send_as(members: [Member], sent: Sent) -> Reply {
+  sender = members[Int(sent.by)]
+  member = if sent.key is some(key) { with_key(sender, key.name) } else { sender }
+  match sent.write {
+    :upload(path, contents) => member.upload(path.name, contents.name)
+    :rename(from, to) => member.rename(from.name, to.name)
+    :delete(path) => member.delete(path.name)
+  }
+}
+
+fn is_same(repeat: Reply, first: Reply) -> Bool {
+  repeat.status() == first.status() and repeat.body == first.body
+}
+
+data Saved { sent: Sent, reply: Reply }
+
+// What may have happened to the server by the time that a client retries.
+type Meanwhile = nothing | power_failure | full_memory
+
+test "any write is done once under a key, and each time without one" (
+  requests: List<Sent>,
+  meanwhile: Meanwhile,
+) {
+  set_time_limit(120s)
+  with_server(() => {
+    members = [join("ann"), join("bo")]
+    var saved = List<Saved>()
+    for sent in requests {
+      files = all_files()
+      reply = send_as(members, sent)
+      first = saved.first_where(it => it.sent.by == sent.by and it.sent.key == sent.key)
+      if sent.key is not none and first is some(earlier) {
+        expect all_files() == files
+        if earlier.sent == sent {
+          expect is_same(reply, earlier.reply)
+        } else {
+          expect reply.status() == 409 and reply.text_at("error") == "key_reused"
+        }
+      } else if reply.status() < 300 {
+        saved.push(Saved { sent, reply })
+      } else {
+        expect sent.write is not :upload(_, _)
+        expect reply.text_at("error") is "not_found" | "path_taken"
+      }
+    }
+
+    match meanwhile {
+      :nothing => {}
+      :power_failure => {
+        power_loss()
+        start([])
+      }
+      :full_memory => runtime.simulate_memory_shortage(true)
+    }
+
+    final = all_files()
+    for it in saved {
+      if it.sent.key is not none { expect is_same(send_as(members, it.sent), it.reply) }
+    }
+
+    expect all_files() == final
+    expect members[0].change_count() + members[1].change_count() == saved.size
   })
 }
