@@ -38,7 +38,9 @@
   `a` and `a/b` can both exist.
 - A file keeps its identity through renames. An upload to a free path is a new file, so it's no
   change to one that used to be there.
-- Every upload counts as a change, even of the same bytes, and even if it repeats an idempotency key.
+- An idempotency key is its token's, across uploads, renames and deletions, and a token may use
+  100,000 in a day. A refused request leaves its key unused. A repeat has the same method, target and
+  body, whatever its headers, and gets the first reply even if the token is frozen or has no room.
 - Each harmful change is counted, even several to one file, or to the token's own files. Renames and
   new files aren't harm. Closing an incident starts the counts again.
 - New limits apply from a token's next harmful change, and a new retention applies to all history.

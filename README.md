@@ -51,6 +51,10 @@ Send a token as `Authorization: Bearer …`. A failure is `{"error": code, "mess
 | `POST /renames` `{"from", "to"}` | Renames a file. It's 409 if another has that path |
 | `DELETE /files/PATH` | Deletes a file |
 
+**To retry safely,** send an `Idempotency-Key` with an upload, a rename or a deletion. For a day,
+a repeat gets the first reply and changes nothing, even after a restart, and a different request
+under that key gets 409 `key_reused`. Without a key, every upload is a change.
+
 | For the administrator | |
 |-|-|
 | `POST /tokens` `{"member"}` | Issues a token. Its secret, `token`, is shown only this once |

@@ -13,6 +13,7 @@ import ./history
 import ./pages { Page }
 import ./paths { FilePath }
 import ./state { Listing, State, Version, database }
+import ./uploads
 
 // An upload is held in memory until it's stored.
 const max_file_bytes = 128 << 20
@@ -22,9 +23,10 @@ pub fn add_routes(edit router: http.Router<Text>) {
   router.stream("GET /files/*", download)
   router.write("DELETE /files/*", delete)
   router.write("POST /renames", rename)
-  router.with(http.Options { max_body: max_file_bytes, time_limit: 1h, cpu: 5s }, group => {
-    group.write("PUT /files/*", upload)
-  })
+  router.with(
+    http.Options { max_body: max_file_bytes, time_limit: uploads.time_limit, cpu: 5s },
+    group => { group.write("PUT /files/*", upload) },
+  )
 }
 
 pub data Folder is http.Query { prefix: Text = "", cursor: Text = "", limit: pages.Limit = 100 }
@@ -64,26 +66,16 @@ fn upload(caller: SignedIn<Text>, request: Request, rest: http.Rest, body: http.
     fail error.bad_request("Send the whole file, with no Content-Range.", code: "partial_upload")
   }
 
+  if uploads.first_reply(request, caller) is some(reply) { return reply }
+
   // This saves storing an upload that would be refused. It's the check in the change that counts.
   history.check_writer(database.state(), caller.id)
-  history.check_room()
+  history.check_room(history.measure_room())
   measured = request.compute(() => distribution.of(body.bytes))
   prove measured.describes(body.bytes)
-  folder = database.upload_folder()
-  attachments.create_many(
-    caller,
-    caller.id,
-    folder,
-    [body.bytes],
-    database,
-    (state, tx, stored) => {
-      save_upload(edit state, edit tx, Version {
-        path,
-        contents: stored[0],
-        distribution: measured,
-      })
-    },
-  )
+  uploads.write(request, caller, body.bytes, (state, tx, contents) => {
+    save_upload(edit state, edit tx, Version { path, contents, distribution: measured })
+  })
 }
 
 pub fn save_upload(edit state: State, edit tx: Tx, version: Version) -> Response {
@@ -97,8 +89,11 @@ pub fn save_upload(edit state: State, edit tx: Tx, version: Version) -> Response
 pub data Rename is Json { from: FilePath, to: FilePath }
 
 fn rename(caller: SignedIn<Text>, request: Request, wanted: Rename) -> Response {
-  history.check_room()
-  database.write(request, caller, (state, tx) => save_rename(edit state, edit tx, wanted))
+  room = history.measure_room()
+  database.write(request, caller, (state, tx) => {
+    history.check_room(room)
+    save_rename(edit state, edit tx, wanted)
+  })
 }
 
 // A rename never replaces a file, so each change is to just one.
@@ -122,8 +117,11 @@ pub fn save_rename(edit state: State, edit tx: Tx, wanted: Rename) -> Response {
 }
 
 fn delete(caller: SignedIn<Text>, request: Request, path: http.Rest) -> Response {
-  history.check_room()
-  database.write(request, caller, (state, tx) => save_deletion(edit state, edit tx, path.text))
+  room = history.measure_room()
+  database.write(request, caller, (state, tx) => {
+    history.check_room(room)
+    save_deletion(edit state, edit tx, path.text)
+  })
 }
 
 pub fn save_deletion(edit state: State, edit tx: Tx, path: Str) -> Response {

@@ -16,6 +16,7 @@ import ./privacy
 import ./reversal
 import ./state { admin_role, database, store_options }
 import ./tokens
+import ./uploads
 import ./watch
 
 fn add_routes(edit router: http.Router<Text>) {
@@ -36,6 +37,7 @@ fn add_routes(edit router: http.Router<Text>) {
   watch.add_routes(edit router)
   reversal.add_routes(edit router)
   expiry.add_job(edit router)
+  uploads.add_job(edit router)
   router.health("/healthz", () => true)
 }
 

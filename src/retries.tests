@@ -1,6 +1,7 @@
 // Writes that are sent again under an idempotency key.
 import runtime
-import server/scenarios { Reply, kill, power_loss, start }
+import tasks
+import server/scenarios { Reply, kill, move_clock, power_loss, start, stored_rows, wait }
 import ./scenes { Member, all_files, join, with_server }
 
 with scenarios
@@ -92,5 +93,35 @@ test "any write is done once under a key, and each time without one" (
 
     expect all_files() == final
     expect members[0].change_count() + members[1].change_count() == saved.size
+  })
+}
+
+test "of two uploads at once under one key, one is saved" {
+  contents = ["one", each("one", "six")]
+  with_server(() => {
+    ann = with_key(join("ann"), "k1")
+    statuses =
+      simulate(only: [], () => tasks.map_index(2, i => ann.upload("a", contents[i]).status()))
+    expect statuses.sorted() == if contents[1] == "one" { [201, 201] } else { [201, 409] }
+    expect all_files() == ["a={contents[if statuses[0] == 201 { 0 } else { 1 }]}"]
+    expect ann.change_count() == 1 and stored_rows("staged").is_empty()
+  })
+}
+
+test "whatever fails during an upload, its retry saves it just once" {
+  set_time_limit(5m)
+  with_server(() => {
+    (ann, bo) = (with_key(join("ann"), "k1"), join("bo"))
+    first = simulate(() => ann.upload("a", "ann's work"))
+    was_saved = bo.upload("a", "two").status() == 200
+    if first.end is :status(201) { expect was_saved }
+    expect ann.upload("a", "ann's work").status() == if was_saved { 201 } else { 200 }
+    expect all_files() == if was_saved { ["a=two"] } else { ["a=ann's work"] }
+    expect ann.change_count() == 1
+
+    // Whatever the first try left staged is let go.
+    move_clock(1h)
+    wait(1m)
+    expect stored_rows("staged").is_empty()
   })
 }

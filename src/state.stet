@@ -134,11 +134,21 @@ pub data Incident { token_id: Text, cause: Cause, opened_at: Moment, closed_at: 
 
 pub fn Incident.is_open(self) -> Bool { @closed_at is none }
 
+// The contents of an upload that are on the disk, but not yet in a file. See uploads.stet.
+pub data Staged { contents: attachments.File, expires_at: Moment }
+
+pub data StagedIndexes { expiries: store.Due }
+
+pub StagedIndexes is store.Indexes<Text, Staged> {
+  fn add_keys(edit self, _id: Text, staged: Staged) { @expiries.add(staged.expires_at) }
+}
+
 pub type State {
   pub files: store.Table<Text, File, store.InMemory, FileIndexes> = store.Table(),
   pub changes: store.Table<ChangeId, Change, store.InMemory, ChangeIndexes> = store.Table(),
   pub tokens: store.Table<Text, Token, store.InMemory, TokenIndexes> = store.Table(),
   pub incidents: store.Table<Text, Incident> = store.Table(),
+  pub staged: store.Table<Text, Staged, store.InMemory, StagedIndexes> = store.Table(),
   pub limits: Limits = Limits {},
   pub last_change_id: ChangeId = 0,
 }

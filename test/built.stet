@@ -42,9 +42,9 @@ pub fn join(admin: web.Client) -> web.Client {
   client(admin.post_json<Issued>("/tokens", `{"member":"someone"}`).token)
 }
 
-pub fn upload(member: web.Client, path: Str, contents: [u8]) -> u16? {
+pub fn upload(member: web.Client, path: Str, contents: [u8], headers: [(Str, Str)] = []) -> u16? {
   body: web.Body = :bytes("application/octet-stream", contents)
-  member.send("/files/{path}", web.Request { method: "PUT", body }).status()
+  member.send("/files/{path}", web.Request { method: "PUT", headers, body }).status()
 }
 
 pub fn rename(member: web.Client, from: Str, to: Str) {

@@ -92,5 +92,14 @@ fn main() {
     panic("the largest file was refused")
   }
 
+  // Nor does one that has a key, or its repeat, which would get 200 if it were saved again.
+  member = join(admin)
+  for _ in 0..2 {
+    if upload(member, "keyed", List.filled(largest_file, u8(0)), [("idempotency-key", "k")])
+        != 201 {
+      panic("the largest file wasn't saved once under its key")
+    }
+  }
+
   _ = exec.stop(server, :term, 30s)
 }
