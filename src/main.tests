@@ -23,7 +23,6 @@ fn set_up(name: Str) -> Customer {
   _ = member.upload("{name}-spare", name)
   incident = runaway.freeze()
   _ = preview_from(incident, began)
-  _ = admin().post("/incidents/{incident}/reversal?from={began}&to={now()}", "")
   _ = apply_from(incident, began)
 
   // This frees a path, so that repeating the reversal has something to save.

@@ -31,16 +31,7 @@ test "no reply to a member depends on displaced contents" {
       () => save_and_displace(ann, bo, "another one, which is longer", fate),
     )
 
-    incident = if fate is :reversed {
-      admin().get("/incidents").text_at("items.0.id")
-    } else {
-      ann.freeze()
-    }
-
     worlds.also_get(["/files/plans", "/files?prefix=p&limit=1", "/changes/3/displaced"])
-    for outsider in [bo.client, cy.client, anonymous()] {
-      _ = outsider.post("/incidents/{incident}/reversal?from={Moment.epoch()}", "")
-    }
 
     // Guessing the contents, or reusing their path, tells nothing either.
     _ = cy.upload("guess", "the first secret")

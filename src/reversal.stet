@@ -130,7 +130,7 @@ fn preview(_: Staff<Text>, request: Request, id: Str, period: Period) -> Report 
 // Other writers wait for a change, so a reversal is saved in batches, and members can work in
 // between. If it's cut short, each file is either restored or untouched, and a repeat does the
 // rest.
-fn apply(admin: Staff<Text>, request: Request, id: Str, period: Period, body: http.Body) -> Report {
+fn apply(admin: Staff<Text>, request: Request, id: Str, period: Period) -> Report {
   // What's saved is for the period that was asked for, and the token of the incident that was.
   claim before history.undo(state, _, saved_period, first_ids) {
     saved_period == period and every first_id in first_ids {
@@ -143,7 +143,9 @@ fn apply(admin: Staff<Text>, request: Request, id: Str, period: Period, body: ht
   }
 
   check_query_names(request)
-  if not body.bytes.is_empty() {
+
+  // The body isn't an input, or the tests that make up requests would always send one.
+  if not request.any_sent().body().is_empty() {
     fail error.bad_request("Send no body. The period goes in the query.", code: "unexpected_body")
   }
 
