@@ -46,3 +46,71 @@ test "of two uploads at once over the same version, one is saved" {
     expect scenarios.stored_rows("staged").is_empty()
   })
 }
+
+// What a client may list: the file's tag, its weak form, an earlier version's, a tag that has
+// commas and a star in it, a hundred tags of other files, or an empty element.
+type Tag = present | weak | stale | odd | many | blank
+type Tags = List<Tag> where it.size <= 5  // so that two lists fit in a request's 32 KB of headers
+type Header = star | tags(Tags)
+
+fn Header.spelled(self, present: Str, stale: Str) -> Text {
+  :tags(tags) = self else return "*"
+  tags
+    .map(tag => match tag {
+      :present => "{present}"
+      :weak => "W/{present}"
+      :stale => "{stale}"
+      :odd => "\"a,*,b\""
+      :many => List.filled_by(100, i => "\"{i.zero_pad(24)}\"").join(",")
+      :blank => ""
+    })
+    .join(" , ")
+    .trim()
+}
+
+type Fate = kept | renamed | deleted
+
+test "a write is saved just when HTTP says that its conditions hold" (
+  if_match: Header?,
+  if_none_match: Header?,
+  fate: Fate,
+  is_deletion: Bool,
+) {
+  with_server(() => {
+    (ann, bo) = (join("ann"), join("bo"))
+    (_, stale) = (bo.upload("a", "one"), etag_of("a"))
+    (_, present) = (bo.upload("a", "two"), etag_of("a"))
+    if fate is :renamed { _ = bo.rename("a", "b") }
+    if fate is :deleted { _ = bo.delete("a") }
+    exists = fate is :kept
+
+    var sender = copy ann, holds = true
+    if if_match is some(header) {
+      sender = sender.with_header("if-match", header.spelled(present, stale))
+      holds = exists and (header is not :tags(tags) or tags.has(:present))
+    }
+
+    if if_none_match is some(header) {
+      sender = sender.with_header("if-none-match", header.spelled(present, stale))
+      if exists and (header is not :tags(tags) or tags.has(:present) or tags.has(:weak)) {
+        holds = false
+      }
+    }
+
+    before = all_files()
+    reply = if is_deletion { sender.delete("a") } else { sender.upload("a", "three") }
+    expect reply.status() == match (is_deletion, exists, holds) {
+      (true, false, _) => 404
+      (_, _, false) => 412
+      (true, true, true) => 204
+      (false, true, true) => 200
+      (false, false, true) => 201
+    }
+
+    is_refused = reply.status() >= 400
+    expect (all_files() == before) == is_refused and (ann.change_count() == 0) == is_refused
+
+    _ = ann.freeze()
+    expect sender.upload("a", "four").status() == 423 and sender.delete("a").status() == 423
+  })
+}
