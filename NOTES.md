@@ -14,9 +14,6 @@
   Should there be a limit on all changes in the window, which freezes it too?
 - **Damage that isn't noticed:** encrypting a compressed file, scrambling one of under 64 bytes, and
   cutting one short without emptying it. Should every overwrite count toward a limit of its own?
-- **Conditional and repeated uploads.** `If-Match` and `If-None-Match` are ignored on a write, and an
-  upload ignores its idempotency key, though a rename and a deletion don't. So a stale or retried
-  upload replaces a colleague's newer version, which stays in the history. Should it be refused?
 
 ## Rules that must always hold
 1. A reversal never costs me my work: damage that's under anyone else's change is left alone, and
@@ -29,6 +26,7 @@
    other way. A frozen token changes no file.
 6. Only the administrator manages tokens, limits and incidents, or sees displaced contents.
 7. A reversal undoes nothing outside its period, and no two files ever share a path.
+8. A repeated write, or one whose condition fails, changes no file and adds nothing to the history.
 
 ## Other rules
 - Every member can read and change every file. The administrator can read files, but changes them
@@ -41,6 +39,8 @@
 - An idempotency key is its token's, across uploads, renames and deletions, and a token may use
   100,000 in a day. A refused request leaves its key unused. A repeat has the same method, target and
   body, whatever its headers, and gets the first reply even if the token is frozen or has no room.
+- A file's ETag is its `sha256` in quotes, so the same bytes have the same one. 423, and a deletion's
+  404, come before 412. Renames ignore conditions, and every write ignores those about dates.
 - Each harmful change is counted, even several to one file, or to the token's own files. Renames and
   new files aren't harm. Closing an incident starts the counts again.
 - New limits apply from a token's next harmful change, and a new retention applies to all history.

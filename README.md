@@ -55,6 +55,10 @@ Send a token as `Authorization: Bearer …`. A failure is `{"error": code, "mess
 a repeat gets the first reply and changes nothing, even after a restart, and a different request
 under that key gets 409 `key_reused`. Without a key, every upload is a change.
 
+**To keep from replacing someone's newer work,** send `If-Match` with an upload or a deletion, and the
+`ETag` of your download or upload. `If-None-Match: *` only creates. Both take a list or `*`, and are
+judged as the change is saved. A failed one gets 412 `precondition_failed`, and changes nothing.
+
 | For the administrator | |
 |-|-|
 | `POST /tokens` `{"member"}` | Issues a token. Its secret, `token`, is shown only this once |

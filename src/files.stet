@@ -4,11 +4,12 @@
 // logic that reads the state there.
 import error
 import json { Json }
-import server/attachments
 import server/http { Request, Response, SignedIn }
 import server/saved_state { Tx }
 import server/verbs { Verbs }
+import ./conditions { Conditions }
 import ./distribution
+import ./downloads
 import ./history
 import ./pages { Page }
 import ./paths { FilePath }
@@ -42,17 +43,10 @@ pub fn page_of(state: State, wanted: Folder) -> Page<Listing> {
 }
 
 fn download(_: SignedIn<Text>, edit out: http.Stream, path: http.Rest, request: Request) {
-  send(request, database.read(request, state => version_at(state, path.text)), edit out)
+  downloads.send(request, database.read(request, state => version_at(state, path.text)), edit out)
 }
 
 pub fn version_at(state: State, path: Str) -> Version { error.found(state.file_at(path)).1 }
-
-pub fn send(request: Request, version: Version, edit out: http.Stream) {
-  (whole, name) = version.path.cut_last('/')
-  folder = database.upload_folder()
-  media_type = "application/octet-stream"
-  attachments.send(request, folder, version.contents, media_type, name else whole, edit out)
-}
 
 fn upload(caller: SignedIn<Text>, request: Request, rest: http.Rest, body: http.Body) -> Response {
   // What's watched is the distribution of the bytes that were sent.
@@ -73,17 +67,30 @@ fn upload(caller: SignedIn<Text>, request: Request, rest: http.Rest, body: http.
   history.check_room(history.measure_room())
   measured = request.compute(() => distribution.of(body.bytes))
   prove measured.describes(body.bytes)
+  required = conditions.of(request)
   uploads.write(request, caller, body.bytes, (state, tx, contents) => {
-    save_upload(edit state, edit tx, Version { path, contents, distribution: measured })
+    save_upload(edit state, edit tx, Version { path, contents, distribution: measured }, required)
   })
 }
 
-pub fn save_upload(edit state: State, edit tx: Tx, version: Version) -> Response {
+pub fn save_upload(
+  edit state: State,
+  edit tx: Tx,
+  version: Version,
+  required: Conditions,
+) -> Response {
+  // Nobody's work is replaced unless it meets the conditions at that moment.
+  claim before history.change_file(before, _, changed_id, _) {
+    required.hold_for(before.files.row(changed_id)?.version)
+  }
+
   history.check_writer(state, tx.user_id)
   existing = state.file_at(version.path)
+  required.check(existing.map(it => it.1))
   file_id = if existing is some((id, _)) { id } else { tx.new_id() }
   history.change_file(edit state, edit tx, file_id, version)
   http.json_of(if existing is none { 201 } else { 200 }, version.listing())
+    .header("etag", version.etag())
 }
 
 pub data Rename is Json { from: FilePath, to: FilePath }
@@ -117,16 +124,23 @@ pub fn save_rename(edit state: State, edit tx: Tx, wanted: Rename) -> Response {
 }
 
 fn delete(caller: SignedIn<Text>, request: Request, path: http.Rest) -> Response {
+  required = conditions.of(request)
   room = history.measure_room()
   database.write(request, caller, (state, tx) => {
     history.check_room(room)
-    save_deletion(edit state, edit tx, path.text)
+    save_deletion(edit state, edit tx, path.text, required)
   })
 }
 
-pub fn save_deletion(edit state: State, edit tx: Tx, path: Str) -> Response {
+pub fn save_deletion(edit state: State, edit tx: Tx, path: Str, required: Conditions) -> Response {
+  // Nobody's work is deleted unless it meets the conditions at that moment.
+  claim before history.change_file(before, _, changed_id, _) {
+    required.hold_for(before.files.row(changed_id)?.version)
+  }
+
   history.check_writer(state, tx.user_id)
-  (id, _) = error.found(state.file_at(path))
+  (id, version) = error.found(state.file_at(path))
+  required.check(version)
   history.change_file(edit state, edit tx, id, none)
   http.empty(204)
 }

@@ -102,3 +102,26 @@ test "any path that a rename accepts can be downloaded" {
     }
   })
 }
+
+test "a download isn't cached or run, and is resumed only from the same version" {
+  with_server(() => {
+    ann = join("ann")
+    etag = ann.upload("docs/a", "0123456789").header("etag")
+    whole = ann.client.get("/files/docs/a")
+    expect whole.header("cache-control") == "private, no-store"
+    expect whole.header("content-disposition").starts_with(`attachment; filename="a"`)
+    expect whole.header("content-security-policy") == "sandbox; default-src 'none'"
+    expect ann.client.with_header("if-none-match", etag).get("/files/docs/a").status() == 304
+
+    ranged = ann.client.with_header("range", "bytes=8-")
+    expect ranged.get("/files/docs/a").body == "0123456789"
+    expect ranged.with_header("if-range", etag).get("/files/docs/a").body == "89"
+    expect ranged.with_header("if-match", etag).get("/files/docs/a").status() == 206
+    beyond = ann.client.with_header("range", "bytes=10-").with_header("if-range", etag)
+    expect beyond.get("/files/docs/a").status() == 416
+
+    _ = ann.upload("docs/a", "abcdefghij")
+    expect ranged.with_header("if-range", etag).get("/files/docs/a").body == "abcdefghij"
+    expect ranged.with_header("if-match", etag).get("/files/docs/a").status() == 412
+  })
+}

@@ -5,7 +5,7 @@ import runtime
 import server/http { Request, Staff }
 import server/saved_state { Tx }
 import server/verbs { Verbs }
-import ./files
+import ./downloads
 import ./pages { Page }
 import ./period { Period }
 import ./state { Change, ChangeId, File, Harm, Listing, State, Version, database }
@@ -197,5 +197,5 @@ fn list(_: Staff<Text>, request: Request, id: Str, wanted: pages.Wanted) -> Page
 
 fn download_displaced(_: Staff<Text>, edit out: http.Stream, id: ChangeId, request: Request) {
   version = database.read(request, state => error.found(state.changes.get(id)?.displaced))
-  files.send(request, version, edit out)
+  downloads.send(request, version, edit out)
 }

@@ -2,12 +2,18 @@
 import error
 import server/http { Response }
 import server/saved_state { Tx }
+import ./conditions { Conditions }
 import ./files { Folder, Rename }
 import ./pages { Page }
 import ./state { ChangeId, Listing, State, Version }
 
 // Every route that a member may call. main.stet claims that there are no others.
-pub type Call = list(Folder) | download(Text) | upload(Version) | rename(Rename) | delete(Text)
+pub type Call =
+  | list(Folder)
+  | download(Text)
+  | upload(Version, Conditions)
+  | rename(Rename)
+  | delete(Text, Conditions)
 
 type Outcome = listed(Page<Listing>) | sent(Version) | replied(Response) | refused(error.Error)
 
@@ -15,9 +21,10 @@ fn answer(edit state: State, edit tx: Tx, call: Call) -> Outcome {
   match call {
     :list(wanted) => :listed(files.page_of(state, wanted))
     :download(path) => :sent(files.version_at(state, path))
-    :upload(version) => :replied(files.save_upload(edit state, edit tx, version))
+    :upload(version, required) =>
+      :replied(files.save_upload(edit state, edit tx, version, required))
     :rename(wanted) => :replied(files.save_rename(edit state, edit tx, wanted))
-    :delete(path) => :replied(files.save_deletion(edit state, edit tx, path))
+    :delete(path, required) => :replied(files.save_deletion(edit state, edit tx, path, required))
   }
 }
 

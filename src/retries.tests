@@ -19,6 +19,7 @@ test "a retried upload doesn't replace a colleague's newer work, even after a re
     repeat = ann.with_header("if-none-match", "*").upload("a", "one")
     expect all_files() == ["a=two"]
     expect repeat.status() == 201 and repeat.body == first.body
+    expect repeat.header("etag") == first.header("etag")
     for reply in [ann.upload("a", "six"), ann.upload("z", "one")] {
       expect reply.status() == 409 and reply.text_at("error") == "key_reused"
     }

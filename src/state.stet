@@ -41,6 +41,7 @@ pub TokenIndexes is store.Indexes<Text, Token> {
 pub data Version { path: FilePath, contents: attachments.File, distribution: Distribution }
 
 pub fn Version.size(self) -> Int { @contents.blob.size }
+pub fn Version.etag(self) -> Text { "\"{@contents.sha256}\"" }
 
 // What can be shown of a version. It doesn't keep the contents from being freed.
 pub data Listing is Json { path: Text, size: Int, sha256: Text }
