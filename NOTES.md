@@ -1,19 +1,9 @@
 # Notes
 
 ## Open questions
-- **A file that the client damaged, someone else saved, and the client damaged again.** The spec
-  leaves alone "files changed later by someone else", but also keeps "everyone else's later work".
-  The reversal undoes the last damage, which brings back the other person's version, and marks the
-  file `is_partial`. It never goes back past that version, and lists the older damage as a conflict.
-  Should it leave such a file as the client left it instead?
-- **What is "one client"?** One token. Another token of the same member counts as someone else.
-- **The change that crosses a limit** is saved, and freezes the token in the same step. It can be
-  reversed like the others. Should it be refused instead?
-- **A script that only creates or renames files** is never frozen, since the spec doesn't call that
-  harm. In minutes it can use up members' share of memory, or the disk, and then nobody can write.
-  Should there be a limit on all changes in the window, which freezes it too?
-- **Damage that isn't noticed:** encrypting a compressed file, scrambling one of under 64 bytes, and
-  cutting one short without emptying it. Should every overwrite count toward a limit of its own?
+- **Is a reversal a "write" in rule 8?** It ignores idempotency keys, so that a repeat can finish one
+  that was cut short. A repeat therefore also restores a file whose path has since been freed. Should
+  one under the same key get the first report instead?
 
 ## Rules that must always hold
 1. A reversal never costs me my work: damage that's under anyone else's change is left alone, and
@@ -22,8 +12,8 @@
    the period, unless another file now has that path.
 3. Whatever is overwritten, renamed or deleted is kept, even when a reversal displaces it.
 4. Displaced contents never expire while their incident is open, nor before their time.
-5. A token is frozen by the change that takes it over a limit, or by the administrator, and in no
-   other way. A frozen token changes no file.
+5. A token is frozen by the change that takes it over any of the five limits, or by the
+   administrator, and in no other way. A frozen token changes no file.
 6. Only the administrator manages tokens, limits and incidents, or sees displaced contents.
 7. A reversal undoes nothing outside its period, and no two files ever share a path.
 8. A repeated write, or one whose condition fails, changes no file and adds nothing to the history.
@@ -41,10 +31,12 @@
   body, whatever its headers, and gets the first reply even if the token is frozen or has no room.
 - A file's ETag is its `sha256` in quotes, so the same bytes have the same one. 423, and a deletion's
   404, come before 412. Renames ignore conditions, and every write ignores those about dates.
-- Each harmful change is counted, even several to one file, or to the token's own files. Renames and
-  new files aren't harm. Closing an incident starts the counts again.
-- New limits apply from a token's next harmful change, and a new retention applies to all history.
-  Changes expire within about an hour of their time, or of the close of the incident that held them.
+- A client is one token. Another token of the same member counts as someone else.
+- Each change is counted, even several to one file, or to the token's own files. The change that
+  crosses a limit is saved, and freezes the token in the same step.
+- A new limit applies from a token's next change that counts toward it, with those already in the
+  window. A new retention applies to all history. Changes expire within about an hour of their time,
+  or of the close of the incident that held them.
 - An open incident holds all of its token's history, and not just the burst.
 - A reversal removes the files that the token created in the period, unless they're conflicts. It
   doesn't list one that the token also deleted.
