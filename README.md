@@ -4,8 +4,9 @@ An HTTP file store that notices bursts of destructive changes, and can reverse o
 while keeping everyone else's later work.
 
 Members upload, rename and delete shared files, and the service keeps what each change displaces. A
-token that deletes, empties or scrambles more files than the limits allow is frozen, which opens an
-incident. The administrator then previews and applies a reversal of its changes over a period.
+token that deletes, empties, scrambles, overwrites or just changes more files than the limits allow is
+frozen, which opens an incident. The administrator then previews and applies a reversal of its
+changes over a period.
 
 ## Running it
 
@@ -76,20 +77,30 @@ judged as the change is saved. A failed one gets 412 `precondition_failed`, and 
 
 | Limit | Default | |
 |-|-|-|
-| `window_seconds` | 300 | The sliding window in which a token's harm is counted, up to a day |
+| `window_seconds` | 300 | The sliding window in which a token's changes are counted, up to a day |
 | `max_deleted` | 100 | Deletions |
 | `max_emptied` | 20 | Overwrites that leave nothing of a file that had something |
 | `max_scrambled` | 20 | Overwrites that move the byte distribution of a file of 64 bytes or more |
 | `scramble_percent` | 50 | How far they have to move it: the share of bytes that would have to change value |
+| `max_overwritten` | 500 | Uploads over an existing file, even those that empty it, scramble it or have the same bytes |
+| `max_changed` | 10,000 | Uploads, renames and deletions |
 | `retention_days` | 30 | How long displaced contents are kept when no incident holds them |
 
-Shuffling a file's bytes, or encrypting one that's already compressed, barely moves its
-distribution. That isn't noticed, but it can be reversed once the token is frozen by hand.
+**Raise `max_overwritten` and `max_changed` before a bulk import,** or it will be frozen. A script that
+stays under them can still fill the server.
+
+One change can count toward several limits. An incident's `cause` is `by_hand`, or the first limit
+that was crossed of `deleted`, `emptied`, `scrambled`, `overwritten` and `changed`. Refused requests,
+repeats under a key and a reversal's own changes count toward nothing, and closing an incident starts
+its token's counts again.
+
+Shuffling a file's bytes, cutting it short, or encrypting one that's already compressed, barely moves
+its distribution, so that's counted like any other overwrite.
 
 `from` and `to` are RFC 3339 times, both included, and `to` may be left out. Any other name in the
-query gets 400, and so does a reversal with a body. `burst_began_at` is only the first change that
-counted toward the limit, so look in the token's history for earlier damage before you choose `from`.
-A reversal reports:
+query gets 400, and so does a reversal with a body. `burst_began_at` is only the first change in the
+window that counted toward the cause's limit, so look in the token's history for earlier damage
+before you choose `from`. A reversal reports:
 - `restores`: each file's `current` and `earlier` state, either of which is null if it doesn't exist
   then. `is_partial` means that it goes back only as far as someone else's change, so it's among the
   conflicts too.
@@ -113,8 +124,9 @@ contents by the library's handle, so that the bytes on the disk come back unchan
 - A frozen token changes no file, and only the administrator saves a reversal, issues or revokes a
   token, or sets the limits.
 - Each deletion, emptying and scrambling is saved as that harm, and nothing else is. A change that
-  takes a token's count over its limit leaves it frozen, and only the administrator can freeze it
-  otherwise, or start the counts again. Counting the changes in the window is only tested.
+  takes a token's count over any of the five limits leaves it frozen, and only the administrator can
+  freeze it otherwise, or start the counts again. Which limits a change counts toward, counting the
+  changes in the window, and an incident's `cause` and `burst_began_at` are only tested.
 - No two files share a path. This one is proved from an empty store on.
 
 **Proved of a reversal:**
@@ -140,6 +152,10 @@ whether it's `changed_by_others` or `changed_after_period`.
 bytes or more is overwritten and not emptied, it's scrambled if the two distributions are
 `scramble_percent` apart, and isn't if they fall 0.4 points short of that. In between, it depends on
 rounding. A rename keeps a file's contents and their measurement.
+
+**Proved of conditions:** an upload or a deletion is only saved if its conditions were judged to hold
+for the very version that it displaces. Reading the headers and judging them as HTTP does are only
+tested, and so is all that's said here of idempotency keys, ETags and a reversal's unknown names.
 
 **Proved of who sees what:** every route is the administrator's, but for the members' five and
 `/healthz`. Replacing what any change displaced makes no difference to the reply or refusal that

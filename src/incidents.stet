@@ -55,7 +55,7 @@ fn view(state: State, id: Str) -> IncidentView {
   incident = error.found(state.incidents.get(id))
   (cause, burst_began_at) = match incident.cause {
     :by_hand => ("by_hand", none)
-    :over_limit(harm, began_at) => (harm.name, some(began_at))
+    :over_limit(limit, began_at) => (limit.name, some(began_at))
   }
 
   IncidentView {

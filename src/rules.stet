@@ -126,8 +126,7 @@ pub State is saved_state.Stored {
 
     within_limits = changes.all_changes(before.changes, (_, _, new_change) => {
       change = new_change else return true
-      harm = change.harm else return true
-      after.burst(change, harm).count() <= limits.most(harm)
+      not Limit.all.any(limit => after.crosses(change, limit))
         or tokens.get(change.token_id)?.is_frozen() == true
     })
 
@@ -137,10 +136,9 @@ pub State is saved_state.Stored {
     frozen_for_cause = tokens.all_changes(before.tokens, (id, old_token, new_token) => {
       if old_token?.is_frozen() == new_token?.is_frozen() { return true }
       change = changes.get(last_change_id) else return false
-      harm = change.harm else return false
       change.token_id == id
         and not before.changes.has(last_change_id)
-        and after.burst(change, harm).count() > limits.most(harm)
+        and Limit.all.any(limit => after.crosses(change, limit))
     })
 
     kept_frozen_for_cause = tx.keeps_rule(

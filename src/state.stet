@@ -21,7 +21,7 @@ pub data Token {
   secret_hash: Text,
   is_revoked: Bool = false,
   open_incident: Text? = none,
-  round: Size = 0,  // Closing an incident begins a new round, in which harm is counted afresh.
+  round: Size = 0,  // Closing an incident begins a new round, in which the counts start again.
   next_sweep: Moment = Moment.epoch(),  // when to look for changes that have expired
   forgotten_through: Moment? = none,  // the latest time of any that has
 }
@@ -87,15 +87,31 @@ pub data Change {
   period: Period? = none,
 }
 
-pub type HarmKey = (Text, Int, Text, Moment)  // a token, a round, a harm and a time
+// If one change crosses several limits, the first of them here is its incident's cause.
+pub type Limit = deleted | emptied | scrambled | overwritten | changed
 
-pub data ChangeIndexes { token: store.Index<Text>, harms: store.Index<HarmKey> }
+pub fn Change.counts_toward(self, limit: Limit) -> Bool {
+  if @undoes_from is not none { return false }
+  match limit {
+    :deleted => @harm == :deleted
+    :emptied => @harm == :emptied
+    :scrambled => @harm == :scrambled
+    :overwritten => @displaced is some(was) and @result?.path == was.path
+    :changed => true
+  }
+}
+
+pub type CountKey = (Text, Int, Text, Moment)  // a token, a round, a limit and a time
+
+pub data ChangeIndexes { token: store.Index<Text>, counts: store.Index<CountKey> }
 
 pub ChangeIndexes is store.Indexes<ChangeId, Change> {
   fn add_keys(edit self, _id: ChangeId, change: Change) {
     @token.add(change.token_id)
-    if change.harm is some(harm) {
-      @harms.add((change.token_id, change.round, harm.name, change.at))
+    for limit in Limit.all {
+      if change.counts_toward(limit) {
+        @counts.add((change.token_id, change.round, limit.name, change.at))
+      }
     }
   }
 }
@@ -104,32 +120,38 @@ pub ChangeIndexes is store.Indexes<ChangeId, Change> {
 pub type WindowSeconds = Int where 1 <= it <= 86_400
 pub type RetentionDays = Int where 1 <= it <= 36_500
 
-// How much harm of each kind a token may do within the window, and how long its changes are kept.
+// How many changes of each kind a token may make within the window, and how long they're kept.
 pub data Limits is Json {
   window_seconds: WindowSeconds = 300,
   max_deleted: Size = 100,
   max_emptied: Size = 20,
   max_scrambled: Size = 20,
+  max_overwritten: Size = 500,
+  max_changed: Size = 10_000,
   scramble_percent: Percent = 50,  // how far an overwrite has to move the byte distribution
   retention_days: RetentionDays = 30,
 }
 
 pub fn Limits.retention(self) -> Duration { 24h * @retention_days }
 
-pub fn Limits.most(self, harm: Harm) -> Size {
+pub fn Limits.most(self, limit: Limit) -> Size {
   // The rules and the code both call this, so only these claims would notice a mix-up.
-  claim if harm is :deleted { result == @max_deleted }
-  claim if harm is :emptied { result == @max_emptied }
-  claim if harm is :scrambled { result == @max_scrambled }
+  claim if limit is :deleted { result == @max_deleted }
+  claim if limit is :emptied { result == @max_emptied }
+  claim if limit is :scrambled { result == @max_scrambled }
+  claim if limit is :overwritten { result == @max_overwritten }
+  claim if limit is :changed { result == @max_changed }
 
-  match harm {
+  match limit {
     :deleted => @max_deleted
     :emptied => @max_emptied
     :scrambled => @max_scrambled
+    :overwritten => @max_overwritten
+    :changed => @max_changed
   }
 }
 
-pub type Cause = by_hand | over_limit(harm: Harm, burst_began_at: Moment)
+pub type Cause = by_hand | over_limit(limit: Limit, burst_began_at: Moment)
 
 pub data Incident { token_id: Text, cause: Cause, opened_at: Moment, closed_at: Moment? = none }
 
@@ -184,16 +206,21 @@ pub fn State.file_at(self, path: Str) -> (Text, Version)? {
   (id, file.version else panic("only a file that has a version is in the index"))
 }
 
-// A burst is the changes in this round that did the same harm as this one, within the window that
-// ends with it. Any with a later time are in it too, since the clock may have been set back.
+// A burst is the token's changes in this round that count toward the limit, within the window that
+// ends with this one. Any with a later time are in it too, since the clock may have been set back.
 pub fn State.burst(
   self,
   change: Change,
-  harm: Harm,
-) -> store.Iter<ChangeId, Change, store.InMemory, store.ByIndex<HarmKey>> {
+  limit: Limit,
+) -> store.Iter<ChangeId, Change, store.InMemory, store.ByIndex<CountKey>> {
   since = change.at - Duration.from_seconds(@limits.window_seconds)
-  alike = @changes.all_by(it => it.harms).under((change.token_id, change.round, harm.name))
-  alike.after((change.token_id, change.round, harm.name, since))
+  alike = @changes.all_by(it => it.counts).under((change.token_id, change.round, limit.name))
+  alike.after((change.token_id, change.round, limit.name, since))
+}
+
+// Whether this change, which is in the history, takes its token over the limit.
+pub fn State.crosses(self, change: Change, limit: Limit) -> Bool {
+  change.counts_toward(limit) and @burst(change, limit).count() > @limits.most(limit)
 }
 
 pub fn State.token_of(self, incident: Incident) -> Token {

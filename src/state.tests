@@ -201,13 +201,26 @@ test "a token is frozen if it crosses a limit, and not otherwise" {
   })
 }
 
+test "a change that does no harm can cross a limit too" {
+  strict = each(Limits { max_overwritten: 0 }, Limits { max_changed: 0 })
+  var before = sample(), tx = tx_of("bo")
+  var after = copy before
+  overwrite(edit after, edit tx)
+  before.limits = strict
+  after.limits = strict
+  saved_state.run_rules(before, after, edit tx)
+  expect tx.broken_rule is some(rule) and "{rule.text()}".contains("crosses a limit is frozen")
+}
+
 type Who = ann | anna
 type Round = Int where 0 <= it <= 1
 type HalfSeconds = Int where -4 <= it <= 4
 data Deed { by: Who, round: Round, harm: Harm?, at: HalfSeconds }
 
 // The rules and the code both count with `burst`, so this counts without its index.
-test "a burst is the same harm by the same token in its round and window" (deeds: List<Deed>) {
+test "a burst is what counts toward a limit, by one token in its round and window" (
+  deeds: List<Deed>,
+) {
   var state = State { limits: Limits { window_seconds: 1 } }
   for deed in deeds {
     _ = state.record(Change {
@@ -224,10 +237,11 @@ test "a burst is the same harm by the same token in its round and window" (deeds
   }
 
   for position, deed in deeds {
-    harm = deed.harm else continue
-    alike = deeds.filter(it => it.by == deed.by and it.round == deed.round and it.harm == harm)
-    expect state.burst(state.change(position + 1), harm).count()
-      == alike.count(it => deed.at - it.at < 2)
+    recent = deeds.filter(it => it.by == deed.by and it.round == deed.round and deed.at - it.at < 2)
+    for limit in Limit.all {
+      expect state.burst(state.change(position + 1), limit).count()
+        == recent.count(it => limit is :changed or it.harm?.name == limit.name)
+    }
   }
 }
 

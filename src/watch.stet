@@ -1,9 +1,9 @@
-// Watches each token for bursts of destructive changes, and freezes one that crosses a limit.
+// Watches each token for bursts of changes, and freezes one that crosses a limit.
 import server/http { Request, Response, Staff }
 import server/saved_state { Tx }
 import server/verbs { Verbs }
 import ./incidents
-import ./state { Change, Harm, Limits, State, Version, database }
+import ./state { Change, Harm, Limit, Limits, State, Version, database }
 
 // Any edit can move the distribution of a smaller file, such as a counter, a long way.
 const min_scrambled_bytes = 64
@@ -53,8 +53,7 @@ pub fn harm_of(displaced: Version?, replacement: Version?, limits: Limits) -> Ha
 
 // Call this once the change is in the history, so that it's counted too.
 pub fn freeze_if_over_limit(edit state: State, edit tx: Tx, change: Change) {
-  harm = change.harm else return
-  if state.burst(change, harm).count() <= state.limits.most(harm) { return }
-  began_at = state.burst(change, harm).limit(1).values()[0].at
-  _ = incidents.freeze(edit state, edit tx, change.token_id, :over_limit(harm, began_at))
+  limit = Limit.all.first_where(it => state.crosses(change, it)) else return
+  began_at = state.burst(change, limit).limit(1).values()[0].at
+  _ = incidents.freeze(edit state, edit tx, change.token_id, :over_limit(limit, began_at))
 }

@@ -127,6 +127,8 @@ test "only the administrator sets limits, and only valid ones" {
     expect ann.client.patch("/limits", `{"max_deleted":9}`).status() == 403
     for body in [
       `{"max_deleted":-1}`,
+      `{"max_overwritten":-1}`,
+      `{"max_changed":-1}`,
       `{"window_seconds":0}`,
       `{"scramble_percent":101}`,
       `{"x":1}`,
@@ -135,5 +137,120 @@ test "only the administrator sets limits, and only valid ones" {
     }
 
     expect admin().get("/limits").int_at("max_deleted") == 2
+  })
+}
+
+fn newest_incident(field: Str) -> Text { admin().get("/incidents").text_at("items.0.{field}") }
+
+fn reverse_burst() -> Reply {
+  from = newest_incident("burst_began_at")
+  admin().post("/incidents/{newest_incident("id")}/reversal?from={from}", "")
+}
+
+test "a script that encrypts compressed files is frozen by default, and reversed" {
+  set_time_limit(5m)
+  with_server(() => {
+    (ann, script) = (join("ann"), join("script"))
+    expect admin().get("/limits").int_at("max_changed") == 10_000
+    for file in 0..1000 {
+      _ = ann.client.call_with_bytes("PUT", "/files/{file}", noise(4096, u64(file)))
+    }
+
+    originals = admin().get("/files?limit=1000").body
+    for file in 0..1000 {
+      reply = script.client.call_with_bytes("PUT", "/files/{file}", noise(4096, u64(1000 + file)))
+      expect reply.status() == if file < 501 { 200 } else { 423 }
+    }
+
+    expect newest_incident("cause") == "overwritten"
+    expect script.history().body.count(`"harm":null`) == 501
+    expect reverse_burst().int_at("restores.size") == 501
+    expect admin().get("/files?limit=1000").body == originals
+  })
+}
+
+test "every saved change counts, but not a refusal, a repeat or a reversal's" {
+  with_server(() => {
+    _ = admin().patch("/limits", `{"max_changed":3}`)
+    script = join("script")
+    for _ in 0..2 {
+      expect script.with_header("idempotency-key", "k1").upload("a", "a").status() == 201
+    }
+
+    expect script.rename("a", "b").status() == 200 and script.delete("a").status() == 404
+    expect script.with_header("if-none-match", "*").upload("b", "b").status() == 412
+    expect script.upload("c", "c").status() == 201 and incident_count() == 0
+    expect script.delete("c").status() == 204 and newest_incident("cause") == "changed"
+    expect newest_incident("burst_began_at") == script.history().text_at("items.3.at")
+
+    expect reverse_burst().status() == 200 and all_files().is_empty()
+    _ = close_incident(newest_incident("id"))
+    for file in 0..4 {
+      expect incident_count() == 1 and script.upload("{file}", "new").status() == 201
+    }
+
+    expect incident_count() == 2
+  })
+}
+
+test "a change that crosses several limits is put down to its harm, and then to overwriting" {
+  with_server(() => {
+    _ = join("ann").upload("a", "one")
+    _ = admin().patch("/limits", `{"max_emptied":0,"max_overwritten":0,"max_changed":0}`)
+    expect join("bo").upload("a", "one").status() == 200
+      and newest_incident("cause") == "overwritten"
+    expect join("cy").upload("a", "").status() == 200 and newest_incident("cause") == "emptied"
+    expect join("di").delete("a").status() == 204 and newest_incident("cause") == "changed"
+  })
+}
+
+test "changes that have left the window no longer count" {
+  with_server(() => {
+    _ = admin().patch("/limits", `{"window_seconds":1,"max_changed":2}`)
+    ann = join("ann")
+    for path in ["a", "b"] { _ = ann.upload(path, path) }
+    wait(2s)
+    for path in ["c", "d"] { _ = ann.upload(path, path) }
+    expect incident_count() == 0
+    expect ann.upload("e", "e").status() == 201 and incident_count() == 1
+    expect newest_incident("burst_began_at") == ann.history().text_at("items.2.at")
+  })
+}
+
+table Deed  | counts_toward: Str {
+  create    | "changed"
+  rename    | "changed"
+  overwrite | "overwritten changed"
+  empty     | "emptied overwritten changed"
+  scramble  | "scrambled overwritten changed"
+  delete    | "deleted changed"
+}
+
+test "each kind of change counts toward its own limits, and a burst begins with the first that did" {
+  (deed, strict) = (each(Deed.all), each(Limit.all))
+  with_server(() => {
+    (ann, bo) = (join("ann"), join("bo"))
+    for file in 0..2 { _ = bo.upload("{file}", prose) }
+    _ = ann.upload("earlier", prose)
+    most = if strict is :changed { 2 } else { 1 }
+    _ = admin().patch("/limits", "\{\"max_{strict}\":{most}}")
+    for file in 0..2 {
+      expect incident_count() == 0
+      expect match deed {
+        :create => ann.upload("new{file}", prose).status() == 201
+        :rename => ann.rename("{file}", "new{file}").status() == 200
+        :overwrite => ann.upload("{file}", prose).status() == 200
+        :empty => damage(ann, :emptied, file)
+        :scramble => damage(ann, :scrambled, file)
+        :delete => damage(ann, :deleted, file)
+      }
+    }
+
+    if deed.counts_toward.contains(strict.name) {
+      expect newest_incident("cause") == strict.name
+      expect newest_incident("burst_began_at") == ann.history().text_at("items.{most}.at")
+    } else {
+      expect incident_count() == 0
+    }
   })
 }

@@ -42,7 +42,7 @@ fn is_saved(status: u16?) -> Bool {
 fn fill_and_reverse(admin: web.Client, deed: Deed) {
   _ = admin.request("/limits", web.Request {
     method: "PATCH",
-    body: :json(`{"max_deleted":250000}`),
+    body: :json(`{"max_deleted":250000,"max_overwritten":250000,"max_changed":250000}`),
   })
 
   issued = admin.post_json<Issued>("/tokens", `{"member":"runaway"}`)

@@ -19,6 +19,10 @@ fn main() {
   var server = start()
   admin = client(admin_token)
   (member, runaway) = (join(admin), join(admin))
+  _ = admin.request("/limits", web.Request {
+    method: "PATCH",
+    body: :json(`{"max_changed":250000}`),
+  })
 
   large = List.filled_by(largest_file, i => u8(i % 251))
   if upload(member, "large", large) != 201 { panic("the largest file was refused") }
