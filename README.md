@@ -165,8 +165,8 @@ test also calls every route as a member in two worlds that differ only in displa
 looks at timing.
 
 **Checked on every call,** and relied on by those proofs: that the changes being undone are in order
-and the oldest is its file's own, that a batch has no file twice, and that an open incident is its
-token's. If one of those fails, that batch saves nothing.
+and the oldest is its file's own, that a batch has no file twice, that an open incident is its
+token's, and that a new file's id is unused. If one of those fails, that batch or upload saves nothing.
 
 **Proved of memory:** no route lets a member change a file without checking that there's room. That
 the check leaves enough for a reversal is only tested, by test/full_memory.stet.

@@ -88,6 +88,7 @@ pub fn save_upload(
   existing = state.file_at(version.path)
   required.check(existing.map(it => it.1))
   file_id = if existing is some((id, _)) { id } else { tx.new_id() }
+  if existing is none and state.files.has(file_id) { panic("a new id is no file's") }
   history.change_file(edit state, edit tx, file_id, version)
   http.json_of(if existing is none { 201 } else { 200 }, version.listing())
     .header("etag", version.etag())
