@@ -55,6 +55,7 @@ type Header = star | tags(Tags)
 
 fn Header.spelled(self, present: Str, stale: Str) -> Text {
   :tags(tags) = self else return "*"
+  if tags.is_empty() or tags == [:blank] { return "," }  // The test's client drops an empty header.
   tags
     .map(tag => match tag {
       :present => "{present}"
