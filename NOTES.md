@@ -1,6 +1,9 @@
 # Notes
 
 ## Open questions
+- **May src/downloads.stet use `server/blobs`?** It builds, and `attachments.send`'s page points to it,
+  but its own page is left out, and `grade notes` says that it isn't part of this kit. Its `read` is
+  the only way that was found to give a download an ETag that an upload can know.
 - **Is a reversal a "write" in rule 8?** It ignores idempotency keys, so that a repeat can finish one
   that was cut short. A repeat therefore also restores a file whose path has since been freed. Should
   one under the same key get the first report instead?
