@@ -1,12 +1,9 @@
 # Notes
 
 ## Open questions
-- **May src/downloads.stet use `server/blobs`?** It builds, and `attachments.send`'s page points to it,
-  but its own page is left out, and `grade notes` says that it isn't part of this kit. Its `read` is
-  the only way that was found to give a download an ETag that an upload can know.
-- **Is a reversal a "write" in rule 8?** It ignores idempotency keys, so that a repeat can finish one
-  that was cut short. A repeat therefore also restores a file whose path has since been freed. Should
-  one under the same key get the first report instead?
+- **May copies use the memory that's kept for reversals?** They don't, since they stay for good and
+  could leave no room to reverse the next runaway. So after one that filled members' share, the
+  restores are made, and copying gets 507 until history expires or the limit is raised.
 
 ## Rules that must always hold
 1. A reversal never costs me my work: damage that's under anyone else's change is left alone, and
@@ -17,9 +14,16 @@
 4. Displaced contents never expire while their incident is open, nor before their time.
 5. A token is frozen by the change that takes it over any of the five limits, or by the
    administrator, and in no other way. A frozen token changes no file.
-6. Only the administrator manages tokens, limits and incidents, or sees displaced contents.
+6. Only the administrator manages tokens, limits and incidents, or sees displaced contents,
+   apart from the copies that the administrator asks for.
 7. A reversal undoes nothing outside its period, and no two files ever share a path.
 8. A repeated write, or one whose condition fails, changes no file and adds nothing to the history.
+   A reversal isn't such a write, and ignores idempotency keys.
+9. Copying never changes, moves or replaces an existing file, and never keeps back one of that
+   reversal's restores.
+10. A copy starts with exactly the bytes that its change displaced, and no change's version is copied
+    twice, even if reversals race or are cut short.
+11. When I ask for copies, every lost version is copied, or listed with the reason why not.
 
 ## Other rules
 - Every member can read and change every file. The administrator can read files, but changes them
@@ -32,8 +36,9 @@
 - An idempotency key is its token's, across uploads, renames and deletions, and a token may use
   100,000 in a day. A refused request leaves its key unused. A repeat has the same method, target and
   body, whatever its headers, and gets the first reply even if the token is frozen or has no room.
-- A file's ETag is its `sha256` in quotes, so the same bytes have the same one. 423, and a deletion's
-  404, come before 412. Renames ignore conditions, and every write ignores those about dates.
+- A write's conditions name a file by its `sha256` in quotes, so the same bytes have the same tag. 423,
+  and a deletion's 404, come before 412. Renames ignore conditions, and every write ignores those
+  about dates.
 - A client is one token. Another token of the same member counts as someone else.
 - Each change is counted, even several to one file, or to the token's own files. The change that
   crosses a limit is saved, and freezes the token in the same step.
@@ -50,11 +55,15 @@
 - A reversal can be repeated, with any period, while its incident is open. If it's cut short, each
   file is either restored or untouched, and a repeat does the rest. It can't itself be reversed, but
   what it displaced can be downloaded.
+- If the start of a run of the token's changes has expired, its lost version is what the oldest change
+  that's left displaced. Someone else's change still breaks a run once it has expired.
+- A copy is `path_too_long` if the first free path is, even when that's only for its `-2`.
+- A copy is like any other file to a later reversal, so it can have a path that one wants.
 - Files that have traded paths in a circle go back in one step, and other writers wait for it.
 - On a disk that's completely full, a token can still be frozen and some files restored, about 250
   if their paths are short. A larger reversal gets 507 until there's room, and a repeat does the rest.
 - Once members' share of memory is full, none of them can write, even to delete, until history
   expires or the limit is raised. A reversal frees none of it. A circle of nearly all the files can
   need more than is left, and then takes a restart with more memory.
-- A token may have 250,000 changes in its history, and 1 TiB in a million uploads that are still
-  kept. Past that its writes are refused, and it isn't frozen.
+- A token may have 250,000 changes in its history, with a reversal's among them, and 1 TiB in a
+  million uploads that are still kept. Past that its writes are refused, and it isn't frozen.
