@@ -57,8 +57,12 @@ a repeat gets the first reply and changes nothing, even after a restart, and a d
 under that key gets 409 `key_reused`. Without a key, every upload is a change.
 
 **To keep from replacing someone's newer work,** send `If-Match` with an upload or a deletion, and the
-`ETag` of your download or upload. `If-None-Match: *` only creates. Both take a list or `*`, and are
-judged as the change is saved. A failed one gets 412 `precondition_failed`, and changes nothing.
+file's `sha256` in quotes, from a listing or an upload. That's also an upload's `ETag`.
+`If-None-Match: *` only creates. Both take a list or `*`, and are judged as the change is saved. A
+failed one gets 412 `precondition_failed`, and changes nothing.
+
+**A download has another `ETag`,** which a write's conditions never match. It's only for the
+conditions of another download, such as `If-Range` to resume one, and those don't match the `sha256`.
 
 | For the administrator | |
 |-|-|

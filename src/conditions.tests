@@ -4,7 +4,9 @@ import ./scenes { admin, all_files, join, with_server }
 
 with scenarios
 
-fn etag_of(path: Str) -> Text { admin().get("/files/{path}").header("etag") }
+fn etag_of(path: Str) -> Text {
+  "\"{admin().get("/files?prefix={path}").text_at("items.0.sha256")}\""
+}
 
 test "a write whose condition fails doesn't replace a colleague's work" {
   with_server(() => {

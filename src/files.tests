@@ -106,8 +106,9 @@ test "any path that a rename accepts can be downloaded" {
 test "a download isn't cached or run, and is resumed only from the same version" {
   with_server(() => {
     ann = join("ann")
-    etag = ann.upload("docs/a", "0123456789").header("etag")
+    _ = ann.upload("docs/a", "0123456789")
     whole = ann.client.get("/files/docs/a")
+    etag = whole.header("etag")
     expect whole.header("cache-control") == "private, no-store"
     expect whole.header("content-disposition").starts_with(`attachment; filename="a"`)
     expect whole.header("content-security-policy") == "sandbox; default-src 'none'"
