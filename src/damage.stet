@@ -8,7 +8,7 @@ pub data Damage { file_id: Text, first_change: ChangeId }
 // Whether the token itself made this change to this file, in the period.
 pub spec fn is_damage(state: State, scope: Scope, file_id: Text, id: ChangeId) -> Bool {
   change = state.changes.row(id) else return false
-  change.file_id == file_id and change.undoes_from is none and rewind.is_in_scope(state, scope, id)
+  change.file_id == file_id and not change.is_reversal() and rewind.is_in_scope(state, scope, id)
 }
 
 // Whether the history has a reversal that undid this change.
@@ -57,7 +57,7 @@ pub fn find(state: State, scope: Scope) -> List<Damage> {
 
     invariant every id: ChangeId {
       if state.changes.row(id) is some(it)
-          and it.undoes_from is none
+          and not it.is_reversal()
           and not left.has(id)
           and rewind.is_in_scope(state, scope, id)
           and not is_reversed(state, id) {
@@ -95,7 +95,7 @@ pub fn find(state: State, scope: Scope) -> List<Damage> {
 
         _ = first_changes.swap_remove(change.file_id)
       }
-    } else if scope.covers(change.token_id, change.at) {
+    } else if not change.is_reversal() and scope.covers(change.token_id, change.at) {
       _ = first_changes.get_or_insert(change.file_id, row.key())
     }
   }

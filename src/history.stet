@@ -7,6 +7,7 @@ import server/saved_state { Tx }
 import server/verbs { Verbs }
 import ./downloads
 import ./pages { Page }
+import ./paths { FilePath }
 import ./period { Period }
 import ./state { Change, ChangeId, File, Harm, Listing, State, Version, database }
 import ./watch
@@ -145,6 +146,7 @@ pub fn undo(edit state: State, tx: Tx, period: Period, first_ids: [ChangeId]) {
       harm: none,
       round: first.round,
       period,
+      copy_of: none,
     })
 
     state.files.put(first.file_id, File {
@@ -155,10 +157,40 @@ pub fn undo(edit state: State, tx: Tx, period: Period, first_ids: [ChangeId]) {
   }
 }
 
+// Makes a new file at this path of what that change displaced. The two share their contents.
+pub fn add_copy(
+  edit state: State,
+  edit tx: Tx,
+  period: Period,
+  source_id: ChangeId,
+  path: FilePath,
+) {
+  source = state.change(source_id)
+  lost = source.displaced else panic("a change that lost a version displaced one")
+  version = Version { ..lost, path }
+  file_id = tx.new_id()
+  if state.files.has(file_id) { panic("a new id is no file's") }
+  id = state.record(Change {
+    token_id: source.token_id,
+    file_id,
+    at: tx.now,
+    displaced: none,
+    result: version.listing(),
+    previous: none,
+    undoes_from: none,
+    harm: none,
+    round: source.round,
+    period,
+    copy_of: source_id,
+  })
+
+  state.files.put(file_id, File { version, latest: id, head: none })
+}
+
 type Action = create | overwrite | rename | delete | reversal
 
 fn action_of(change: Change) -> Action {
-  if change.undoes_from is not none { return :reversal }
+  if change.is_reversal() { return :reversal }
   displaced = change.displaced else return :create
   after = change.result else return :delete
   if displaced.path == after.path { :overwrite } else { :rename }

@@ -57,8 +57,7 @@ pub State is saved_state.Stored {
     is_chained = files.all_changes(before.files, (_, old_file, new_file) => {
       file = new_file else return true
       change = changes.get(file.latest) else return false
-      change.previous == old_file?.head
-        and (change.undoes_from is not none or file.head == file.latest)
+      change.previous == old_file?.head and (change.is_reversal() or file.head == file.latest)
     })
 
     kept_is_chained = tx.keeps_rule("a member's change goes on top of its file's chain", is_chained)
@@ -91,9 +90,41 @@ pub State is saved_state.Stored {
     )
     proved require kept_spares_others
 
+    copies_exactly = changes.all_changes(before.changes, (_, _, new_change) => {
+      change = new_change else return true
+      source_id = change.copy_of else return true
+      lost = before.changes.get(source_id)?.displaced else return false
+      file = files.get(change.file_id) else return false
+      version = file.version else return false
+      not before.files.has(change.file_id)
+        and file.head is none
+        and version.contents == lost.contents
+        and version.distribution == lost.distribution
+    })
+
+    kept_copies_exactly =
+      tx.keeps_rule("a copy is a new file, with the bytes that were displaced", copies_exactly)
+    proved require kept_copies_exactly
+
+    copies_damage = changes.all_changes(before.changes, (_, _, new_change) => {
+      change = new_change else return true
+      source_id = change.copy_of else return true
+      source = before.changes.get(source_id) else return false
+      before.tokens.get(change.token_id)?.is_frozen() == true
+        and source.token_id == change.token_id
+        and not source.is_reversal()
+        and change.period?.includes(source.at) == true
+    })
+
+    kept_copies_damage = tx.keeps_rule(
+      "a reversal copies only what its frozen token displaced in its period",
+      copies_damage,
+    )
+    proved require kept_copies_damage
+
     not_frozen = changes.all_changes(before.changes, (_, _, new_change) => {
       change = new_change else return true
-      if change.undoes_from is not none { return is_admin }
+      if change.is_reversal() { return is_admin }
       change.token_id == tx.user_id and before.tokens.get(tx.user_id)?.is_frozen() == false
     })
 
@@ -105,7 +136,7 @@ pub State is saved_state.Stored {
 
     is_counted = changes.all_changes(before.changes, (_, _, new_change) => {
       change = new_change else return true
-      if change.undoes_from is not none { return change.harm is none }
+      if change.is_reversal() { return change.harm is none }
       replacement = files.get(change.file_id)?.version
       change.harm == watch.harm_of(change.displaced, replacement, limits)
         and change.round == tokens.get(change.token_id)?.round

@@ -55,7 +55,8 @@ pub type ChangeId = Int
 
 // A file keeps its id through renames and overwrites. A deleted one has no version, and a later
 // upload to its path is another file. `latest` is the change that made it so, and `head` is
-// the newest change by a member that hasn't been undone.
+// the newest change by a member that hasn't been undone. A copy starts with no head, so no reversal
+// can take it back to before it was made.
 pub data File { version: Version?, latest: ChangeId, head: ChangeId? }
 
 pub data FileIndexes { path: store.Index<Text> }
@@ -72,8 +73,9 @@ pub type Harm = deleted | emptied | scrambled
 // deleted it. Contents stay on the disk for as long as a file or a change holds them.
 //
 // A reversal's changes go in the history of the token that it reverses, so its incident holds them
-// too. Each undoes that token's changes to the file from `undoes_from` on, and keeps the `period`
-// that was asked for, so that the rules can hold it to that.
+// too. Each undoes that token's changes to the file from `undoes_from` on, or makes a new file of
+// what the change `copy_of` displaced. It keeps the `period` that was asked for, so that the rules
+// can hold it to that.
 pub data Change {
   token_id: Text,
   file_id: Text,
@@ -85,13 +87,16 @@ pub data Change {
   harm: Harm?,
   round: Size,
   period: Period? = none,
+  copy_of: ChangeId? = none,
 }
+
+pub fn Change.is_reversal(self) -> Bool { @undoes_from is not none or @copy_of is not none }
 
 // If one change crosses several limits, the first of them here is its incident's cause.
 pub type Limit = deleted | emptied | scrambled | overwritten | changed
 
 pub fn Change.counts_toward(self, limit: Limit) -> Bool {
-  if @undoes_from is not none { return false }
+  if @is_reversal() { return false }
   match limit {
     :deleted => @harm == :deleted
     :emptied => @harm == :emptied
@@ -103,11 +108,16 @@ pub fn Change.counts_toward(self, limit: Limit) -> Bool {
 
 pub type CountKey = (Text, Int, Text, Moment)  // a token, a round, a limit and a time
 
-pub data ChangeIndexes { token: store.Index<Text>, counts: store.Index<CountKey> }
+pub data ChangeIndexes {
+  token: store.Index<Text>,
+  counts: store.Index<CountKey>,
+  copy_of: store.Index<ChangeId>,
+}
 
 pub ChangeIndexes is store.Indexes<ChangeId, Change> {
   fn add_keys(edit self, _id: ChangeId, change: Change) {
     @token.add(change.token_id)
+    if change.copy_of is some(source_id) { @copy_of.add_unique(source_id) }
     for limit in Limit.all {
       if change.counts_toward(limit) {
         @counts.add((change.token_id, change.round, limit.name, change.at))
@@ -204,6 +214,13 @@ pub fn State.file_at(self, path: Str) -> (Text, Version)? {
 
   (id, file) = try @files.find(it => it.path, path)
   (id, file.version else panic("only a file that has a version is in the index"))
+}
+
+// Returns the change that made a copy of what this one displaced. It's later in the same token's
+// history, so it's kept for at least as long.
+pub fn State.copying_of(self, source_id: ChangeId) -> Change? {
+  (_, copying) = try @changes.find(it => it.copy_of, source_id)
+  copying
 }
 
 // A burst is the token's changes in this round that count toward the limit, within the window that

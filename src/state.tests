@@ -137,6 +137,59 @@ test "a reversal can't restore another path or other bytes, even if the history 
   })
 }
 
+// Copies what Ann displaced from file a.
+fn copy_a(edit state: State, edit tx: Tx) {
+  history.add_copy(edit state, edit tx, all_time, 2, "saved/a")
+}
+
+test "a copy is the administrator's, of what a frozen token displaced in the period" {
+  expect is_allowed("admin", copy_a)
+  expect breaks("only the administrator reverses", "bo", copy_a)
+  second_day = Period { from: Moment.epoch() + 24h, to: none }
+  for (period, source_id) in [(all_time, 4), (second_day, 2)] {
+    expect breaks("a reversal copies only", "admin", (state, tx) => {
+      history.add_copy(edit state, edit tx, period, source_id, "saved")
+    })
+  }
+
+  expect breaks("a reversal copies only", "admin", (state, tx) => {
+    history.add_copy(edit state, edit tx, all_time, 4, "saved")
+    _ = state.changes.update(new_id, change => { change.token_id = "ann" })
+  })
+}
+
+test "a copy can't have other bytes, be undone, or take a file's place" {
+  rule = "a copy is a new file"
+  expect breaks(rule, "admin", (state, tx) => {
+    copy_a(edit state, edit tx)
+    other = version("saved/a", "other bytes")
+    _ = state.files.update(state.change(new_id).file_id, file => { file.version = other })
+    _ = state.changes.update(new_id, change => { change.result = other.listing() })
+  })
+
+  expect breaks(rule, "admin", (state, tx) => {
+    copy_a(edit state, edit tx)
+    _ = state.files.update(state.change(new_id).file_id, file => { file.head = new_id })
+  })
+
+  expect breaks(rule, "admin", (state, tx) => {
+    history.undo(edit state, tx, all_time, [2])
+    _ = state.files.update("a", file => { file.head = none })
+    _ = state.changes.update(new_id, change => {
+      change.undoes_from = none
+      change.copy_of = 2
+    })
+  })
+}
+
+test "making a copy counts toward no limit, and is remembered" {
+  var state = sample(), tx = tx_of("admin")
+  expect state.copying_of(2) is none
+  copy_a(edit state, edit tx)
+  expect not state.change(new_id).counts_toward(each(Limit.all))
+  expect state.copying_of(2)?.result?.path == "saved/a" and state.copying_of(7) is none
+}
+
 test "a frozen token changes no file, and stays frozen while its incident is open" {
   expect not is_allowed("ann", overwrite)
   expect not is_allowed("admin", (state, _) => {
