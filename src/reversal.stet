@@ -5,6 +5,7 @@ import url
 import server/http { Request, Staff }
 import server/saved_state { Tx }
 import server/verbs { Verbs }
+import ./copies
 import ./damage { Damage }
 import ./history
 import ./incidents
@@ -27,8 +28,9 @@ pub fn add_routes(edit router: http.Router<Text>) {
 fn check_query_names(request: Request) {
   query = request.target().cut('?').1 else return
   for param in url.parse_query(query) {
-    if param.name is "from" | "to" { continue }
-    unknown = error.bad_request("is unknown. A period has only from and to.", code: "unknown_name")
+    if param.name is "from" | "to" | "recover_into" { continue }
+    unknown =
+      error.bad_request("is unknown. Send only from, to and recover_into.", code: "unknown_name")
     fail error.with_field(unknown, param.name)
   }
 }
@@ -51,6 +53,7 @@ ConflictView is Json { writes_null = true }
 pub data Report is Json {
   restores: List<RestoreView>,
   conflicts: List<ConflictView>,
+  copies: List<copies.Entry> = [],
   is_history_complete: Bool,
 }
 
@@ -115,7 +118,13 @@ pub fn report_of(state: State, scope: Scope, planned: Plan) -> Report {
   }
 }
 
-fn preview(_: Staff<Text>, request: Request, id: Str, period: Period) -> Report {
+fn preview(
+  _: Staff<Text>,
+  request: Request,
+  id: Str,
+  period: Period,
+  wanted: copies.Wanted,
+) -> Report {
   claim before plan.whole(state, scope) {
     scope.period == period and scope.token_id == state.incidents.row(id)?.token_id
   }
@@ -123,7 +132,9 @@ fn preview(_: Staff<Text>, request: Request, id: Str, period: Period) -> Report 
   check_query_names(request)
   database.read(request, state => {
     scope = scope_of(state, id, period)
-    report_of(state, scope, plan.whole(state, scope))
+    whole = plan.whole(state, scope)
+    entries = wanted.recover_into.map(folder => copies.preview(state, scope, whole, folder))
+    Report { ..report_of(state, scope, whole), copies: entries else [] }
   })
 }
 

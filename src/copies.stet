@@ -1,0 +1,84 @@
+// Copies the versions that a reversal's conflicts lost into a folder, where members can fetch them.
+import json { Json }
+import server/http
+import ./lost
+import ./paths { FilePath, max_path_bytes }
+import ./plan { Plan }
+import ./rewind { Scope }
+import ./state { ChangeId, Listing, State, Version }
+
+pub data Wanted { recover_into: FilePath? }
+pub Wanted is http.Query { null_is_none = false }
+
+pub type Skip = already_copied | same_contents | path_too_long
+
+// What becomes of the version that a change displaced. It's copied now unless it's `skipped`.
+pub data Entry { change_id: ChangeId, earlier: Listing, path: Text?, skipped: Skip? }
+pub Entry is Json { writes_null = true }
+
+// The restores that a preview has to take as done: the oldest change that each file's undoes, and
+// the paths that they go back to.
+type Pending { undone_from: Map<Text, ChangeId> = Map(), paths: Set<Text> = Set() }
+
+fn pending_in(planned: Plan) -> Pending {
+  var pending = Pending {}
+  for group in planned.groups {
+    for restore in group {
+      pending.undone_from[restore.damage.file_id] = restore.undoes_from
+      if restore.earlier is some(earlier) { pending.paths.add(earlier.path) }
+    }
+  }
+
+  pending
+}
+
+fn Pending.version_of(self, state: State, file_id: Str) -> Version? {
+  first_id = @undone_from.get(file_id) else return state.files.get(file_id)?.version
+  state.change(first_id).displaced
+}
+
+fn Pending.is_taken(self, state: State, path: Str) -> Bool {
+  @paths.has(path) or (state.file_at(path) is some((id, _)) and not @undone_from.has(id))
+}
+
+// For each earlier path, how many of FOLDER, FOLDER-2 and so on are known to have a file there.
+// Copies of different paths can't meet, and one path may have thousands.
+type Taken = Map<Text, Size>
+
+fn path_in(folder: Str, number: Int, path: Str) -> Text {
+  if number == 1 { "{folder}/{path}" } else { "{folder}-{number}/{path}" }
+}
+
+fn judge(state: State, pending: Pending, folder: Str, id: ChangeId, edit taken: Taken) -> Entry {
+  change = state.change(id)
+  earlier = change.displaced?.listing() else panic("a change that lost a version displaced one")
+  if state.copying_of(id) is some(copying) {
+    return Entry { change_id: id, earlier, path: copying.result?.path, skipped: :already_copied }
+  }
+
+  if pending.version_of(state, change.file_id)?.contents.sha256 == earlier.sha256 {
+    return Entry { change_id: id, earlier, path: none, skipped: :same_contents }
+  }
+
+  var number = (taken.get(earlier.path) else 0) + 1
+  while pending.is_taken(state, path_in(folder, number, earlier.path)) { number += 1 }
+  path = path_in(folder, number, earlier.path)
+  if path.size > max_path_bytes {
+    taken[earlier.path] = number - 1
+    return Entry { change_id: id, earlier, path: none, skipped: :path_too_long }
+  }
+
+  taken[earlier.path] = number
+  Entry { change_id: id, earlier, path, skipped: none }
+}
+
+// Returns what would be copied once this plan's restores are saved.
+pub fn preview(state: State, scope: Scope, planned: Plan, folder: FilePath) -> List<Entry> {
+  pending = pending_in(planned)
+  var taken: Taken = Map(), entries = List<Entry>()
+  for id in lost.find(state, scope, pending.undone_from) {
+    entries.push(judge(state, pending, folder, id, edit taken))
+  }
+
+  entries
+}
