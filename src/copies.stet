@@ -1,6 +1,8 @@
 // Copies the versions that a reversal's conflicts lost into a folder, where members can fetch them.
 import json { Json }
 import server/http
+import server/saved_state { Tx }
+import ./history { Room }
 import ./lost
 import ./paths { FilePath, max_path_bytes }
 import ./plan { Plan }
@@ -43,7 +45,7 @@ fn Pending.is_taken(self, state: State, path: Str) -> Bool {
 
 // For each earlier path, how many of FOLDER, FOLDER-2 and so on are known to have a file there.
 // Copies of different paths can't meet, and one path may have thousands.
-type Taken = Map<Text, Size>
+pub type Taken = Map<Text, Size>
 
 fn path_in(folder: Str, number: Int, path: Str) -> Text {
   if number == 1 { "{folder}/{path}" } else { "{folder}-{number}/{path}" }
@@ -81,4 +83,37 @@ pub fn preview(state: State, scope: Scope, planned: Plan, folder: FilePath) -> L
   }
 
   entries
+}
+
+// `taken` has just this batch's paths.
+pub data Saved { entries: List<Entry>, taken: Taken }
+
+// Copies the versions that these changes displaced. Each is judged here, since a member or another
+// reversal may have got in first. `known` is what the earlier batches found taken.
+pub fn save_batch(
+  edit state: State,
+  edit tx: Tx,
+  scope: Scope,
+  folder: FilePath,
+  batch: [ChangeId],
+  known: Taken,
+  room: Room,
+) -> Saved {
+  var taken: Taken = Map(), entries = List<Entry>()
+  for path in batch.filter_map(id => state.change(id).displaced?.path) {
+    if known.get(path) is some(count) { taken[path] = count }
+  }
+
+  for id in batch {
+    entry = judge(state, Pending {}, folder, id, edit taken)
+    if entry.skipped is none and entry.path is some(path) {
+      // A copy stays for good, so it mustn't take the memory that's kept for restores.
+      history.check_room(room)
+      history.add_copy(edit state, edit tx, scope.period, id, path)
+    }
+
+    entries.push(entry)
+  }
+
+  Saved { entries, taken }
 }

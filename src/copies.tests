@@ -1,5 +1,7 @@
-import server/scenarios { Reply }
-import ./scenes { Member, admin, all_files, join, outline, with_server }
+import server/scenarios {
+  Reply, count_files_containing, day, kill, move_clock, start, stored_rows, wait,
+}
+import ./scenes { Member, admin, all_files, close_incident, join, outline, with_server }
 
 with scenarios
 
@@ -14,6 +16,10 @@ fn route(incident: Str, folder: Str) -> Text {
 
 fn preview_into(incident: Str, folder: Str = "saved") -> Reply {
   admin().get(route(incident, folder))
+}
+
+fn recover_into(incident: Str, folder: Str = "saved") -> Reply {
+  admin().post(route(incident, folder), "")
 }
 
 // Returns each copy's change, path and reason for being skipped, leaving out those that are null.
@@ -50,7 +56,64 @@ test "a preview shows where a conflict's lost version would be copied, and chang
   })
 }
 
-test "a preview takes its restores as done" {
+test "a reversal copies a conflict's lost version, as its preview said" {
+  with_members((ann, _, script) => {
+    incident = damage_docs(ann, script)
+    previewed = preview_into(incident)
+    expect recover_into(incident).body == previewed.body
+    expect all_files() == ["docs/b=two", "done/a=bad", "saved/docs/a=one"]
+    expect ann.client.get("/files/saved/docs/a").body == "one"
+    expect ann.client.get("/changes/3/displaced").status() == 403
+
+    changes = script.history()
+    expect List.filled_by(changes.int_at("items.size"), i => changes.text_at("items.{i}.action"))
+      == ["reversal", "reversal", "overwrite", "overwrite"]
+  })
+}
+
+test "each run of damage has a copy, unless it's undone" {
+  is_renamed = each(true, false)
+  with_members((ann, bo, script) => {
+    _ = ann.upload("a", "one")
+    _ = script.upload("a", "bad")
+    _ = bo.upload("a", "newer")
+    for contents in ["bad", "worse"] { _ = script.upload("a", contents) }
+    if is_renamed { _ = ann.rename("a", "b") }
+
+    incident = script.freeze()
+    (previewed, report) = (preview_into(incident), recover_into(incident))
+    expect report.body == previewed.body
+    if is_renamed {
+      expect outline(report) == ["changed_by_others b>a"]
+      expect copies_in(report) == ["2 saved/a", "4 saved-2/a"]
+      expect all_files() == ["b=worse", "saved-2/a=newer", "saved/a=one"]
+    } else {
+      expect outline(report) == ["partial a>a", "changed_by_others a>a"]
+      expect copies_in(report) == ["2 saved/a"]
+      expect all_files() == ["a=newer", "saved/a=one"]
+    }
+  })
+}
+
+test "a deleted file is copied, but not one that's only renamed or that the script made" {
+  with_members((ann, bo, script) => {
+    _ = ann.upload("a", "one")
+    _ = ann.upload("b", "two")
+    _ = script.delete("a")
+    _ = script.rename("b", "c")
+    _ = script.upload("d", "junk")
+    _ = bo.upload("a", "new")
+    _ = bo.rename("c", "e")
+    _ = bo.upload("d", "bo's")
+
+    report = recover_into(script.freeze())
+    expect report.int_at("conflicts.size") == 3
+    expect copies_in(report) == ["3 saved/a", "4 same_contents"]
+    expect all_files() == ["a=new", "d=bo's", "e=two", "saved/a=one"]
+  })
+}
+
+test "a copy takes the first path that's free once the restores are done" {
   with_members((ann, bo, script) => {
     _ = ann.upload("a", "one")
     _ = ann.upload("saved/a", "two")
@@ -58,8 +121,90 @@ test "a preview takes its restores as done" {
     _ = script.delete("saved/a")
     _ = script.upload("saved-2/a", "junk")
     _ = bo.upload("a", "new")
-    previewed = preview_into(script.freeze())
-    expect previewed.int_at("restores.size") == 2 and copies_in(previewed) == ["3 saved-2/a"]
+
+    incident = script.freeze()
+    for report in [preview_into(incident), recover_into(incident)] {
+      expect report.int_at("restores.size") == 2 and copies_in(report) == ["3 saved-2/a"]
+    }
+
+    expect all_files() == ["a=new", "saved-2/a=one", "saved/a=two"]
+  })
+}
+
+test "a version isn't copied again, even into another folder once its copy is gone" {
+  with_members((ann, _, script) => {
+    incident = damage_docs(ann, script)
+    _ = recover_into(incident)
+    _ = ann.delete("saved/docs/a")
+    _ = close_incident(incident)
+    kill()
+    start([])
+
+    report = recover_into(script.freeze(), "other")
+    expect outline(report) == ["changed_by_others done/a>docs/a"]
+    expect copies_in(report) == ["3 saved/docs/a already_copied"]
+    expect all_files() == ["docs/b=two", "done/a=bad"]
+  })
+}
+
+test "damage to a copy is reversed, and no reversal removes it" {
+  with_members((ann, _, script) => {
+    first = damage_docs(ann, script)
+    _ = recover_into(first)
+    _ = close_incident(first)
+    _ = script.upload("saved/docs/a", "bad")
+
+    incident = script.freeze()
+    for restores in ["saved/docs/a>saved/docs/a, ", ""] {
+      report = recover_into(incident)
+      expect outline(report).join(", ") == "{restores}changed_by_others done/a>docs/a"
+      expect copies_in(report) == ["3 saved/docs/a already_copied"]
+      expect all_files() == ["docs/b=two", "done/a=bad", "saved/docs/a=one"]
+    }
+  })
+}
+
+test "a version whose path would be too long can be copied into a shorter folder" {
+  with_members((ann, bo, script) => {
+    (fitting, longer) = ("a".repeat(1018), "b".repeat(1019))
+    for (member, contents) in [(ann, "one"), (script, "bad"), (bo, "new")] {
+      for path in [fitting, longer] { _ = member.upload(path, contents) }
+    }
+
+    incident = script.freeze()
+    expect copies_in(recover_into(incident)) == ["3 saved/{fitting}", "4 path_too_long"]
+    expect copies_in(recover_into(incident, "s"))
+      == ["3 saved/{fitting} already_copied", "4 s/{longer}"]
+    expect all_files() == ["{fitting}=new", "{longer}=new", "s/{longer}=one", "saved/{fitting}=one"]
+  })
+}
+
+test "a folder's number counts toward the length of a path" {
+  with_members((ann, bo, script) => {
+    path = "a".repeat(1017)
+    for (member, contents) in [(ann, "one"), (script, "bad"), (bo, "two"), (script, "bad")] {
+      _ = member.upload(path, contents)
+    }
+
+    _ = bo.upload(path, "three")
+    expect copies_in(recover_into(script.freeze())) == ["2 saved/{path}", "4 path_too_long"]
+  })
+}
+
+test "a copy shares its contents on the disk, and outlasts the history" {
+  with_members((ann, bo, script) => {
+    _ = ann.upload("a", "the lost contents")
+    _ = script.upload("a", "bad")
+    _ = bo.delete("a")
+    incident = script.freeze()
+    _ = recover_into(incident)
+    expect count_files_containing("the lost contents") == 1
+
+    _ = close_incident(incident)
+    move_clock(day * 40)
+    wait(1m)
+    expect stored_rows("changes").is_empty() and all_files() == ["saved/a=the lost contents"]
+    expect bo.rename("saved/a", "a").status() == 200 and bo.upload("a", "new").status() == 200
   })
 }
 
@@ -68,8 +213,10 @@ test "a folder has to be one valid path" {
     incident = damage_docs(ann, script)
     for folder in ["", "saved/", "/saved", "a/../b", "%FF", "a".repeat(1025), "a&recover_into=b"] {
       expect preview_into(incident, folder).status() == 400
+      expect recover_into(incident, folder).status() == 400
     }
 
+    expect all_files() == ["docs/b=bad", "done/a=bad"] and script.change_count() == 2
     expect admin().get(route(incident, "").trim_suffix("=")).status() == 400
     expect copies_in(preview_into(incident, "caf%C3%A9%2Fold")) == ["3 café/old/docs/a"]
   })

@@ -27,8 +27,9 @@ fn add_routes(edit router: http.Router<Text>) {
         | "POST /renames" | "GET /healthz"
   }
 
-  // No route lets a member use the memory that's kept for reversals.
+  // No route lets a member or a copy use the memory that's kept for restores.
   claim before history.change_file(_, _, _, _) { history.check_room returned _ }
+  claim before history.add_copy(_, _, _, _, _) { history.check_room returned _ }
 
   tokens.add_routes(edit router)
   files.add_routes(edit router)

@@ -9,6 +9,8 @@ import ./copies
 import ./damage { Damage }
 import ./history
 import ./incidents
+import ./lost
+import ./paths { FilePath }
 import ./period { Period }
 import ./plan { Conflict, Plan, Reason, Restore }
 import ./rewind { Scope }
@@ -141,7 +143,13 @@ fn preview(
 // Other writers wait for a change, so a reversal is saved in batches, and members can work in
 // between. If it's cut short, each file is either restored or untouched, and a repeat does the
 // rest.
-fn apply(admin: Staff<Text>, request: Request, id: Str, period: Period) -> Report {
+fn apply(
+  admin: Staff<Text>,
+  request: Request,
+  id: Str,
+  period: Period,
+  wanted: copies.Wanted,
+) -> Report {
   // What's saved is for the period that was asked for, and the token of the incident that was.
   claim before history.undo(state, _, saved_period, first_ids) {
     saved_period == period and every first_id in first_ids {
@@ -180,7 +188,43 @@ fn apply(admin: Staff<Text>, request: Request, id: Str, period: Period) -> Repor
     report.conflicts.append(done.conflicts)
   }
 
+  if wanted.recover_into is some(folder) {
+    report.copies = recover(admin, request, id, period, folder)
+  }
+
   report
+}
+
+// Call this once all of the restores are saved. No copy can then take a path that one needs, and
+// the damage that's left is the conflicts', including any that members have just caused.
+fn recover(
+  admin: Staff<Text>,
+  request: Request,
+  id: Str,
+  period: Period,
+  folder: FilePath,
+) -> List<copies.Entry> {
+  lost_ids = database.read(request, state => lost.find(state, scope_of(state, id, period), Map()))
+  var entries = List<copies.Entry>(), taken: copies.Taken = Map()
+  for batch in lost_ids.chunks(files_per_batch) {
+    room = history.measure_room()
+    saved = database.change(admin, (state, tx) => {
+      copies.save_batch(
+        edit state,
+        edit tx,
+        scope_of(state, id, period),
+        folder,
+        batch,
+        taken,
+        room,
+      )
+    })
+
+    entries.append(saved.entries)
+    for path, count in saved.taken { taken[path] = count }
+  }
+
+  entries
 }
 
 // Whether this file has been saved again, and its newest change is no longer one in scope.
