@@ -3,9 +3,12 @@ import codec
 import random
 import sha256
 import server/saved_state
+import ./copies
 import ./expiry
 import ./history
 import ./incidents
+import ./lost
+import ./paths { FilePath }
 import ./period { Period }
 import ./plan
 import ./reversal { Report }
@@ -15,7 +18,17 @@ import ./state { Listing, State, admin_role }
 
 // An edit with no path deletes its file. `step` is its place in the run, and `hour` is what the
 // clock said.
-data Edit { by: Text, step: Int, hour: Int, path: Text?, contents: Text, has_expired: Bool = false }
+data Edit {
+  by: Text,
+  step: Int,
+  hour: Int,
+  path: Text?,
+  contents: Text,
+  has_expired: Bool = false,
+  change_id: Int = 0,
+  copied_to: Text? = none,  // where what it displaced was put
+}
+
 type Model { files: List<List<Edit>> = [] }
 
 fn path_of(edits: [Edit]) -> Text? { edits.last()?.path }
@@ -112,6 +125,45 @@ fn Model.reverse(edit self, client: Str, from: Int, to: Int) -> List<Text> {
   report.sorted()
 }
 
+// Call this after `reverse`. Returns a line for each entry that the report's copies should have.
+fn Model.recover(edit self, client: Str, from: Int, to: Int, folder: Str) -> List<Text> {
+  var runs = List<(Int, Size, Size)>(), report = List<Text>()
+  for file, edits in @files {
+    for at in 1..edits.size {
+      if edits[at].is_damage(client, from, to) and not edits[at - 1].is_damage(client, from, to) {
+        runs.push((edits[at].change_id, file, at))
+      }
+    }
+  }
+
+  for (change_id, file, at) in runs.sorted() {
+    edits = copy @files[file]
+    earlier = edits[at - 1]
+    wanted = earlier.path else panic("a deleted file has no more edits")
+    var path = "{folder}/{wanted}", number = 1
+    while @find(path) is not none {
+      number += 1
+      path = "{folder}-{number}/{wanted}"
+    }
+
+    outcome = if edits[at].copied_to is some(put) {
+      "{put} already_copied"
+    } else if path_of(edits) is not none and edits.last()?.contents == earlier.contents {
+      "- same_contents"
+    } else if path.size > 1024 {
+      "- path_too_long"
+    } else {
+      @files[file][at].copied_to = path
+      @files.push([Edit { by: "nobody", step: 0, hour: 0, path, contents: earlier.contents }])
+      "{path} -"
+    }
+
+    report.push("{change_id}: {describe(edits[..at])} > {outcome}")
+  }
+
+  report
+}
+
 fn show(listing: Listing?) -> Text {
   it = listing else return "nothing"
   "{it.path} {it.size} {it.sha256}"
@@ -131,6 +183,10 @@ fn lines_of(report: Report) -> List<Text> {
   (restores + conflicts).sorted()
 }
 
+fn line_of(entry: copies.Entry) -> Text {
+  "{entry.change_id}: {show(entry.earlier)} > {entry.path else "-"} {entry.skipped?.name else "-"}"
+}
+
 // It starts a day in, since every fake from before 1970 makes the same id.
 fn time_at(hour: Int) -> Moment { Moment.epoch() + 1h * (24 + hour) }
 
@@ -146,14 +202,41 @@ fn change(edit state: State, by: Str, time: Moment, f: fn(edit State, edit saved
   expect Set.of(paths).size == paths.size
 }
 
+// Copies two versions at a time, so that a search for a free path goes on in another batch.
+fn copy_in_state(
+  edit state: State,
+  scope: Scope,
+  time: Moment,
+  folder: FilePath,
+) -> List<copies.Entry> {
+  var entries = List<copies.Entry>(), taken: copies.Taken = Map()
+  lost_ids = lost.find(state, scope, Map())
+  for batch in lost_ids.chunks(2) {
+    change(edit state, "admin", time + 1s * entries.size, (it, tx) => {
+      room = history.measure_room()
+      saved = copies.save_batch(edit it, edit tx, scope, folder, batch, taken, room)
+      entries.append(saved.entries)
+      for path, count in saved.taken { taken[path] = count }
+    })
+  }
+
+  entries
+}
+
 // Reverses one group at a time, which tests their order too. Returns the lines of the preview.
-fn reverse_in_state(edit state: State, scope: Scope, time: Moment) -> List<Text> {
+fn reverse_in_state(
+  edit state: State,
+  scope: Scope,
+  time: Moment,
+  folder: FilePath?,
+) -> List<Text> {
   change(edit state, "admin", time, (it, tx) => {
     _ = incidents.freeze(edit it, edit tx, scope.token_id, :by_hand)
   })
 
   whole = plan.whole(state, scope)
   preview = reversal.report_of(state, scope, whole)
+  entries = folder.map(it => copies.preview(state, scope, whole, it)) else []
   var applied = reversal.report_of(state, scope, plan.Plan { ..whole, groups: [] })
   for batch in whole.batches(1) {
     change(edit state, "admin", time, (it, tx) => {
@@ -170,16 +253,18 @@ fn reverse_in_state(edit state: State, scope: Scope, time: Moment) -> List<Text>
   expect repeat.groups.is_empty()
   expect lines_of(reversal.report_of(state, scope, repeat))
     == lines_of(Report { ..preview, restores: [] })
+  if folder is some(it) { expect copy_in_state(edit state, scope, time, it) == entries }
   _ = state.tokens.update(scope.token_id, token => { token.open_incident = none })
-  lines_of(preview)
+  lines_of(preview) + entries.map(line_of)
 }
 
 // Gives the file at `path` this edit in both, or creates one if there's none.
 fn edit_both(edit model: Model, edit state: State, path: Str, made: Edit) {
+  numbered = Edit { ..made, change_id: state.last_change_id + 1 }
   if model.find(path) is some(file) {
-    model.files[file].push(made)
+    model.files[file].push(numbered)
   } else {
-    model.files.push([made])
+    model.files.push([numbered])
   }
 
   id = if state.file_at(path) is some((found, _)) { found } else { "file {made.step}" }
@@ -195,10 +280,14 @@ fn edit_both(edit model: Model, edit state: State, path: Str, made: Edit) {
 // Besides the members' work, changes may expire, or the clock may be set back again and again.
 type Trouble = nothing | expiry | bad_clock
 
-fn compare_with_model(seed: u64, trouble: Trouble) {
+// With this folder, only the first copy of a one-letter path is short enough.
+const long_folder: FilePath = "s".repeat(1022)
+
+fn compare_with_model(seed: u64, trouble: Trouble, recovers: Bool = false) {
   var rng = random.new(seed), model = Model {}, state = state_with_tokens(["ann", "bo", "cy"])
   state.limits.retention_days = 1
-  paths: List<Text> = ["a", "b", "c", "d"]
+  paths: List<Text> = if recovers { ["a", "b", "s/a", "s-2/a"] } else { ["a", "b", "c", "d"] }
+  folders: List<FilePath?> = ["s", "s", "s-2", long_folder, none]
   for step in 0..60 {
     hour = if trouble is :bad_clock { step - rng.below(8) } else { step }
     by: Text = match rng.below(8) {
@@ -209,16 +298,19 @@ fn compare_with_model(seed: u64, trouble: Trouble) {
 
     (path, other) = (paths[rng.below(4)], paths[rng.below(4)])
     file = model.find(path)
-    made = Edit { by, step, hour, path, contents: "{step}" }
+    made = Edit { by, step, hour, path, contents: "{if recovers { step % 7 } else { step }}" }
     match rng.below(12) {
       0 => {
         from = rng.below(step + 1)
         to = if rng.below(3) == 0 { from + rng.below(10) } else { step }
         scope = Scope { token_id: by, period: Period { from: time_at(from), to: time_at(to) } }
+        folder = if recovers { folders[rng.below(5)] } else { none }
 
         // Two fakes with the same time would give their incidents the same id.
-        report = reverse_in_state(edit state, scope, time_at(hour) + 1ms * step)
-        expect report == model.reverse(by, from, to)
+        report = reverse_in_state(edit state, scope, time_at(hour) + 1ms * step, folder)
+        var expected = model.reverse(by, from, to)
+        if folder is some(it) { expected.append(model.recover(by, from, to, it)) }
+        expect report == expected
       }
       1..=3 => edit_both(edit model, edit state, path, made)
       4 => if file is not none {
@@ -256,4 +348,9 @@ test "a reversal agrees with the model while changes expire" (seed: u64) {
 test "a reversal agrees with the model when the clock is set back" (seed: u64) {
   set_time_limit(120s)
   compare_with_model(seed, :bad_clock)
+}
+
+test "copies agree with the model, after any history" (seed: u64, trouble: Trouble) {
+  set_time_limit(120s)
+  compare_with_model(seed, trouble, recovers: true)
 }
