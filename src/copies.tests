@@ -1,7 +1,12 @@
+import runtime
+import tasks
 import server/scenarios {
-  Reply, count_files_containing, day, kill, move_clock, start, stored_rows, wait,
+  main_host, set_disk_fault, Reply, count_files_containing, day, kill, move_clock, start,
+  stored_rows, wait,
 }
-import ./scenes { Member, admin, all_files, close_incident, join, outline, with_server }
+import ./scenes {
+  Member, admin, all_files, apply_from, close_incident, join, now, outline, with_server,
+}
 
 with scenarios
 
@@ -219,5 +224,153 @@ test "a folder has to be one valid path" {
     expect all_files() == ["docs/b=bad", "done/a=bad"] and script.change_count() == 2
     expect admin().get(route(incident, "").trim_suffix("=")).status() == 400
     expect copies_in(preview_into(incident, "caf%C3%A9%2Fold")) == ["3 café/old/docs/a"]
+  })
+}
+
+test "a version is copied though the change above it has expired" {
+  with_members((ann, bo, script) => {
+    for path in ["a", "b"] {
+      _ = ann.upload(path, "old {path}")
+      _ = script.upload(path, "bad")
+    }
+
+    incident = script.freeze()
+    _ = bo.upload("a", "new")
+    _ = bo.delete("b")
+    move_clock(day * 40)
+    wait(1m)
+    expect copies_in(recover_into(incident)) == ["2 saved/a", "4 saved/b"]
+    expect all_files() == ["a=new", "saved/a=old a", "saved/b=old b"]
+  })
+}
+
+test "nothing is lost from a file that was reversed in two steps" {
+  with_members((ann, _, script) => {
+    _ = ann.upload("a", "one")
+    _ = script.upload("a", "bad")
+    later = now()
+    _ = script.upload("a", "worse")
+    incident = script.freeze()
+    _ = apply_from(incident, later)
+    for report in [preview_into(incident), recover_into(incident)] {
+      expect copies_in(report).is_empty()
+    }
+
+    expect all_files() == ["a=one"]
+  })
+}
+
+test "reversals at once copy a version once, and replace nobody's file" {
+  with_members((ann, bo, script) => {
+    incident = damage_docs(ann, script)
+    replies = simulate(only: [], () => tasks.map_index(4, i => match i {
+      0 | 1 => recover_into(incident)
+      2 => recover_into(incident, "other")
+      else => bo.with_header("if-none-match", "*").upload("saved/docs/a", "bo's")
+    }))
+
+    path = replies[0].text_at("copies.0.path")
+    expect replies[..3].flat_map(it => copies_in(it)).sorted()
+      == ["3 {path}", "3 {path} already_copied", "3 {path} already_copied"]
+
+    var files: List<Text> = ["docs/b=two", "done/a=bad", "{path}=one"]
+    if path != "saved/docs/a" { files.push("saved/docs/a=bo's") }
+    expect replies[3].status() == if path == "saved/docs/a" { 412 } else { 201 }
+    expect all_files() == files.sorted()
+  })
+}
+
+test "a file that becomes a conflict during the reversal is copied too" {
+  with_members((ann, bo, script) => {
+    _ = ann.upload("a", "one")
+    _ = script.upload("a", "bad")
+    incident = script.freeze()
+    (report, _) =
+      simulate(only: [], () => tasks.all(() => recover_into(incident), () => bo.upload("a", "new")))
+    if report.int_at("restores.size") == 1 {
+      expect copies_in(report).is_empty() and all_files() == ["a=new"]
+    } else {
+      expect copies_in(report) == ["2 saved/a"] and all_files() == ["a=new", "saved/a=one"]
+    }
+  })
+}
+
+test "whatever fails while copying, a repeat finishes it with one copy" {
+  set_time_limit(5m)
+  with_members((ann, _, script) => {
+    incident = damage_docs(ann, script)
+    reply = simulate(() => recover_into(incident))
+    finished: List<Text> = ["docs/b=two", "done/a=bad", "saved/docs/a=one"]
+    if reply.end is :status(200) { expect all_files() == finished }
+    expect recover_into(incident).text_at("copies.0.path") == "saved/docs/a"
+    expect all_files() == finished and script.change_count() == 4
+  })
+}
+
+test "copies of one path go on from a batch to the next, and after a crash" {
+  set_time_limit(120s)
+  is_killed = each(false, true)
+  with_members((_, bo, script) => {
+    for round in 0..260 {
+      _ = bo.upload("a", "{round}")
+      _ = script.upload("a", "bad")
+    }
+
+    _ = bo.delete("a")
+    incident = script.freeze()
+    if is_killed {
+      set_disk_fault(:slow(2s))
+      _ = tasks.all(
+        () => recover_into(incident),
+        () => {
+          wait(500ms)
+          kill()
+        },
+      )
+
+      set_disk_fault(:ok)
+      start([])
+      expect admin().get("/files?limit=1000").int_at("items.size") == 250
+    }
+
+    expect copies_in(recover_into(incident)) == List.filled_by(260, round => {
+      folder = if round == 0 { "saved" } else { "saved-{round + 1}" }
+      "{2 * round + 2} {folder}/a{if is_killed and round < 250 { " already_copied" } else { "" }}"
+    })
+
+    expect admin().get("/files?limit=1000").int_at("items.size") == 260
+    expect bo.client.get("/files/saved-260/a").body == "259"
+  })
+}
+
+test "on a full disk, the restores stand and a repeat makes the copies" {
+  set_time_limit(120s)
+  with_members((ann, bo, script) => {
+    _ = admin().patch("/limits", `{"max_deleted":1000}`)
+    for number in 0..250 {
+      path = number.zero_pad(1000)
+      _ = ann.upload(path, "one")
+      _ = script.upload(path, "bad")
+      _ = bo.delete(path)
+    }
+
+    _ = script.upload("junk", "junk")
+    incident = script.freeze()
+    free_bytes = main_host().edit_disk(disk => replace(edit disk.free_bytes, 0))
+    expect recover_into(incident).status() == 507 and all_files().is_empty()
+    main_host().edit_disk(disk => { disk.free_bytes = free_bytes })
+    expect recover_into(incident).status() == 200
+    expect admin().get("/files?limit=1000").int_at("items.size") == 250
+  })
+}
+
+test "when memory is short, the restores stand and a repeat makes the copies" {
+  with_members((ann, _, script) => {
+    incident = damage_docs(ann, script)
+    runtime.simulate_memory_shortage(true)
+    expect recover_into(incident).status() == 507
+    expect all_files() == ["docs/b=two", "done/a=bad"]
+    runtime.simulate_memory_shortage(false)
+    expect copies_in(recover_into(incident)) == ["3 saved/docs/a"]
   })
 }
