@@ -85,6 +85,64 @@ pub fn preview(state: State, scope: Scope, planned: Plan, folder: FilePath) -> L
   entries
 }
 
+// Whether what this entry says of its version is so, in the state that its batch leaves.
+spec fn Entry.is_true_of(self, state: State) -> Bool {
+  change = state.changes.row(@change_id) else return false
+  earlier = change.displaced else return false
+  @earlier == earlier.listing() and match @skipped {
+    none => any id: Text {
+      state.files.row(id)?.version is some(it)
+        and it.path == @path
+        and it.contents == earlier.contents
+    }
+    some(:already_copied) => any id: ChangeId {
+      state.changes.row(id) is some(it) and it.copy_of == @change_id and it.result?.path == @path
+    }
+    some(:same_contents) =>
+      state.files.row(change.file_id)?.version?.contents.sha256 == earlier.contents.sha256
+    some(:path_too_long) => @path is none
+  }
+}
+
+// Whether this new change and its file are a copy of what a change in scope displaced.
+spec fn is_copying(before: State, after: State, scope: Scope, now: Moment, id: ChangeId) -> Bool {
+  added = after.changes.row(id) else return false
+  source_id = added.copy_of else return false
+  source = before.changes.row(source_id) else return false
+  earlier = source.displaced else return false
+  file = after.files.row(added.file_id) else return false
+  version = file.version else return false
+  lost.is_damage(scope, source)
+    and added.token_id == scope.token_id
+    and added.period == scope.period
+    and added.at == now
+    and added.displaced is none
+    and added.result == version.listing()
+    and added.previous is none
+    and added.undoes_from is none
+    and added.harm is none
+    and before.files.row(added.file_id) is none
+    and file.latest == id
+    and file.head is none
+    and version.contents == earlier.contents
+    and version.distribution == earlier.distribution
+}
+
+// Whether nothing has happened to the files and the history, except that copies were added.
+spec fn only_adds_copies(before: State, after: State, scope: Scope, now: Moment) -> Bool {
+  every id: ChangeId {
+    after.changes.row(id) == before.changes.row(id)
+      or (before.changes.row(id) is none and is_copying(before, after, scope, now, id))
+  }
+    and every id: Text {
+      after.files.row(id) == before.files.row(id)
+        or (before.files.row(id) is none
+          and after.files.row(id) is some(file)
+          and before.changes.row(file.latest) is none
+          and after.changes.row(file.latest)?.file_id == id)
+    }
+}
+
 // `taken` has just this batch's paths.
 pub data Saved { entries: List<Entry>, taken: Taken }
 
@@ -99,12 +157,36 @@ pub fn save_batch(
   known: Taken,
   room: Room,
 ) -> Saved {
+  spec before = old state
+
+  // Every version is copied, or listed with the reason why not.
+  claim if succeeds { result.entries.map(it => it.change_id) == batch }
+  claim if succeeds {
+    every entry in result.entries { entry.is_true_of(state) }
+  }
+
+  // Nobody's file is changed, moved or replaced.
+  claim every id: Text {
+    if before.files.row(id) is some(file) { state.files.row(id) == file }
+  }
+
+  claim only_adds_copies(before, state, scope, tx.now)
+  claim if before.has_distinct_paths() { state.has_distinct_paths() }
+  claim if before.has_single_copies() { state.has_single_copies() }
+
   var taken: Taken = Map(), entries = List<Entry>()
   for path in batch.filter_map(id => state.change(id).displaced?.path) {
     if known.get(path) is some(count) { taken[path] = count }
   }
 
-  for id in batch {
+  for done, id in batch {
+    invariant entries.map(it => it.change_id) == batch[..done]
+    invariant every entry in entries { entry.is_true_of(state) }
+    invariant only_adds_copies(before, state, scope, tx.now)
+    invariant if before.has_distinct_paths() { state.has_distinct_paths() }
+    invariant if before.has_single_copies() { state.has_single_copies() }
+
+    if not lost.is_damage(scope, state.change(id)) { panic("only damage loses a version") }
     entry = judge(state, Pending {}, folder, id, edit taken)
     if entry.skipped is none and entry.path is some(path) {
       // A copy stays for good, so it mustn't take the memory that's kept for restores.

@@ -161,6 +161,13 @@ fn apply(
     scope.period == period and scope.token_id == state.incidents.row(id)?.token_id
   }
 
+  // Nothing is copied unless that's asked for.
+  claim before copies.save_batch(state, _, scope, folder, _, _, _) {
+    wanted.recover_into == folder
+      and scope.period == period
+      and scope.token_id == state.incidents.row(id)?.token_id
+  }
+
   check_query_names(request)
 
   // The body isn't an input, or the tests that make up requests would always send one.

@@ -241,9 +241,10 @@ pub State is saved_state.Stored {
       tx.keeps_rule("a deleted file isn't forgotten before its deletion is", stays_restorable)
     proved require kept_restorable
 
-    // The unique index would refuse such a change. This says that it never has to.
+    // The unique indexes would refuse such a change. This says that they never have to.
     if not tx.skips_proof {
       proved require if before.has_distinct_paths() { after.has_distinct_paths() }
+      proved require if before.has_single_copies() { after.has_single_copies() }
     }
   }
 }
@@ -274,3 +275,16 @@ pub spec fn State.has_distinct_paths(self) -> Bool {
 }
 
 pub proof fn new_state_has_distinct_paths() { claim State {}.has_distinct_paths() }
+
+// Whether no change's version has been copied twice.
+pub spec fn State.has_single_copies(self) -> Bool {
+  every id: ChangeId {
+    every other: ChangeId {
+      id == other
+        or @changes.row(id)?.copy_of is none
+        or @changes.row(id)?.copy_of != @changes.row(other)?.copy_of
+    }
+  }
+}
+
+pub proof fn new_state_has_single_copies() { claim State {}.has_single_copies() }

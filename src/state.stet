@@ -219,6 +219,14 @@ pub fn State.file_at(self, path: Str) -> (Text, Version)? {
 // Returns the change that made a copy of what this one displaced. It's later in the same token's
 // history, so it's kept for at least as long.
 pub fn State.copying_of(self, source_id: ChangeId) -> Change? {
+  claim if result is some(copying) {
+    copying.copy_of == source_id and any id: ChangeId { @changes.row(id) == copying }
+  }
+
+  claim if result is none {
+    every id: ChangeId { @changes.row(id)?.copy_of != source_id }
+  }
+
   (_, copying) = try @changes.find(it => it.copy_of, source_id)
   copying
 }
