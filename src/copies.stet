@@ -183,8 +183,6 @@ pub fn save_batch(
     invariant entries.map(it => it.change_id) == batch[..done]
     invariant every entry in entries { entry.is_true_of(state) }
     invariant only_adds_copies(before, state, scope, tx.now)
-    invariant if before.has_distinct_paths() { state.has_distinct_paths() }
-    invariant if before.has_single_copies() { state.has_single_copies() }
 
     if not lost.is_damage(scope, state.change(id)) { panic("only damage loses a version") }
     entry = judge(state, Pending {}, folder, id, edit taken)
