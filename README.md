@@ -6,7 +6,7 @@ while keeping everyone else's later work.
 Members upload, rename and delete shared files, and the service keeps what each change displaces. A
 token that deletes, empties, scrambles, overwrites or just changes more files than the limits allow is
 frozen, which opens an incident. The administrator then previews and applies a reversal of its
-changes over a period.
+changes over a period, which can also put what it can't restore in a folder, as copies.
 
 ## Running it
 
@@ -17,9 +17,10 @@ changes over a period.
 `ADMIN_TOKEN` needs at least 16 bytes. The server listens on `HOST` and `PORT` (127.0.0.1:8080), and
 keeps its data in the folder `DATA` (data).
 
-Members' writes get 507 once the files' rows and their history take a quarter of the memory limit,
-`STET_MEMORY`, since the rest is kept for reversals. Allow about 6 KB for each file and each change
-that's kept, or three times that with the longest paths, and at least 520 MB for the largest upload.
+Members' writes and a reversal's copies get 507 once the files' rows and their history take a quarter
+of the memory limit, `STET_MEMORY`, since the rest is kept for restores. Allow about 6 KB for each
+file and each change that's kept, or three times that with the longest paths, and at least 520 MB for
+the largest upload.
 
 Here a script is frozen at its first deletion, and undone:
 
@@ -73,8 +74,8 @@ conditions of another download, such as `If-Range` to resume one, and those don'
 | `GET /limits`, `PATCH /limits` | Shows and sets the limits |
 | `GET /incidents`, `GET /incidents/ID` | Incidents, newest first, with their `cause` and `burst_began_at` |
 | `POST /incidents` `{"token_id"}` | Freezes a token by hand |
-| `GET /incidents/ID/reversal?from=&to=` | Previews the reversal of an open incident's token |
-| `POST /incidents/ID/reversal?from=&to=` | Applies it, to the files as they are by then |
+| `GET /incidents/ID/reversal?from=&to=&recover_into=` | Previews the reversal of an open incident's token |
+| `POST /incidents/ID/reversal?from=&to=&recover_into=` | Applies it, to the files as they are by then |
 | `POST /incidents/ID/close` | Thaws the token, and lets its history expire again |
 
 `GET /healthz` needs no token.
@@ -101,17 +102,43 @@ its token's counts again.
 Shuffling a file's bytes, cutting it short, or encrypting one that's already compressed, barely moves
 its distribution, so that's counted like any other overwrite.
 
-`from` and `to` are RFC 3339 times, both included, and `to` may be left out. Any other name in the
-query gets 400, and so does a reversal with a body. `burst_began_at` is only the first change in the
-window that counted toward the cause's limit, so look in the token's history for earlier damage
-before you choose `from`. A reversal reports:
+`from` and `to` are RFC 3339 times, both included. `to` and `recover_into` may be left out. Any other
+name in the query gets 400, and so does a reversal with a body. `burst_began_at` is only the first
+change in the window that counted toward the cause's limit, so look in the token's history for earlier
+damage before you choose `from`. A reversal reports:
 - `restores`: each file's `current` and `earlier` state, either of which is null if it doesn't exist
   then. `is_partial` means that it goes back only as far as someone else's change, so it's among the
   conflicts too.
 - `conflicts`: the files whose damage is left alone, with the `current` state that they stay in. The
   `reason` is `changed_by_others`, `changed_after_period` (by the same token) or `path_taken`, and
   `change_id` is the change whose displaced contents you can download to mend it by hand.
+- `copies`: the versions that the conflicts lost, as below. It's empty without `recover_into`.
 - `is_history_complete`: false if changes since `from` had expired before the incident was opened.
+
+### Recovering what the conflicts lost
+With `recover_into=FOLDER`, which has to be a valid path, a reversal makes the same restores, and then
+copies each lost version to a new file. **Every member can read the copies,** even of contents that
+someone has since overwritten or deleted on purpose, so look at the preview first.
+
+Of the changes to a conflict's file that stay in effect, each unbroken run of the token's in the period
+has one lost version: what its first change displaced, unless that created the file. Its copy goes to
+`FOLDER/` and its earlier path, or if that's taken, to the first of `FOLDER-2/`, `FOLDER-3/` and so on
+in which it's free.
+
+`copies` is in rising order of `change_id`, the change that displaced the version. An entry also has
+the version's `earlier` path, size and hash, the copy's `path` or null, and `skipped`, which is null if
+it's copied now, or else the first of these that applies:
+
+| `skipped` | When |
+|-|-|
+| `already_copied` | It was copied before, into any folder and in any incident. `path` is where it was put, even if the copy has since been changed or deleted |
+| `same_contents` | Its file still exists, and is left with those very bytes |
+| `path_too_long` | The copy's path would be over 1,024 bytes. Repeat with a shorter folder |
+
+A copy is like any other file, and stays when the history expires. Its contents aren't stored a second
+time. Making it is in the token's history as a `reversal`, and counts toward no limit. No reversal
+removes a copy, and later damage to one can be reversed. If a reversal is cut short, or gets 507 for
+lack of room to copy, its restores and the copies so far stand, and a repeat does the rest.
 
 ## What's proved, and what's tested
 The proofs trust the library that stores rows and files, and its sign-in. They speak of a file's
@@ -131,7 +158,9 @@ contents by the library's handle, so that the bytes on the disk come back unchan
   takes a token's count over any of the five limits leaves it frozen, and only the administrator can
   freeze it otherwise, or start the counts again. Which limits a change counts toward, counting the
   changes in the window, and an incident's `cause` and `burst_began_at` are only tested.
-- No two files share a path. This one is proved from an empty store on.
+- A copy is a new file, with exactly the contents that its frozen token displaced in its period.
+- No two files share a path, and the history never has two copies of one change's version. These
+  are proved from an empty store on.
 
 **Proved of a reversal:**
 - Once you've saved or deleted a file, a batch of another token's reversal never takes it back to
@@ -152,6 +181,19 @@ which have traded paths in a circle do go back, that a plan still works when it'
 the batches and joins their reports. So are `is_partial`, what a conflict shows of its file, and
 whether it's `changed_by_others` or `changed_after_period`.
 
+**Proved of copies:**
+- The search for lost versions finds, in order, the first change of each run that stays in effect,
+  unless it created its file, and nothing else.
+- A batch changes, moves and replaces no file, and has an entry for each version that it's given. One
+  that's reported as copied is at its `path`, one that's `already_copied` was put there, and one that's
+  `same_contents` has its file's hash.
+- A reversal only copies when it's asked to, and for the period and the incident that it's asked for.
+
+Only tested, against the slow model or through the server: that those runs are just the conflicts',
+which path a copy gets, `path_too_long`, which reason comes first, that a preview has the same copies,
+and the loop that saves the batches once the restores are done. So is all that's said of a copy's
+later life, and of its share of the disk.
+
 **Proved of scrambling:** each upload is measured from the bytes that were sent. If a file of 64
 bytes or more is overwritten and not emptied, it's scrambled if the two distributions are
 `scramble_percent` apart, and isn't if they fall 0.4 points short of that. In between, it depends on
@@ -170,11 +212,13 @@ looks at timing.
 
 **Checked on every call,** and relied on by those proofs: that the changes being undone are in order
 and the oldest is its file's own, that a batch has no file twice, that an open incident is its
-token's, and that a new file's id is unused. If one of those fails, that batch or upload saves nothing.
+token's, that what's copied was displaced by the token in the period, and that a new file's id is
+unused. If one of those fails, that batch or upload saves nothing.
 
-**Proved of memory:** no route lets a member change a file without checking that there's room. That
-the check leaves enough for a reversal is only tested, by test/full_memory.stet.
+**Proved of memory:** no route lets a member change a file, or makes a copy, without checking that
+there's room. That the check leaves enough for a reversal is only tested, by test/full_memory.stet.
 
 **Also only tested:** that a member's token signs in as a member and not as the administrator, that
 valid requests are accepted, that contents do expire, races, crashes, power failures and full disks.
-test/runaway.stet runs the built server with the largest file and 2,000 renamed ones.
+test/runaway.stet runs the built server with the largest file and 2,000 renamed ones, and
+test/recovery.stet with two recoveries at once and one that has no room.
