@@ -1,9 +1,10 @@
 # Notes
 
 ## Open questions
-- **May copies use the memory that's kept for reversals?** They don't, since they stay for good and
-  could leave no room to reverse the next runaway. So after one that filled members' share, the
-  restores are made, and copying gets 507 until history expires or the limit is raised.
+- **Should a thaw stop a reversal that's already running without `to`?** It does, as a close would, so
+  that the token's new work is safe, even if it's frozen again at once. That reversal gets 400
+  `to_needed`, but unlike one that's refused at the start, what it has saved stands. A repeat with `to`
+  does the rest.
 
 ## Rules that must always hold
 1. A reversal never costs me my work: damage that's under anyone else's change is left alone, and
@@ -11,19 +12,24 @@
 2. A reversal brings back the exact bytes and path of every other file that the client changed in
    the period, unless another file now has that path.
 3. Whatever is overwritten, renamed or deleted is kept, even when a reversal displaces it.
-4. Displaced contents never expire while their incident is open, nor before their time.
-5. A token is frozen by the change that takes it over any of the five limits, or by the
-   administrator, and in no other way. A frozen token changes no file.
+4. Displaced contents never expire while their incident is open, even if its token is thawed, nor
+   before their time.
+5. A token, even a thawed one, is frozen by the change that takes it over any of the five limits, or
+   by the administrator, and in no other way. A frozen token changes no file.
 6. Only the administrator manages tokens, limits and incidents, or sees displaced contents,
    apart from the copies that the administrator asks for.
 7. A reversal undoes nothing outside its period, and no two files ever share a path.
 8. A repeated write, or one whose condition fails, changes no file and adds nothing to the history.
    A reversal isn't such a write, and ignores idempotency keys.
 9. Copying never changes, moves or replaces an existing file, and never keeps back one of that
-   reversal's restores.
+   reversal's restores. Copies come out of members' share of memory, and never use what's kept for
+   restores.
 10. A copy starts with exactly the bytes that its change displaced, and no change's version is copied
     twice, even if reversals race or are cut short.
 11. When I ask for copies, every lost version is copied, or listed with the reason why not.
+12. Only the administrator thaws a token.
+13. A token never has two open incidents.
+14. While a token is thawed, a reversal of it that has no `to` saves nothing.
 
 ## Other rules
 - Every member can read and change every file. The administrator can read files, but changes them
@@ -45,7 +51,11 @@
 - A new limit applies from a token's next change that counts toward it, with those already in the
   window. A new retention applies to all history. Changes expire within about an hour of their time,
   or of the close of the incident that held them.
-- An open incident holds all of its token's history, and not just the burst.
+- An open incident holds all of its token's history, and not just the burst. That includes what the
+  token does while it's thawed, so none of that leaves its quotas until the incident is closed.
+- Closing an incident starts the counts again even if its token is already thawed.
+- A thawed token's `to` may be any time, so one that's after the thaw takes in new work. If it's in the
+  future, what the token saves during the reversal may be undone, copied from, or left for a repeat.
 - A reversal removes the files that the token created in the period, unless they're conflicts. It
   doesn't list one that the token also deleted.
 - If several files had one path, it goes to the one that's still there, or to one that has traded
