@@ -1,5 +1,5 @@
 // Forgets old changes, which frees the contents that they displaced. Each token's are swept in
-// turn, oldest first, so what's left of its history has no gaps. A frozen token's aren't swept.
+// turn, oldest first, so what's left of its history has no gaps. An open incident stops that.
 import server/http
 import server/jobs
 import server/saved_state { Tx }
@@ -31,7 +31,7 @@ pub fn sweep(edit state: State, edit tx: Tx, token_id: Str, most: Size) {
   }
 
   var token = state.tokens.get(token_id) else panic("a row that's due is there")
-  if token.is_frozen() { return }
+  if token.has_open_incident() { return }
   tx.allow_when_full()
 
   var forgotten = 0

@@ -47,6 +47,7 @@ data IncidentView {
   burst_began_at: Moment?,
   opened_at: Moment,
   closed_at: Moment?,
+  is_frozen: Bool,
 }
 
 IncidentView is Json { writes_null = true }
@@ -58,14 +59,16 @@ fn view(state: State, id: Str) -> IncidentView {
     :over_limit(limit, began_at) => (limit.name, some(began_at))
   }
 
+  token = state.token_of(incident)
   IncidentView {
     id,
     token_id: incident.token_id,
-    member: state.token_of(incident).member,
+    member: token.member,
     cause,
     burst_began_at,
     opened_at: incident.opened_at,
     closed_at: incident.closed_at,
+    is_frozen: incident.is_open() and token.is_frozen(),
   }
 }
 

@@ -39,6 +39,8 @@ test "a token has one open incident at most, and a closed one stays closed" {
     listed = admin().get("/incidents")
     expect listed.text_at("items.0.id") == second and listed.json_at("items.0.closed_at") == "null"
     expect listed.text_at("items.1.id") == first and listed.json_at("items.1.closed_at") != "null"
+    expect listed.json_at("items.0.is_frozen") == "true"
+    expect listed.json_at("items.1.is_frozen") == "false"
     expect admin().get("/incidents/{first}").text_at("cause") == "by_hand"
   })
 }

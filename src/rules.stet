@@ -198,7 +198,7 @@ pub State is saved_state.Stored {
       was = old_incident else return true
       was.is_open()
         and new_incident == Incident { ..was, closed_at: tx.now }
-        and tokens.get(was.token_id)?.is_frozen() == false
+        and tokens.get(was.token_id)?.has_open_incident() == false
     })
 
     kept_only_closes =
@@ -208,7 +208,7 @@ pub State is saved_state.Stored {
     only_expires = changes.all_changes(before.changes, (_, old_change, new_change) => {
       change = old_change else return true
       new_change is none
-        and before.tokens.get(change.token_id)?.is_frozen() == false
+        and before.tokens.get(change.token_id)?.has_open_incident() == false
         and tx.now >= change.at + 24h * before.limits.retention_days
     })
 

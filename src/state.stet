@@ -26,14 +26,15 @@ pub data Token {
   forgotten_through: Moment? = none,  // the latest time of any that has
 }
 
-pub fn Token.is_frozen(self) -> Bool { @open_incident is not none }
+pub fn Token.has_open_incident(self) -> Bool { @open_incident is not none }
+pub fn Token.is_frozen(self) -> Bool { @has_open_incident() }
 
 pub data TokenIndexes { secret_hash: store.Index<Text>, sweeps: store.Due }
 
 pub TokenIndexes is store.Indexes<Text, Token> {
   fn add_keys(edit self, _id: Text, token: Token) {
     @secret_hash.add_unique(token.secret_hash)
-    if not token.is_frozen() { @sweeps.add(token.next_sweep) }
+    if not token.has_open_incident() { @sweeps.add(token.next_sweep) }
   }
 }
 
