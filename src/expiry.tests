@@ -2,7 +2,7 @@ import server/saved_state
 import server/scenarios { count_files_containing, day, kill, move_clock, start, stored_rows, wait }
 import ./history
 import ./samples { state_with_tokens, version }
-import ./scenes { Member, admin, all_files, close_incident, join, with_server }
+import ./scenes { Member, admin, all_files, close_incident, join, thaw_incident, with_server }
 
 fn pass(time: Duration) {
   move_clock(time)
@@ -33,12 +33,14 @@ test "displaced contents expire after their time, and current ones never do" wit
 }
 
 test "displaced contents outlast their time for as long as their incident is open" with scenarios {
+  is_thawed = each(false, true)
   with_server(() => {
     (ann, bo) = (join("ann"), join("bo"))
     _ = bo.upload("a", "bo's work")
     _ = ann.upload("a", "rubbish")
     link = newest_displaced(ann)
     incident = ann.freeze()
+    if is_thawed { expect thaw_incident(incident).status() == 200 }
     _ = admin().patch("/limits", `{"retention_days":1}`)
     _ = admin().delete("/tokens/{ann.token_id}")
 

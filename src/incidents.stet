@@ -1,7 +1,7 @@
-// Incidents. A token is frozen for exactly as long as it has an open one.
+// Incidents. A token is frozen while it has an open one, unless the administrator has thawed it.
 import error
 import json { Json }
-import server/http { Created, Reply, Request, Response, Staff }
+import server/http { Request, Response, Staff }
 import server/saved_state { Tx }
 import server/verbs { Verbs }
 import ./pages { Page }
@@ -10,20 +10,25 @@ import ./state { Cause, Incident, State, database }
 pub fn add_routes(edit router: http.Router<Text>) {
   router.read("GET /incidents", list)
   router.read("GET /incidents/:id", show)
-  router.write("POST /incidents", open_by_hand)
+  router.write("POST /incidents", freeze_by_hand)
+  router.write("POST /incidents/:id/thaw", thaw)
   router.write("POST /incidents/:id/close", close)
 }
 
-// Opens an incident for a token that has none, and returns its id.
+// Freezes a token under its open incident, or else a new one for this cause. Returns its id.
 pub fn freeze(edit state: State, edit tx: Tx, token_id: Str, cause: Cause) -> Text {
   var token = error.found(state.tokens.get(token_id))
   if token.is_frozen() {
-    fail error.conflict("That token already has an open incident.", code: "already_frozen")
+    fail error.conflict("That token is already frozen.", code: "already_frozen")
   }
 
-  id = tx.new_id()
-  state.incidents.insert(id, Incident { token_id, cause, opened_at: tx.now })
+  id = copy token.open_incident else tx.new_id()
+  if not token.has_open_incident() {
+    state.incidents.insert(id, Incident { token_id, cause, opened_at: tx.now })
+  }
+
   token.open_incident = id
+  token.is_thawed = false
   state.tokens.put(token_id, token)
   tx.log_after_commit("incident {id} froze token {token_id}: {cause}")
   id
@@ -86,12 +91,32 @@ fn show(_: Staff<Text>, request: Request, id: Str) -> IncidentView {
 
 data NewIncident is Json { token_id: Text }
 
-fn open_by_hand(admin: Staff<Text>, request: Request, new: NewIncident) -> Response {
+fn freeze_by_hand(admin: Staff<Text>, request: Request, new: NewIncident) -> Response {
   database.write(request, admin, (state, tx) => {
     tx.allow_when_full()
+    was_open = error.found(state.tokens.get(new.token_id)).has_open_incident()
     id = freeze(edit state, edit tx, new.token_id, :by_hand)
-    Created(view(state, id)).respond()
+    http.json_of(if was_open { 200 } else { 201 }, view(state, id))
   })
+}
+
+fn thaw(admin: Staff<Text>, request: Request, id: Str) -> Response {
+  database.write(request, admin, (state, tx) => {
+    tx.allow_when_full()
+    save_thaw(edit state, edit tx, id)
+    http.json_of(200, view(state, id))
+  })
+}
+
+// Lets an open incident's token write again, and starts its counts again, unless it's thawed.
+pub fn save_thaw(edit state: State, edit tx: Tx, id: Str) {
+  incident = find_open(state, id)
+  var token = state.token_of(incident)
+  if token.is_thawed { return }
+  token.is_thawed = true
+  token.round += 1
+  state.tokens.put(incident.token_id, token)
+  tx.log_after_commit("incident {id} thawed token {incident.token_id}")
 }
 
 fn close(admin: Staff<Text>, request: Request, id: Str) -> Response {
@@ -100,6 +125,7 @@ fn close(admin: Staff<Text>, request: Request, id: Str) -> Response {
     incident = find_open(state, id)
     var token = state.token_of(incident)
     token.open_incident = none
+    token.is_thawed = false
     token.round += 1
     state.tokens.put(incident.token_id, token)
     state.incidents.put(id, Incident { ..incident, closed_at: tx.now })

@@ -1,6 +1,6 @@
 import tasks
-import server/scenarios { kill, start, wait }
-import ./scenes { admin, all_files, close_incident, join, with_server }
+import server/scenarios { Reply, kill, start, wait }
+import ./scenes { Member, admin, all_files, close_incident, join, thaw_incident, with_server }
 
 with scenarios
 
@@ -59,5 +59,113 @@ test "an upload that's under way when its token is frozen or revoked saves nothi
 
     expect reply.status() == if is_revoked { 401 } else { 423 }
     expect all_files().is_empty()
+  })
+}
+
+fn is_frozen(incident: Str) -> Bool {
+  admin().get("/incidents/{incident}").json_at("is_frozen") == "true"
+}
+
+// Runs a scene in which the script was frozen for deleting a and b of Ann's a to d, was thawed, and
+// has uploaded n since a restart. The scene is given the script, and its incident before the thaw.
+fn with_thawed_script(scene: fn(Member, Reply)) {
+  with_server(() => {
+    (ann, script) = (join("ann"), join("script"))
+    _ = admin().patch("/limits", `{"max_deleted":1}`)
+    for path in ["a", "b", "c", "d"] { _ = ann.upload(path, "one") }
+    for path in ["a", "b"] { _ = script.delete(path) }
+    id = admin().get("/incidents").text_at("items.0.id")
+    frozen = admin().get("/incidents/{id}")
+    expect frozen.text_at("cause") == "deleted" and frozen.json_at("is_frozen") == "true"
+
+    thawed = thaw_incident(id)
+    expect thawed.status() == 200 and thawed.json_at("closed_at") == "null"
+    expect thawed.body == frozen.body.replace(`"is_frozen":true`, `"is_frozen":false`)
+    kill()
+    start([])
+    wait(1s)
+    expect script.upload("n", "good").status() == 201
+    scene(script, frozen)
+  })
+}
+
+test "a thawed token can write, even after a restart, and its incident stays open" {
+  with_thawed_script((script, frozen) => {
+    tokens = admin().get("/tokens")
+    expect tokens.text_at("items.1.id") == script.token_id
+    expect tokens.text_at("items.1.open_incident") == frozen.text_at("id")
+  })
+}
+
+test "a thawed token's counts start again, once, and it's frozen again under the same incident" {
+  with_thawed_script((script, frozen) => {
+    incident = frozen.text_at("id")
+    expect script.delete("c").status() == 204 and not is_frozen(incident)
+    expect thaw_incident(incident).status() == 200
+    expect script.delete("d").status() == 204 and script.upload("m", "good").status() == 423
+    expect admin().get("/incidents").json_at("items") == "[{frozen.body}]"
+    expect thaw_incident(incident).status() == 200 and script.upload("m", "good").status() == 201
+  })
+}
+
+test "each of the five limits freezes a thawed token, and its incident keeps its cause" {
+  limit = each("deleted", "emptied", "scrambled", "overwritten", "changed")
+  with_server(() => {
+    script = join("script")
+    _ = script.upload("a", "a".repeat(64))
+    frozen = script.try_freeze()
+    expect frozen.status() == 201 and thaw_incident(frozen.text_at("id")).status() == 200
+    _ = admin().patch("/limits", "\{\"max_{limit}\":0}")
+    wait(1s)
+    reply = match limit {
+      "deleted" => script.delete("a")
+      "emptied" => script.upload("a", "")
+      else => script.upload("a", "b".repeat(64))
+    }
+
+    expect reply.status() is 200 | 204 and script.upload("b", "more").status() == 423
+    expect admin().get("/incidents").json_at("items") == "[{frozen.body}]"
+  })
+}
+
+test "a thawed token is frozen by hand under the same incident" {
+  with_thawed_script((script, frozen) => {
+    again = script.try_freeze()
+    expect again.status() == 200 and again.body == frozen.body
+    refused = script.try_freeze()
+    expect refused.status() == 409 and refused.text_at("error") == "already_frozen"
+    expect script.upload("m", "good").status() == 423
+  })
+}
+
+test "a thawed token's incident can be closed, and then can't be thawed" {
+  with_thawed_script((script, frozen) => {
+    first = frozen.text_at("id")
+    closed = close_incident(first)
+    expect closed.status() == 200 and closed.json_at("is_frozen") == "false"
+    refused = thaw_incident(first)
+    expect refused.status() == 409 and refused.text_at("error") == "incident_closed"
+    expect thaw_incident("unknown").status() == 404
+
+    for path in ["c", "d"] { expect script.delete(path).status() == 204 }
+    listed = admin().get("/incidents")
+    expect listed.int_at("items.size") == 2 and listed.text_at("items.1.id") == first
+    expect listed.json_at("items.0.is_frozen") == "true"
+    expect listed.json_at("items.1.is_frozen") == "false"
+    expect thaw_incident(first).status() == 409 and script.upload("m", "good").status() == 423
+  })
+}
+
+test "no member can thaw a token, and a revoked one stays revoked" {
+  with_server(() => {
+    (ann, script) = (join("ann"), join("script"))
+    incident = script.freeze()
+    for member in [script, ann] {
+      expect member.client.post("/incidents/{incident}/thaw", "").status() == 403
+    }
+
+    expect is_frozen(incident) and script.upload("a", "one").status() == 423
+    _ = admin().delete("/tokens/{script.token_id}")
+    expect thaw_incident(incident).status() == 200 and script.upload("a", "one").status() == 401
   })
 }

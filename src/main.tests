@@ -3,7 +3,9 @@ import server/access_test { Customer }
 import server/request_search
 import server/scenarios
 import ./samples { prose }
-import ./scenes { admin, apply_from, close_incident, join, now, preview_from, with_server }
+import ./scenes {
+  admin, apply_from, close_incident, join, now, preview_from, thaw_incident, with_server,
+}
 
 with scenarios
 
@@ -27,6 +29,7 @@ fn set_up(name: Str) -> Customer {
 
   // This frees a path, so that repeating the reversal has something to save.
   _ = member.delete("{name}-spare")
+  _ = thaw_incident(member.freeze())
   _ = close_incident(member.freeze())
   _ = admin().delete("/tokens/{revoked.token_id}")
   Customer { people: [member.client], staff: [admin()], staff_only: admin_routes }

@@ -20,6 +20,7 @@ pub State is saved_state.Stored {
       token == Token {
         ..was,
         open_incident: token.open_incident,
+        is_thawed: token.is_thawed,
         next_sweep: token.next_sweep,
         forgotten_through: token.forgotten_through,
       }
@@ -146,11 +147,12 @@ pub State is saved_state.Stored {
       was = old_token else return true
       token = new_token else return false
       is_thawed = was.is_frozen() and not token.is_frozen()
-      if is_thawed { token.round > was.round } else { token.round == was.round }
+      is_closed = was.has_open_incident() and not token.has_open_incident()
+      if is_thawed or is_closed { token.round > was.round } else { token.round == was.round }
     })
 
     kept_is_counted = tx.keeps_rule(
-      "all harm is counted, and only closing an incident starts the counts again",
+      "all harm is counted, and only a thaw or a close starts the counts again",
       is_counted and counts_go_on,
     )
     proved require kept_is_counted
@@ -178,21 +180,31 @@ pub State is saved_state.Stored {
     )
     proved require kept_frozen_for_cause
 
-    opening_freezes = incidents.all_changes(before.incidents, (id, _, new_incident) => {
-      incident = new_incident else return false
-      not incident.is_open() or tokens.get(incident.token_id)?.open_incident == id
+    stays_frozen = tokens.all_changes(before.tokens, (_, old_token, new_token) => {
+      old_token?.is_frozen() != true or new_token?.is_frozen() == true
     })
 
-    closing_unfreezes = tokens.all_changes(before.tokens, (_, old_token, new_token) => {
+    kept_stays_frozen =
+      tx.keeps_rule("only the administrator thaws a token", is_admin or stays_frozen)
+    proved require kept_stays_frozen
+
+    opening_freezes = incidents.all_changes(before.incidents, (id, _, new_incident) => {
+      incident = new_incident else return false
+      if not incident.is_open() { return true }
+      token = tokens.get(incident.token_id) else return false
+      token.open_incident == id and token.is_frozen()
+    })
+
+    keeps_incident = tokens.all_changes(before.tokens, (_, old_token, new_token) => {
       id = old_token?.open_incident else return true
       new_token?.open_incident == id or (is_admin and incidents.get(id)?.is_open() == false)
     })
 
-    kept_frozen = tx.keeps_rule(
-      "a token is frozen until the administrator closes its incident",
-      opening_freezes and closing_unfreezes,
+    kept_incident = tx.keeps_rule(
+      "an incident freezes its token, and is its only one until the administrator closes it",
+      opening_freezes and keeps_incident,
     )
-    proved require kept_frozen
+    proved require kept_incident
 
     only_closes = incidents.all_changes(before.incidents, (_, old_incident, new_incident) => {
       was = old_incident else return true

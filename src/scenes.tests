@@ -46,10 +46,14 @@ pub fn all_files() -> List<Text> {
   })
 }
 
-// Opens an incident by hand, and returns its id.
-pub fn Member.freeze(self) -> Text {
-  admin().post("/incidents", json.object().put("token_id", @token_id).finish()).text_at("id")
+pub fn Member.try_freeze(self) -> Reply {
+  admin().post("/incidents", json.object().put("token_id", @token_id).finish())
 }
+
+// Freezes the token by hand, and returns its incident's id.
+pub fn Member.freeze(self) -> Text { @try_freeze().text_at("id") }
+
+pub fn thaw_incident(incident: Str) -> Reply { admin().post("/incidents/{incident}/thaw", "") }
 
 pub fn close_incident(incident: Str) -> Reply { admin().post("/incidents/{incident}/close", "") }
 

@@ -21,13 +21,14 @@ pub data Token {
   secret_hash: Text,
   is_revoked: Bool = false,
   open_incident: Text? = none,
-  round: Size = 0,  // Closing an incident begins a new round, in which the counts start again.
+  round: Size = 0,  // A thaw or a close begins a new round, in which the counts start again.
   next_sweep: Moment = Moment.epoch(),  // when to look for changes that have expired
   forgotten_through: Moment? = none,  // the latest time of any that has
+  is_thawed: Bool = false,  // It may write, though its incident is open.
 }
 
 pub fn Token.has_open_incident(self) -> Bool { @open_incident is not none }
-pub fn Token.is_frozen(self) -> Bool { @has_open_incident() }
+pub fn Token.is_frozen(self) -> Bool { @has_open_incident() and not @is_thawed }
 
 pub data TokenIndexes { secret_hash: store.Index<Text>, sweeps: store.Due }
 

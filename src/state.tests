@@ -190,7 +190,7 @@ test "making a copy counts toward no limit, and is remembered" {
   expect state.copying_of(2)?.result?.path == "saved/a" and state.copying_of(7) is none
 }
 
-test "a frozen token changes no file, and stays frozen while its incident is open" {
+test "a frozen token changes no file, and keeps its incident while that's open" {
   expect not is_allowed("ann", overwrite)
   expect not is_allowed("admin", (state, _) => {
     _ = state.tokens.update("ann", token => { token.open_incident = none })
@@ -198,6 +198,56 @@ test "a frozen token changes no file, and stays frozen while its incident is ope
 
   incident = Incident { token_id: "bo", cause: :by_hand, opened_at: Moment.epoch() }
   expect not is_allowed("admin", (state, _) => state.incidents.put("new", incident))
+}
+
+fn thaw_ann(edit state: State, edit tx: Tx) {
+  incident = state.tokens.get("ann")?.open_incident else panic("Ann has an incident")
+  incidents.save_thaw(edit state, edit tx, copy incident)
+}
+
+test "only the administrator thaws a token, which starts its counts again" {
+  expect is_allowed("admin", thaw_ann)
+  expect not is_allowed(each("ann", "bo", ""), thaw_ann)
+  expect breaks("starts the counts again", "admin", (state, _) => {
+    _ = state.tokens.update("ann", token => { token.is_thawed = true })
+  })
+}
+
+// Like `broken_rule`, but Ann has been thawed first.
+fn broken_once_thawed(
+  user_id: Str,
+  make_edit: fn(edit State, edit Tx) fails error.Error,
+  days: Int = 0,
+) -> Text {
+  var before = sample(), admins = tx_of("admin"), tx = tx_of(user_id, days)
+  thaw_ann(edit before, edit admins)
+  var after = copy before
+  make_edit(edit after, edit tx)
+  saved_state.run_rules(before, after, edit tx)
+  tx.broken_rule.map(it => "{it.text()}") else "none"
+}
+
+test "a thawed token is frozen by crossing a limit, and its counts don't start again by themselves" {
+  expect broken_once_thawed("ann", overwrite) == "none"
+  expect broken_once_thawed("ann", delete) == "none"
+  expect broken_once_thawed("ann", (state, tx) => {
+    delete(edit state, edit tx)
+    _ = state.tokens.update("ann", token => { token.is_thawed = true })
+  }).contains("crosses a limit is frozen")
+
+  expect broken_once_thawed("admin", (state, _) => {
+    _ = state.tokens.update("ann", token => { token.round += 1 })
+  }).contains("starts the counts again")
+}
+
+test "a thawed token can't get a second incident, or lose the history that its first holds" {
+  expect broken_once_thawed("admin", (state, tx) => {
+    _ = state.tokens.update("ann", token => { token.open_incident = none })
+    _ = incidents.freeze(edit state, edit tx, "ann", :by_hand)
+  }).contains("is its only one")
+
+  expect broken_once_thawed("", (state, _) => forget(edit state, 2), days: 9000)
+    .contains("while its incident is open")
 }
 
 test "the history can't misreport a change, or have one that didn't happen" {
