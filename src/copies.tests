@@ -5,7 +5,8 @@ import server/scenarios {
   stored_rows, wait,
 }
 import ./scenes {
-  Member, admin, all_files, apply_from, close_incident, join, now, outline, with_server,
+  Member, admin, all_files, apply_from, close_incident, join, now, outline, thaw_incident,
+  with_server,
 }
 
 with scenarios
@@ -372,5 +373,26 @@ test "when memory is short, the restores stand and a repeat makes the copies" {
     expect all_files() == ["docs/b=two", "done/a=bad"]
     runtime.simulate_memory_shortage(false)
     expect copies_in(recover_into(incident)) == ["3 saved/docs/a"]
+  })
+}
+
+test "what a thawed token's new work lies on is copied, and that doesn't freeze it" {
+  with_members((ann, _, script) => {
+    _ = ann.upload("a", "one")
+    _ = script.upload("a", "bad")
+    end = script.history().text_at("items.0.at")
+    incident = script.freeze()
+    _ = thaw_incident(incident)
+    wait(1s)
+    expect script.upload("a", "good").status() == 200
+
+    _ = admin().patch("/limits", `{"max_changed":0}`)
+    bounded = "{route(incident, "saved")}&to={end}"
+    for report in [admin().get(bounded), admin().post(bounded, "")] {
+      expect outline(report) == ["changed_after_period a>a"] and copies_in(report) == ["2 saved/a"]
+    }
+
+    expect all_files() == ["a=good", "saved/a=one"]
+    expect admin().get("/incidents/{incident}").json_at("is_frozen") == "false"
   })
 }

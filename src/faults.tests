@@ -2,7 +2,7 @@
 import runtime
 import tasks
 import server/scenarios { kill, main_host, set_disk_fault, start, wait }
-import ./scenes { admin, all_files, apply_from, join, now, outline, with_server }
+import ./scenes { admin, all_files, apply_from, join, now, outline, thaw_incident, with_server }
 
 with scenarios
 
@@ -132,6 +132,37 @@ test "a reversal of several batches keeps work that's saved between them, and su
 
     expect admin().get("/files?limit=1000").int_at("items.size") == 260
     expect bo.client.get("/files/259").body == "bo's"
+  })
+}
+
+test "a thaw stops a reversal that has no end, even if the token is frozen again at once" {
+  set_time_limit(120s)
+  is_frozen_again = each(false, true)
+  with_server(() => {
+    (ann, bo) = (join("ann"), join("bo"))
+    for file in 0..260 { _ = bo.upload("{file}", "original") }
+    for file in 0..260 { _ = ann.rename("{file}", "locked/{file}") }
+    end = now()
+    incident = ann.freeze()
+
+    // These arrive while the first batch is being saved, and the rename is of a file in the second.
+    set_disk_fault(:slow(2s))
+    replies = tasks.map_index(if is_frozen_again { 4 } else { 3 }, i => {
+      wait(300ms * i)
+      match i {
+        0 => apply_from(incident, Moment.epoch())
+        1 => thaw_incident(incident)
+        2 => ann.rename("locked/259", "mended")
+        else => ann.try_freeze()
+      }
+    })
+
+    set_disk_fault(:ok)
+    expect replies[0].status() == 400 and replies[0].text_at("error") == "to_needed"
+    expect replies[1..].all(it => it.status() == 200)
+    repeat = admin().post("/incidents/{incident}/reversal?from={Moment.epoch()}&to={end}", "")
+    expect repeat.int_at("restores.size") == 9
+    expect outline(repeat).last() == "changed_after_period mended>259"
   })
 }
 

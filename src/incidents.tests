@@ -1,6 +1,8 @@
 import tasks
 import server/scenarios { Reply, kill, start, wait }
-import ./scenes { Member, admin, all_files, close_incident, join, thaw_incident, with_server }
+import ./scenes {
+  Member, admin, all_files, close_incident, join, outline, thaw_incident, with_server,
+}
 
 with scenarios
 
@@ -128,6 +130,10 @@ test "each of the five limits freezes a thawed token, and its incident keeps its
   })
 }
 
+fn reversal_of(incident: Reply) -> Text {
+  "/incidents/{incident.text_at("id")}/reversal?from=2020-01-01T00:00:00Z"
+}
+
 test "a thawed token is frozen by hand under the same incident" {
   with_thawed_script((script, frozen) => {
     again = script.try_freeze()
@@ -135,6 +141,30 @@ test "a thawed token is frozen by hand under the same incident" {
     refused = script.try_freeze()
     expect refused.status() == 409 and refused.text_at("error") == "already_frozen"
     expect script.upload("m", "good").status() == 423
+
+    // Its reversal then needs no end, and takes in the new work.
+    expect admin().post(reversal_of(frozen), "").int_at("restores.size") == 3
+    expect all_files() == ["a=one", "b=one", "c=one", "d=one"]
+  })
+}
+
+test "a thawed token's reversal needs an end, and leaves it working" {
+  copying = each("", "&recover_into=saved")
+  with_thawed_script((script, frozen) => {
+    endless = "{reversal_of(frozen)}{copying}"
+    for refused in [admin().get(endless), admin().post(endless, "")] {
+      expect refused.status() == 400 and refused.text_at("error") == "to_needed"
+    }
+
+    expect all_files() == ["c=one", "d=one", "n=good"] and script.change_count() == 3
+
+    route = "{endless}&to={script.history().text_at("items.1.at")}"
+    for report in [admin().get(route), admin().post(route, "")] {
+      expect outline(report).sorted() == [">a", ">b"]
+    }
+
+    expect all_files() == ["a=one", "b=one", "c=one", "d=one", "n=good"]
+    expect script.upload("m", "good").status() == 201
   })
 }
 

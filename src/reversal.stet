@@ -37,8 +37,16 @@ fn check_query_names(request: Request) {
   }
 }
 
-fn scope_of(state: State, incident_id: Str, period: Period) -> Scope {
+// A reversal that's under way passes the token's `round` at its start, since the token may have
+// been thawed, done new work and been frozen again between two of its steps.
+fn scope_of(state: State, incident_id: Str, period: Period, round: Size? = none) -> Scope {
   incident = incidents.find_open(state, incident_id)
+  token = state.token_of(incident)
+  was_thawed = token.is_thawed or (round is not none and round != token.round)
+  if was_thawed and period.to is none {
+    fail error.bad_request("The token was thawed, so end the period with to.", code: "to_needed")
+  }
+
   if period.to is some(to) and to < period.from {
     fail error.bad_request("The period ends before it begins.", code: "bad_period")
   }
@@ -175,10 +183,11 @@ fn apply(
     fail error.bad_request("Send no body. The period goes in the query.", code: "unexpected_body")
   }
 
-  (batches, left_alone) = database.read(request, state => {
+  (round, batches, left_alone) = database.read(request, state => {
     scope = scope_of(state, id, period)
     whole = plan.whole(state, scope)
     (
+      state.token_of(incidents.find_open(state, id)).round,
       whole.batches(files_per_batch),
       report_of(state, scope, Plan { groups: [], conflicts: whole.conflicts }),
     )
@@ -188,7 +197,7 @@ fn apply(
   for batch in batches {
     done = database.change(admin, (state, tx) => {
       tx.allow_when_full()  // The runaway may be what filled the server.
-      apply_batch(edit state, tx, scope_of(state, id, period), batch)
+      apply_batch(edit state, tx, scope_of(state, id, period, round), batch)
     })
 
     report.restores.append(done.restores)
@@ -196,7 +205,7 @@ fn apply(
   }
 
   if wanted.recover_into is some(folder) {
-    report.copies = recover(admin, request, id, period, folder)
+    report.copies = recover(admin, request, id, period, round, folder)
   }
 
   report
@@ -209,9 +218,12 @@ fn recover(
   request: Request,
   id: Str,
   period: Period,
+  round: Size,
   folder: FilePath,
 ) -> List<copies.Entry> {
-  lost_ids = database.read(request, state => lost.find(state, scope_of(state, id, period), Map()))
+  lost_ids =
+    database.read(request, state => { lost.find(state, scope_of(state, id, period, round), Map()) })
+
   var entries = List<copies.Entry>(), taken: copies.Taken = Map()
   for batch in lost_ids.chunks(files_per_batch) {
     room = history.measure_room()
@@ -219,7 +231,7 @@ fn recover(
       copies.save_batch(
         edit state,
         edit tx,
-        scope_of(state, id, period),
+        scope_of(state, id, period, round),
         folder,
         batch,
         taken,

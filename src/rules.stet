@@ -81,12 +81,12 @@ pub State is saved_state.Stored {
       first_id = change.undoes_from else return true
       period = change.period else return false
       head = before.files.get(change.file_id)?.head else return false
-      before.tokens.get(change.token_id)?.is_frozen() == true
+      before.tokens.get(change.token_id)?.has_open_incident() == true
         and before.has_only(Scope { token_id: change.token_id, period }, head, first_id)
     })
 
     kept_spares_others = tx.keeps_rule(
-      "a reversal undoes only its frozen token's changes in its period",
+      "a reversal undoes only its incident's token's changes in its period",
       spares_others,
     )
     proved require kept_spares_others
@@ -111,17 +111,26 @@ pub State is saved_state.Stored {
       change = new_change else return true
       source_id = change.copy_of else return true
       source = before.changes.get(source_id) else return false
-      before.tokens.get(change.token_id)?.is_frozen() == true
+      before.tokens.get(change.token_id)?.has_open_incident() == true
         and source.token_id == change.token_id
         and not source.is_reversal()
         and change.period?.includes(source.at) == true
     })
 
     kept_copies_damage = tx.keeps_rule(
-      "a reversal copies only what its frozen token displaced in its period",
+      "a reversal copies only what its incident's token displaced in its period",
       copies_damage,
     )
     proved require kept_copies_damage
+
+    has_end = changes.all_changes(before.changes, (_, _, new_change) => {
+      change = new_change else return true
+      period = change.period else return true
+      period.to is not none or before.tokens.get(change.token_id)?.is_frozen() == true
+    })
+
+    kept_has_end = tx.keeps_rule("the reversal of a thawed token has an end", has_end)
+    proved require kept_has_end
 
     not_frozen = changes.all_changes(before.changes, (_, _, new_change) => {
       change = new_change else return true

@@ -93,7 +93,7 @@ test "a change has to keep what it displaces, and go on top of the chain" {
 
 const all_time = Period { from: Moment.epoch(), to: none }
 
-test "a reversal is the administrator's, of a frozen token, and not from under another's change" {
+test "a reversal is the administrator's, in an incident, and not from under another's change" {
   expect is_allowed("admin", (state, tx) => history.undo(edit state, tx, all_time, [2]))
   expect not is_allowed("bo", (state, tx) => history.undo(edit state, tx, all_time, [2]))
   expect not is_allowed("admin", (state, tx) => history.undo(edit state, tx, all_time, [3]))
@@ -104,7 +104,7 @@ test "a reversal is the administrator's, of a frozen token, and not from under a
   })
 }
 
-const spares_others = "a reversal undoes only its frozen token's changes in its period"
+const spares_others = "a reversal undoes only its incident's token's changes in its period"
 
 test "a reversal can't reach past another's change that's between two of its token's" {
   expect is_allowed("admin", (state, tx) => history.undo(edit state, tx, all_time, [7]))
@@ -142,7 +142,7 @@ fn copy_a(edit state: State, edit tx: Tx) {
   history.add_copy(edit state, edit tx, all_time, 2, "saved/a")
 }
 
-test "a copy is the administrator's, of what a frozen token displaced in the period" {
+test "a copy is the administrator's, of what an incident's token displaced in the period" {
   expect is_allowed("admin", copy_a)
   expect breaks("only the administrator reverses", "bo", copy_a)
   second_day = Period { from: Moment.epoch() + 24h, to: none }
@@ -248,6 +248,25 @@ test "a thawed token can't get a second incident, or lose the history that its f
 
   expect broken_once_thawed("", (state, _) => forget(edit state, 2), days: 9000)
     .contains("while its incident is open")
+}
+
+test "restoring and copying need an end while the token is thawed, and an incident even with one" {
+  first_day = Period { from: Moment.epoch(), to: Moment.epoch() + 1h }
+  (period, is_copy) = (each(first_day, all_time), each(false, true))
+  rule =
+    broken_once_thawed("admin", (state, tx) => reverse(edit state, edit tx, period, 2, is_copy))
+  expect if period == first_day { rule == "none" } else { rule.contains("has an end") }
+  expect breaks("its incident's token", "admin", (state, tx) => {
+    reverse(edit state, edit tx, period, 4, is_copy)
+  })
+}
+
+fn reverse(edit state: State, edit tx: Tx, period: Period, id: ChangeId, is_copy: Bool) {
+  if is_copy {
+    history.add_copy(edit state, edit tx, period, id, "saved")
+  } else {
+    history.undo(edit state, tx, period, [id])
+  }
 }
 
 test "the history can't misreport a change, or have one that didn't happen" {
