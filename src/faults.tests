@@ -2,7 +2,9 @@
 import runtime
 import tasks
 import server/scenarios { kill, main_host, set_disk_fault, start, wait }
-import ./scenes { admin, all_files, apply_from, join, now, outline, thaw_incident, with_server }
+import ./scenes {
+  admin, all_files, apply_from, close_incident, join, now, outline, thaw_incident, with_server,
+}
 
 with scenarios
 
@@ -55,6 +57,72 @@ test "two reversals at once restore each file once" {
     reports = simulate(only: [], () => tasks.map_index(2, _ => apply_from(incident, began)))
     expect reports.flat_map(report => outline(report)).sorted() == ["a>b", "b>a"]
     expect all_files() == ["a=a", "b=b"]
+  })
+}
+
+test "what a thawed token saves during its reversal is kept" {
+  with_server(() => {
+    (ann, bo) = (join("ann"), join("bo"))
+    _ = bo.upload("a", "a")
+    _ = ann.upload("a", "rubbish")
+    incident = ann.freeze()
+    end = now()
+
+    // The reversal that has no end can only come before the thaw, or be refused.
+    query = each("", "&to={end}")
+    (report, _) = simulate(
+      only: [],
+      () => tasks.all(
+        () => admin().post("/incidents/{incident}/reversal?from={Moment.epoch()}{query}", ""),
+        () => {
+          expect thaw_incident(incident).status() == 200
+          expect ann.upload("a", "good").status() == 200
+        },
+      ),
+    )
+
+    expect report.status() == 200 or (query == "" and report.text_at("error") == "to_needed")
+    expect all_files() == ["a=good"]
+  })
+}
+
+test "a thawed token has one open incident, however a freeze, a close and its own change race" {
+  with_server(() => {
+    ann = join("ann")
+    _ = admin().patch("/limits", `{"max_changed":0}`)
+    incident = ann.freeze()
+    _ = thaw_incident(incident)
+    replies = simulate(only: [], () => tasks.map_index(4, i => match i {
+      0 => ann.upload("a", "a")
+      1 => ann.try_freeze()
+      2 => thaw_incident(incident)
+      else => close_incident(incident)
+    }))
+
+    expect replies.all(it => it.status() < 500) and replies[3].status() == 200
+    listed = admin().get("/incidents")
+    open = listed.body.count(`"closed_at":null`)
+    expect open <= 1 and listed.int_at("items.size") == 1 + open
+    expect ann.upload("b", "b").status() == if open == 1 { 423 } else { 201 }
+  })
+}
+
+test "whatever fails during a thaw, it's saved with the new counts or not at all" {
+  set_time_limit(5m)
+  with_server(() => {
+    ann = join("ann")
+    _ = admin().patch("/limits", `{"max_changed":1}`)
+    _ = ann.upload("a", "a")
+    incident = ann.freeze()
+    reply = simulate(() => thaw_incident(incident))
+
+    is_frozen = admin().get("/incidents/{incident}").json_at("is_frozen") == "true"
+    if reply.end is :status(200) { expect not is_frozen }
+    for path in ["b", "c"] {
+      expect ann.upload(path, path).status() == if is_frozen { 423 } else { 201 }
+    }
+
+    expect ann.upload("d", "d").status() == 423
   })
 }
 

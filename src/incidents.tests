@@ -1,7 +1,7 @@
 import tasks
 import server/scenarios { Reply, kill, start, wait }
 import ./scenes {
-  Member, admin, all_files, close_incident, join, outline, thaw_incident, with_server,
+  Member, admin, all_files, apply_from, close_incident, join, outline, thaw_incident, with_server,
 }
 
 with scenarios
@@ -197,5 +197,63 @@ test "no member can thaw a token, and a revoked one stays revoked" {
     expect is_frozen(incident) and script.upload("a", "one").status() == 423
     _ = admin().delete("/tokens/{script.token_id}")
     expect thaw_incident(incident).status() == 200 and script.upload("a", "one").status() == 401
+  })
+}
+
+type Step = upload | freeze | thaw | close | reverse | restart
+type Steps = List<Step> where it.size <= 30
+type Phase = working | frozen | thawed
+
+// The model is the phase, the number of incidents, and the changes since the counts last started.
+test "a token's freezes and thaws agree with a model, in any order" (steps: Steps) {
+  set_time_limit(120s)
+  with_server(() => {
+    script = join("script")
+    _ = admin().patch("/limits", `{"max_changed":1}`)
+    _ = script.freeze()
+    var phase = Phase.frozen, opened = 1, count = 0
+    for at, step in steps {
+      incident = admin().get("/incidents").text_at("items.0.id")
+      was = phase
+      match step {
+        :upload => {
+          expect script.upload("{at}", "").status() == if was is :frozen { 423 } else { 201 }
+          count += 1
+          if count > 1 { phase = :frozen }
+        }
+        :freeze => {
+          expect script.try_freeze().status() == match was {
+            :working => 201
+            :thawed => 200
+            :frozen => 409
+          }
+
+          phase = :frozen
+        }
+        :thaw => {
+          expect thaw_incident(incident).status() == if was is :working { 409 } else { 200 }
+          if was is :frozen { (phase, count) = (:thawed, 0) }
+        }
+        :close => {
+          expect close_incident(incident).status() == if was is :working { 409 } else { 200 }
+          if was is not :working { (phase, count) = (:working, 0) }
+        }
+        :reverse => expect apply_from(incident, Moment.epoch()).status() == match was {
+          :working => 409
+          :thawed => 400
+          :frozen => 200
+        }
+        :restart => {
+          kill()
+          start([])
+        }
+      }
+
+      if was is :working and phase is :frozen { opened += 1 }
+      listed = admin().get("/incidents")
+      expect listed.int_at("items.size") == opened
+      expect listed.body.count(`"closed_at":null`) == if phase is :working { 0 } else { 1 }
+      expect listed.body.count(`"is_frozen":true`) == if phase is :frozen { 1 } else { 0 }
+    }
   })
 }

@@ -29,7 +29,8 @@ data Edit {
   copied_to: Text? = none,  // where what it displaced was put
 }
 
-type Model { files: List<List<Edit>> = [] }
+// `held` has the clients whose incidents are open.
+type Model { files: List<List<Edit>> = [], held: Set<Text> = Set() }
 
 fn path_of(edits: [Edit]) -> Text? { edits.last()?.path }
 fn Model.find(self, path: Str) -> Size? { @files.find_where(edits => path_of(edits) == path) }
@@ -46,6 +47,7 @@ fn Model.listing(self) -> List<Text> {
 }
 
 fn Model.expire(edit self, client: Str, hour: Int) {
+  if @held.has(client) { return }
   for edit edits in @files {
     for edit it in edits {
       if it.by == client and hour - it.hour >= 24 { it.has_expired = true }
@@ -223,16 +225,23 @@ fn copy_in_state(
   entries
 }
 
-// Reverses one group at a time, which tests their order too. Returns the lines of the preview.
+// Reverses one group at a time, which tests their order too. Returns the lines of the preview. If
+// the token is thawed first, its incident stays open.
 fn reverse_in_state(
   edit state: State,
   scope: Scope,
   time: Moment,
   folder: FilePath?,
+  is_thawed: Bool,
 ) -> List<Text> {
+  var incident = ""
   change(edit state, "admin", time, (it, tx) => {
-    _ = incidents.freeze(edit it, edit tx, scope.token_id, :by_hand)
+    incident = incidents.freeze(edit it, edit tx, scope.token_id, :by_hand)
   })
+
+  if is_thawed {
+    change(edit state, "admin", time, (it, tx) => incidents.save_thaw(edit it, edit tx, incident))
+  }
 
   whole = plan.whole(state, scope)
   preview = reversal.report_of(state, scope, whole)
@@ -254,7 +263,10 @@ fn reverse_in_state(
   expect lines_of(reversal.report_of(state, scope, repeat))
     == lines_of(Report { ..preview, restores: [] })
   if folder is some(it) { expect copy_in_state(edit state, scope, time, it) == entries }
-  _ = state.tokens.update(scope.token_id, token => { token.open_incident = none })
+  if not is_thawed {
+    _ = state.tokens.update(scope.token_id, token => { token.open_incident = none })
+  }
+
   lines_of(preview) + entries.map(line_of)
 }
 
@@ -283,7 +295,7 @@ type Trouble = nothing | expiry | bad_clock
 // With this folder, only the first copy of a one-letter path is short enough.
 const long_folder: FilePath = "s".repeat(1022)
 
-fn compare_with_model(seed: u64, trouble: Trouble, recovers: Bool = false) {
+fn compare_with_model(seed: u64, trouble: Trouble, recovers: Bool = false, thaws: Bool = false) {
   var rng = random.new(seed), model = Model {}, state = state_with_tokens(["ann", "bo", "cy"])
   state.limits.retention_days = 1
   paths: List<Text> = if recovers { ["a", "b", "s/a", "s-2/a"] } else { ["a", "b", "c", "d"] }
@@ -305,9 +317,11 @@ fn compare_with_model(seed: u64, trouble: Trouble, recovers: Bool = false) {
         to = if rng.below(3) == 0 { from + rng.below(10) } else { step }
         scope = Scope { token_id: by, period: Period { from: time_at(from), to: time_at(to) } }
         folder = if recovers { folders[rng.below(5)] } else { none }
+        is_thawed = thaws and rng.below(2) == 0
+        if is_thawed { _ = model.held.add(by) } else { _ = model.held.swap_remove(by) }
 
         // Two fakes with the same time would give their incidents the same id.
-        report = reverse_in_state(edit state, scope, time_at(hour) + 1ms * step, folder)
+        report = reverse_in_state(edit state, scope, time_at(hour) + 1ms * step, folder, is_thawed)
         var expected = model.reverse(by, from, to)
         if folder is some(it) { expected.append(model.recover(by, from, to, it)) }
         expect report == expected
@@ -353,4 +367,12 @@ test "a reversal agrees with the model when the clock is set back" (seed: u64) {
 test "copies agree with the model, after any history" (seed: u64, trouble: Trouble) {
   set_time_limit(120s)
   compare_with_model(seed, trouble, recovers: true)
+}
+
+test "reversals and copies agree with the model while tokens are thawed" (
+  seed: u64,
+  trouble: Trouble,
+) {
+  set_time_limit(120s)
+  compare_with_model(seed, trouble, recovers: true, thaws: true)
 }
