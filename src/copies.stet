@@ -170,6 +170,8 @@ pub fn save_batch(
     if before.files.row(id) is some(file) { state.files.row(id) == file }
   }
 
+  // It freezes no token.
+  claim every id: Text { state.tokens.row(id) == before.tokens.row(id) }
   claim only_adds_copies(before, state, scope, tx.now)
   claim if before.has_distinct_paths() { state.has_distinct_paths() }
   claim if before.has_single_copies() { state.has_single_copies() }

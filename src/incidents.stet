@@ -5,7 +5,7 @@ import server/http { Request, Response, Staff }
 import server/saved_state { Tx }
 import server/verbs { Verbs }
 import ./pages { Page }
-import ./state { Cause, Incident, State, database }
+import ./state { Cause, Incident, State, Token, database }
 
 pub fn add_routes(edit router: http.Router<Text>) {
   router.read("GET /incidents", list)
@@ -109,7 +109,25 @@ fn thaw(admin: Staff<Text>, request: Request, id: Str) -> Response {
 }
 
 // Lets an open incident's token write again, and starts its counts again, unless it's thawed.
-pub fn save_thaw(edit state: State, edit tx: Tx, id: Str) {
+pub fn save_thaw(edit state: State, edit tx: Tx, id: Text) {
+  spec token_id = (old state).incidents.row(id)?.token_id
+
+  claim succeeds == ((old state).incidents.row(id)?.is_open() == true)
+
+  // It changes only a frozen token, which keeps its incident, and stays revoked if it was.
+  claim if succeeds {
+    every it: Text {
+      if (old state).tokens.row(it) is some(was) {
+        state.tokens.row(it)
+          == if it == token_id and was.is_frozen() {
+            Token { ..was, is_thawed: true, round: was.round + 1 }
+          } else {
+            was
+          }
+      }
+    }
+  }
+
   incident = find_open(state, id)
   var token = state.token_of(incident)
   if token.is_thawed { return }

@@ -286,6 +286,8 @@ pub fn apply_batch(edit state: State, tx: Tx, scope: Scope, batch: [Damage]) -> 
     }
   }
 
+  // It freezes no token.
+  claim every id: Text { state.tokens.row(id) == before.tokens.row(id) }
   claim if before.has_distinct_paths() { state.has_distinct_paths() }
 
   planned = plan.make(state, scope, batch)

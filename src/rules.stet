@@ -262,8 +262,10 @@ pub State is saved_state.Stored {
       tx.keeps_rule("a deleted file isn't forgotten before its deletion is", stays_restorable)
     proved require kept_restorable
 
-    // The unique indexes would refuse such a change. This says that they never have to.
     if not tx.skips_proof {
+      proved require if before.knows_open_incidents() { after.knows_open_incidents() }
+
+      // The unique indexes would refuse such a change. This says that they never have to.
       proved require if before.has_distinct_paths() { after.has_distinct_paths() }
       proved require if before.has_single_copies() { after.has_single_copies() }
     }
@@ -309,3 +311,21 @@ pub spec fn State.has_single_copies(self) -> Bool {
 }
 
 pub proof fn new_state_has_single_copies() { claim State {}.has_single_copies() }
+
+// Whether each open incident is the one that its token names.
+spec fn State.knows_open_incidents(self) -> Bool {
+  every id: Text {
+    if @incidents.row(id) is some(incident) and incident.closed_at is none {
+      @tokens.row(incident.token_id)?.open_incident == id
+    }
+  }
+}
+
+pub proof fn new_state_knows_open_incidents() { claim State {}.knows_open_incidents() }
+
+pub proof fn no_token_has_two_open_incidents(state: State, id: Text, other: Text) {
+  require state.knows_open_incidents() and id != other
+  claim if state.incidents.row(id) is some(first) and state.incidents.row(other) is some(second) {
+    first.token_id != second.token_id or first.closed_at is not none or second.closed_at is not none
+  }
+}
