@@ -6,7 +6,8 @@ while keeping everyone else's later work.
 Members upload, rename and delete shared files, and the service keeps what each change displaces. A
 token that deletes, empties, scrambles, overwrites or just changes more files than the limits allow is
 frozen, which opens an incident. The administrator then previews and applies a reversal of its
-changes over a period, which can also put what it can't restore in a folder, as copies.
+changes over a period, which can also put what it can't restore in a folder, as copies. A client
+that's been mended can be thawed in the meantime.
 
 ## Running it
 
@@ -72,11 +73,12 @@ conditions of another download, such as `If-Range` to resume one, and those don'
 | `GET /tokens/ID/changes` | A token's history, newest first |
 | `GET /changes/ID/displaced` | Downloads what a change displaced |
 | `GET /limits`, `PATCH /limits` | Shows and sets the limits |
-| `GET /incidents`, `GET /incidents/ID` | Incidents, newest first, with their `cause` and `burst_began_at` |
-| `POST /incidents` `{"token_id"}` | Freezes a token by hand |
+| `GET /incidents`, `GET /incidents/ID` | Incidents, newest first, with their `cause`, `burst_began_at` and `is_frozen` |
+| `POST /incidents` `{"token_id"}` | Freezes a token by hand, which opens an incident (201) unless it's thawed under one (200). It's 409 `already_frozen` if it's frozen |
+| `POST /incidents/ID/thaw` | Thaws the token, and leaves the incident open |
 | `GET /incidents/ID/reversal?from=&to=&recover_into=` | Previews the reversal of an open incident's token |
 | `POST /incidents/ID/reversal?from=&to=&recover_into=` | Applies it, to the files as they are by then |
-| `POST /incidents/ID/close` | Thaws the token, and lets its history expire again |
+| `POST /incidents/ID/close` | Closes the incident, thaws the token if it's frozen, and lets its history expire again |
 
 `GET /healthz` needs no token.
 
@@ -96,16 +98,16 @@ stays under them can still fill the server.
 
 One change can count toward several limits. An incident's `cause` is `by_hand`, or the first limit
 that was crossed of `deleted`, `emptied`, `scrambled`, `overwritten` and `changed`. Refused requests,
-repeats under a key and a reversal's own changes count toward nothing, and closing an incident starts
-its token's counts again.
+repeats under a key and a reversal's own changes count toward nothing, and a thaw or a close starts
+the token's counts again.
 
 Shuffling a file's bytes, cutting it short, or encrypting one that's already compressed, barely moves
 its distribution, so that's counted like any other overwrite.
 
-`from` and `to` are RFC 3339 times, both included. `to` and `recover_into` may be left out. Any other
-name in the query gets 400, and so does a reversal with a body. `burst_began_at` is only the first
-change in the window that counted toward the cause's limit, so look in the token's history for earlier
-damage before you choose `from`. A reversal reports:
+`from` and `to` are RFC 3339 times, both included. `recover_into` may be left out, and so may `to` while
+the token is frozen. Any other name in the query gets 400, and so does a reversal with a body.
+`burst_began_at` is only the first change in the window that counted toward the cause's limit, so look
+in the token's history for earlier damage before you choose `from`. A reversal reports:
 - `restores`: each file's `current` and `earlier` state, either of which is null if it doesn't exist
   then. `is_partial` means that it goes back only as far as someone else's change, so it's among the
   conflicts too.
@@ -114,6 +116,23 @@ damage before you choose `from`. A reversal reports:
   `change_id` is the change whose displaced contents you can download to mend it by hand.
 - `copies`: the versions that the conflicts lost, as below. It's empty without `recover_into`.
 - `is_history_complete`: false if changes since `from` had expired before the incident was opened.
+
+### Letting a token work before its incident is closed
+`POST /incidents/ID/thaw` lets the token write again, starts its counts again, and replies with the
+incident. That stays open, so the token's history is still held and can still be reversed. Thawing a
+thawed token gets 200 and changes nothing, a closed incident gets 409 `incident_closed`, and a revoked
+token stays revoked. A thaw survives a restart. In data from before there were thaws, each open
+incident's token is frozen.
+
+An incident's `is_frozen` is true just when it's open and its token is frozen. If a thawed token
+crosses a limit, or you freeze it by hand, it's frozen under the same incident, which keeps its `cause`,
+`burst_began_at` and `opened_at`. You can thaw it again, and close the incident either way.
+
+Previews and reversals work while the token is thawed, and don't freeze it, but **they need `to`,** so
+that you don't undo its new work by accident. Without it they get 400 `to_needed`, and change nothing.
+A thaw also stops a reversal that's under way without `to`, with the same error. What that has saved
+stands, and a repeat with `to` does the rest. Once the token is frozen again, a new reversal needs no
+`to`, and without one it takes in the work that was done while it was thawed.
 
 ### Recovering what the conflicts lost
 With `recover_into=FOLDER`, which has to be a valid path, a reversal makes the same restores, and then
@@ -145,22 +164,31 @@ The proofs trust the library that stores rows and files, and its sign-in. They s
 contents by the library's handle, so that the bytes on the disk come back unchanged is only tested.
 
 **Proved of what every route and job saves,** and checked again at each change (src/rules.stet):
-- A reversal undoes a file's changes from the newest back, and every one of them is its frozen
-  token's and in its period. The file gets exactly the path and contents that the oldest displaced.
+- A reversal undoes a file's changes from the newest back, and every one of them is in its period,
+  and by its token, which has an open incident. The file gets exactly the path and contents that the
+  oldest displaced.
+- While a token is thawed, no reversal restores or copies anything for it without a `to`.
 - Whenever a file is overwritten, renamed, deleted or restored, the history gets the version that it
   had and the time. A change in the history is never edited.
-- A change doesn't expire before its retention has passed, or while its token is frozen, and a
-  deleted file isn't forgotten before its deletion is. Opening an incident freezes its token, and
-  only the administrator's closing it thaws that.
+- A change doesn't expire before its retention has passed, or while its token has an open incident,
+  and a deleted file isn't forgotten before its deletion is.
+- Opening an incident freezes its token, and only the administrator thaws that or closes the
+  incident. An incident's `cause`, `burst_began_at` and `opened_at` never change.
 - A frozen token changes no file, and only the administrator saves a reversal, issues or revokes a
   token, or sets the limits.
 - Each deletion, emptying and scrambling is saved as that harm, and nothing else is. A change that
-  takes a token's count over any of the five limits leaves it frozen, and only the administrator can
-  freeze it otherwise, or start the counts again. Which limits a change counts toward, counting the
-  changes in the window, and an incident's `cause` and `burst_began_at` are only tested.
-- A copy is a new file, with exactly the contents that its frozen token displaced in its period.
-- No two files share a path, and the history never has two copies of one change's version. These
-  are proved from an empty store on.
+  takes a token's count over any of the five limits leaves it frozen, even if it was thawed. Only
+  the administrator can freeze it otherwise, and only a thaw or a close starts the counts again. Which
+  limits a change counts toward, counting the changes in the window, and which `cause` and
+  `burst_began_at` an incident gets are only tested.
+- A copy is a new file, with exactly the contents that its incident's token displaced in its period.
+- No two files share a path, no token has two open incidents, and the history never has two copies of
+  one change's version. These are proved from an empty store on.
+
+**Proved of a thaw:** it works for any open incident, leaves a revoked token revoked, and changes no
+token but that incident's, and that only if it's frozen. No batch of restores or copies freezes a
+token. Only tested: the replies, `is_frozen`, that a preview needs `to`, and that a reversal without
+one stops if its token is thawed and frozen again between two batches.
 
 **Proved of a reversal:**
 - Once you've saved or deleted a file, a batch of another token's reversal never takes it back to
