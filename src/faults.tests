@@ -246,6 +246,7 @@ test "on a full disk, a runaway can still be frozen, and a little damage reverse
     incident = ann.freeze()
     expect outline(apply_from(incident, Moment.epoch())) == ["a>a"]
     expect all_files() == ["a=a"]
+    expect thaw_incident(incident).status() == 200 and ann.try_freeze().status() == 200
   })
 }
 
