@@ -160,67 +160,78 @@ removes a copy, and later damage to one can be reversed. If a reversal is cut sh
 lack of room to copy, its restores and the copies so far stand, and a repeat does the rest.
 
 ## What's proved, and what's tested
-The proofs trust the library that stores rows and files, and its sign-in. They speak of a file's
-contents by the library's handle, so that the bytes on the disk come back unchanged is only tested.
+A reversal first makes a *plan* of its restores and conflicts. It saves the restores in *batches* of
+about 250 files, and then the copies. The *damage* is what its token changed in its period.
 
-**Proved of what every route and job saves,** and checked again at each change (src/rules.stet):
-- A reversal undoes a file's changes from the newest back, and every one of them is in its period,
-  and by its token, which has an open incident. The file gets exactly the path and contents that the
-  oldest displaced.
+The proofs trust the library that stores rows and files, and its sign-in. Unless a rule below says
+otherwise, these are only tested:
+- Reading a request, passing it to the proved code, and sending that code's answer as the reply.
+- That valid requests are accepted.
+- That the bytes on the disk are the ones that were sent, and come back unchanged. The proofs only
+  follow which stored contents each file has.
+- The loops that save a reversal's batches, restores first, and join their reports.
+- Races, crashes, power failures and full disks.
+
+**Proved of everything that's saved,** and checked again at each change (src/rules.stet):
+- A reversal undoes only its token's changes in its period, newest first, and only while that token
+  has an open incident. The file gets exactly the path and contents that it had before them.
 - While a token is thawed, no reversal restores or copies anything for it without a `to`.
 - Whenever a file is overwritten, renamed, deleted or restored, the history gets the version that it
   had and the time. A change in the history is never edited.
-- A change doesn't expire before its retention has passed, or while its token has an open incident,
-  and a deleted file isn't forgotten before its deletion is.
-- Opening an incident freezes its token, and only the administrator thaws that or closes the
+- A change doesn't expire while its token has an open incident, or before it's as old as
+  `retention_days` then says. A deleted file's record is kept as long as its deletion is.
+- Opening an incident freezes its token, and only the administrator thaws the token or closes the
   incident. An incident's `cause`, `burst_began_at` and `opened_at` never change.
 - A frozen token changes no file, and only the administrator saves a reversal, issues or revokes a
   token, or sets the limits.
-- Each deletion, emptying and scrambling is saved as that harm, and nothing else is. A change that
-  takes a token's count over any of the five limits leaves it frozen, even if it was thawed. Only
-  the administrator can freeze it otherwise, and only a thaw or a close starts the counts again. Which
-  limits a change counts toward, counting the changes in the window, and which `cause` and
-  `burst_began_at` an incident gets are only tested.
+- A change's `harm` is `deleted`, `emptied` or `scrambled` just when that's what it did.
+- A change that takes a token over any of the five limits leaves it frozen, even if it was thawed. Only
+  the administrator can freeze it otherwise, and only a thaw or a close starts the counts again.
 - A copy is a new file, with exactly the contents that its incident's token displaced in its period.
 - No two files share a path, no token has two open incidents, and the history never has two copies of
   one change's version. These are proved from an empty store on.
 
-**Proved of a thaw:** it works for any open incident, leaves a revoked token revoked, and changes no
-token but that incident's, and that only if it's frozen. No batch of restores or copies freezes a
-token. Only tested: the replies, `is_frozen`, that a preview needs `to`, and that a reversal without
-one stops if its token is thawed and frozen again between two batches.
+Only tested: working out whether a token is over a limit (which changes count, how many are in the
+window, and comparing that with the limit), which `cause` and `burst_began_at` an incident gets, and
+that old contents do expire.
+
+**Proved of a thaw:** it works for any open incident, and leaves a revoked token revoked. It changes
+only that incident's token, and only if that's frozen. No batch of restores or copies freezes a token.
+
+Only tested: `is_frozen`, that a preview needs `to`, and that a reversal without `to` stops if its
+token is thawed and frozen again between two batches.
 
 **Proved of a reversal:**
 - Once you've saved or deleted a file, a batch of another token's reversal never takes it back to
   anything older. If every change since is that token's and in the period, you get back exactly what
   you saved, or the file is left alone (src/later_work.stet).
 - A preview and a reversal are for the period that was asked for, and the incident's token.
-- The plan has every file that the token changed in the period, as a restore or a conflict, unless
-  that change has expired or been undone. If nobody has changed a file since, it's only a conflict
-  if another file gets its earlier path, or has that and isn't leaving.
-- A plan's report has all of its conflicts, one more for each partial restore, and all of its
-  restores but those of files that exist neither before nor after. It calls the history complete only
-  if nothing since `from` has expired.
-- The batches hold every restore in the plan. Each batch leaves each of its files with none of its
-  damage, or reports it as a conflict, and has saved whatever it reports as restored.
+- The plan has every damaged file, as a restore or a conflict, unless the damage has expired or been
+  undone. If nobody has changed a file since, it's only a conflict if another file gets its earlier
+  path, or stays there.
+- A plan's report has all of its conflicts and restores, and a conflict for each partial restore. It
+  leaves out only a file that exists neither before nor after. It calls the history complete only if
+  none of the token's changes since `from` has expired.
+- Every restore in the plan is in a batch. A batch undoes all of the damage to each of its files, or
+  else reports that file as a conflict. Whatever it reports as restored has been saved.
 
 Only tested, against a slow model or through the server: which file gets a contested path, that files
-which have traded paths in a circle do go back, that a plan still works when it's cut into batches, and the loop that saves
-the batches and joins their reports. So are `is_partial`, what a conflict shows of its file, and
-whether it's `changed_by_others` or `changed_after_period`.
+which have traded paths in a circle do go back, and that cutting a plan into batches keeps back no
+restore. So are `is_partial`, what a conflict shows of its file, and whether its reason is
+`changed_by_others` or `changed_after_period`.
 
 **Proved of copies:**
-- The search for lost versions finds, in order, the first change of each run that stays in effect,
-  unless it created its file, and nothing else.
-- A batch changes, moves and replaces no file, and has an entry for each version that it's given. One
-  that's reported as copied is at its `path`, one that's `already_copied` was put there, and one that's
-  `same_contents` has its file's hash.
+- Every lost version is found, in order, and nothing else is. That's what the first change displaced,
+  in each unbroken run of damage that isn't undone.
+- A batch of copies changes, moves and replaces no file, and has an entry for each of its versions.
+  One that's reported as copied is at its `path`, one that's `already_copied` was put there, and one
+  that's `same_contents` has the hash that its file has now.
 - A reversal only copies when it's asked to, and for the period and the incident that it's asked for.
 
-Only tested, against the slow model or through the server: that those runs are just the conflicts',
-which path a copy gets, `path_too_long`, which reason comes first, that a preview has the same copies,
-and the loop that saves the batches once the restores are done. So is all that's said of a copy's
-later life, and of its share of the disk.
+Only tested, against the slow model or through the server: that only conflicts have lost versions,
+which path a copy gets, that `path_too_long` is only given when it's true, which reason for skipping
+comes first, and that a preview has the same copies. So is all that's said of a copy's later life, and
+of its share of the disk.
 
 **Proved of scrambling:** each upload is measured from the bytes that were sent. If a file of 64
 bytes or more is overwritten and not emptied, it's scrambled if the two distributions are
@@ -228,25 +239,27 @@ bytes or more is overwritten and not emptied, it's scrambled if the two distribu
 rounding. A rename keeps a file's contents and their measurement.
 
 **Proved of conditions:** an upload or a deletion is only saved if its conditions were judged to hold
-for the very version that it displaces. Reading the headers and judging them as HTTP does are only
-tested, and so is all that's said here of idempotency keys, ETags and a reversal's unknown names.
+for the very version that it displaces. That they're judged as HTTP says is only tested, and so is
+all that's said here of idempotency keys and ETags.
 
-**Proved of who sees what:** every route is the administrator's, but for the members' five and
-`/healthz`. Replacing what any change displaced makes no difference to the reply or refusal that
-those five work out (src/privacy.stet). That leaves out what their handlers and the library add, such
-as a download's headers and the quota of bytes, which counts a token's own displaced uploads. So a
-test also calls every route as a member in two worlds that differ only in displaced contents. Neither
-looks at timing.
+**Proved of who sees what:** only the administrator can call a route, apart from the members' five and
+`/healthz`. What those five answer doesn't depend on displaced contents (src/privacy.stet).
+
+That proof leaves out a download's headers, and refusals for lack of memory or over the quota of bytes,
+which counts a token's own displaced uploads. So a test also calls every route as a member, on two
+servers that differ only in displaced contents. Neither looks at timing.
+
+Only tested: **that the members' five refuse strangers and revoked tokens,** and that a member's token
+doesn't sign in as the administrator.
+
+**Proved of memory:** a check for room comes before each member's change and each copy. What that check
+decides isn't proved. That it leaves enough for a reversal is only tested, by test/full_memory.stet,
+and it can refuse a write when there is room (REVIEWS.md).
 
 **Checked on every call,** and relied on by those proofs: that the changes being undone are in order
-and the oldest is its file's own, that a batch has no file twice, that an open incident is its
+and the oldest belongs to that file, that a batch has no file twice, that an open incident is its
 token's, that what's copied was displaced by the token in the period, and that a new file's id is
 unused. If one of those fails, that batch or upload saves nothing.
 
-**Proved of memory:** no route lets a member change a file, or makes a copy, without checking that
-there's room. That the check leaves enough for a reversal is only tested, by test/full_memory.stet.
-
-**Also only tested:** that a member's token signs in as a member and not as the administrator, that
-valid requests are accepted, that contents do expire, races, crashes, power failures and full disks.
-test/runaway.stet runs the built server with the largest file and 2,000 renamed ones, and
-test/recovery.stet with two recoveries at once and one that has no room.
+**Tested on the built server:** test/runaway.stet uses the largest file and 2,000 renamed ones, and
+test/recovery.stet runs two recoveries at once and one that has no room.
