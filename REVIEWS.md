@@ -1,5 +1,77 @@
 # Reviews
 
+## 2027-01-07, of 709e0fb
+A second look at the same code, where the review below didn't go. Its bug is still open. There are
+three more, and each refuses a good request. No wrong restore or lost data was found on a steady clock.
+
+### Bug 1: on a full disk, a reversal of even two files restores nothing
+**Input.** Bo uploads `good` to `f0` and `f1`, and Ann overwrites both with `bad`. The disk fills. The
+administrator freezes Ann and applies a reversal from 2020. To see it, give the test "on a full disk, a
+runaway can still be frozen…" in src/faults.tests more damaged files.
+
+**Right answer.** 200, with both restored. NOTES.md says that on a disk that's completely full, some
+files can be restored, "about 250 if their paths are short".
+
+**What it did.** 507 `full`, and so did each repeat, with both files still `bad`. The test has just one
+file, which works.
+- It was the same for each size that was tried from 2 to 200, once renames were being refused too. Before
+  that it's luck: 50 and 100 files were restored, but 20 and 200 weren't.
+- This was seen on the tests' simulated disk, and on the built server under a tracer that refused it any
+  more disk blocks. Once there was room, a repeat restored everything.
+
+### Bug 2: a repeat under a key can get 423 for an upload that was saved
+**Input.** `max_emptied` is 0, and eight other members are uploading without a pause, under raised
+limits. Ann uploads `one` to `a`. A new token sends an empty `PUT /files/a` twice, up to 20 ms apart,
+with the same `Idempotency-Key`.
+
+**Right answer.** Both get 200. NOTES.md says that a repeat "gets the first reply even if the token is
+frozen".
+
+**What it did.** In 7 of 1,000 tries, one got 200 and the other 423 `token_frozen`. A client that has
+given up on its first request is then told that it was refused, though `a` is empty. The change was
+saved just once, and a later repeat got 200.
+- It depends on timing. On an idle server it wasn't seen with two requests, but was with twelve (20 of
+  1,000 tries).
+
+### Bug 3: the largest file is refused if it's sent in chunks
+**Input.** On a fresh server with the default settings, send exactly 128 MiB with no `Content-Length`:
+`head -c 128M /dev/zero | curl -T - -H "Authorization: Bearer $TOKEN" 127.0.0.1:8080/files/big`. Someone
+who cuts a backup into pieces of the largest size, and pipes them in, would do that.
+
+**Right answer.** 201. README.md allows a body "of up to 128 MiB", and the same bytes are saved when
+they're sent with their length.
+
+**What it did.** 507 `over_memory`, every time, with or without a key, and whether the server had 520 MB
+or 24 GB. A body that's 4 KiB shorter failed too, and one that's 8 KiB shorter was saved.
+
+### For the owner to decide
+Neither README.md nor NOTES.md mentions the first two.
+1. **If the clock is set back, `to` may not keep a thawed token's new work.** After a step back of 5 or 30
+   seconds, changes all got the same time until the clock caught up. A script overwrote `a`, was frozen
+   and thawed, and created `n` two seconds after the overwrite. A reversal with the overwrite's time as
+   `to` removed `n`. Should a period be able to end at a change's id?
+2. **Starting with a clock that's far ahead expires history for good.** Within 3 seconds of starting a
+   year ahead, a deletion that had just been made was forgotten. Only an open incident holds history then.
+3. **`curl -C -` can't resume a download.** The reply says `Accept-Ranges: bytes`, but a `Range` without
+   `If-Range` gets the whole file, so curl gives up. README.md names only `If-Range`.
+
+### What was tried
+On the built server:
+- Data from three older builds (d2701c3, d4be3e9 and d893e35), killed with an incident open, and then
+  reversed, copied from and thawed. Each older build then refused the newer data, and said why.
+- Under the tracer: a clock set back by 5 seconds to a day, with and without a restart; 70 days of expiry
+  around an open incident and its copies; a key just before and after its day; a full disk, with freezes,
+  thaws and a restart; and a failing `fsync`.
+- With members' memory full: eight previews or four reversals at once, and a reversal of 26,891 files
+  while the frozen token went on uploading over as many as 300 connections.
+- Up to 64 large uploads at once, a stalled one, a freeze or a revocation in the middle of one, and a
+  download while its file was overwritten and reversed.
+- Twelve members adding to one counter with `If-Match`, 5,485 renames to odd paths that were then fetched
+  and listed, conditional downloads after a reversal, a repeated `POST /tokens`, and odd times, limits,
+  keys and administrator's tokens.
+
+Not tried: a real power failure, or a real file system that's full.
+
 ## 2027-01-07, of 7c14827
 One bug, which refuses good writes. No wrong restore or lost data was found.
 
