@@ -142,9 +142,9 @@ test "a thawed token is frozen by hand under the same incident" {
     expect refused.status() == 409 and refused.text_at("error") == "already_frozen"
     expect script.upload("m", "good").status() == 423
 
-    // Its reversal then needs no end, and takes in the new work.
-    expect admin().post(reversal_of(frozen), "").int_at("restores.size") == 3
-    expect all_files() == ["a=one", "b=one", "c=one", "d=one"]
+    // Its reversal still needs an end.
+    expect admin().post(reversal_of(frozen), "").text_at("error") == "to_needed"
+    expect all_files() == ["c=one", "d=one", "n=good"]
   })
 }
 
@@ -165,6 +165,44 @@ test "a thawed token's reversal needs an end, and leaves it working" {
 
     expect all_files() == ["a=one", "b=one", "c=one", "d=one", "n=good"]
     expect script.upload("m", "good").status() == 201
+  })
+}
+
+test "once a token has been thawed, reversals need an end until the next incident" {
+  with_server(() => {
+    (ann, script) = (join("ann"), join("script"))
+    _ = admin().patch("/limits", `{"max_deleted":0}`)
+    for path in ["a", "b"] { _ = ann.upload(path, "one") }
+    _ = script.delete("a")
+    thawed = thaw_incident(admin().get("/incidents").text_at("items.0.id"))
+    wait(1s)
+    _ = script.upload("report", "good")
+    _ = script.delete("b")
+    expect is_frozen(thawed.text_at("id"))
+
+    endless = reversal_of(thawed)
+    for _ in 0..2 {
+      for refused in [admin().get(endless), admin().post(endless, "")] {
+        expect refused.status() == 400 and refused.text_at("error") == "to_needed"
+      }
+
+      expect all_files() == ["report=good"]
+      kill()
+      start([])
+    }
+
+    end = script.history().text_at("items.2.at")
+    expect admin().post("{endless}&to={end}", "").int_at("restores.size") == 1
+    expect all_files() == ["a=one", "report=good"]
+    expect admin().post("{endless}&to=2099-01-01T00:00:00Z", "").int_at("restores.size") == 2
+    expect all_files() == ["a=one", "b=one"]
+
+    _ = close_incident(thawed.text_at("id"))
+    _ = script.delete("a")
+    second = admin().get("/incidents").text_at("items.0.id")
+    expect second != thawed.text_at("id")
+    expect apply_from(second, Moment.epoch()).int_at("restores.size") == 1
+    expect all_files() == ["a=one", "b=one"]
   })
 }
 
