@@ -1,7 +1,8 @@
 import tasks
 import server/scenarios { Reply, kill, start, wait }
 import ./scenes {
-  Member, admin, all_files, apply_from, close_incident, join, outline, thaw_incident, with_server,
+  Member, admin, all_files, apply_from, close_incident, join, outline, preview_from, thaw_incident,
+  with_server,
 }
 
 with scenarios
@@ -242,14 +243,15 @@ type Step = upload | freeze | thaw | close | reverse | restart
 type Steps = List<Step> where it.size <= 30
 type Phase = working | frozen | thawed
 
-// The model is the phase, the number of incidents, and the changes since the counts last started.
+// The model is the phase, whether there has been a thaw under the latest incident, the number of
+// incidents, and the changes since the counts last started.
 test "a token's freezes and thaws agree with a model, in any order" (steps: Steps) {
   set_time_limit(120s)
   with_server(() => {
     script = join("script")
     _ = admin().patch("/limits", `{"max_changed":1}`)
     _ = script.freeze()
-    var phase = Phase.frozen, opened = 1, count = 0
+    var phase = Phase.frozen, has_had_thaw = false, opened = 1, count = 0
     for at, step in steps {
       incident = admin().get("/incidents").text_at("items.0.id")
       was = phase
@@ -270,16 +272,15 @@ test "a token's freezes and thaws agree with a model, in any order" (steps: Step
         }
         :thaw => {
           expect thaw_incident(incident).status() == if was is :working { 409 } else { 200 }
-          if was is :frozen { (phase, count) = (:thawed, 0) }
+          if was is :frozen { (phase, has_had_thaw, count) = (:thawed, true, 0) }
         }
         :close => {
           expect close_incident(incident).status() == if was is :working { 409 } else { 200 }
-          if was is not :working { (phase, count) = (:working, 0) }
+          if was is not :working { (phase, has_had_thaw, count) = (:working, false, 0) }
         }
         :reverse => expect apply_from(incident, Moment.epoch()).status() == match was {
           :working => 409
-          :thawed => 400
-          :frozen => 200
+          else => if has_had_thaw { 400 } else { 200 }
         }
         :restart => {
           kill()
@@ -292,6 +293,10 @@ test "a token's freezes and thaws agree with a model, in any order" (steps: Step
       expect listed.int_at("items.size") == opened
       expect listed.body.count(`"closed_at":null`) == if phase is :working { 0 } else { 1 }
       expect listed.body.count(`"is_frozen":true`) == if phase is :frozen { 1 } else { 0 }
+      if phase is not :working {
+        preview = preview_from(listed.text_at("items.0.id"), Moment.epoch())
+        expect preview.status() == if has_had_thaw { 400 } else { 200 }
+      }
     }
   })
 }

@@ -126,11 +126,22 @@ pub State is saved_state.Stored {
     has_end = changes.all_changes(before.changes, (_, _, new_change) => {
       change = new_change else return true
       period = change.period else return true
-      period.to is not none or before.tokens.get(change.token_id)?.is_frozen() == true
+      token = before.tokens.get(change.token_id) else return false
+      period.to is not none or (token.is_frozen() and not token.has_been_thawed())
     })
 
-    kept_has_end = tx.keeps_rule("the reversal of a thawed token has an end", has_end)
+    kept_has_end = tx.keeps_rule("once a token has been thawed, its reversal has an end", has_end)
     proved require kept_has_end
+
+    remembers_thaw = tokens.all_changes(before.tokens, (_, old_token, new_token) => {
+      was = old_token else return true
+      token = new_token else return false
+      not token.is_frozen() or token.has_been_thawed() == was.has_been_thawed()
+    })
+
+    kept_remembers_thaw =
+      tx.keeps_rule("a freeze neither forgets a thaw nor makes one up", remembers_thaw)
+    proved require kept_remembers_thaw
 
     not_frozen = changes.all_changes(before.changes, (_, _, new_change) => {
       change = new_change else return true

@@ -30,6 +30,9 @@ pub data Token {
 pub fn Token.has_open_incident(self) -> Bool { @open_incident is not none }
 pub fn Token.is_frozen(self) -> Bool { @has_open_incident() and not @is_thawed }
 
+// Whether it has been thawed under its open incident, so that its history may have good new work.
+pub fn Token.has_been_thawed(self) -> Bool { @has_open_incident() and @is_thawed }
+
 pub data TokenIndexes { secret_hash: store.Index<Text>, sweeps: store.Due }
 
 pub TokenIndexes is store.Indexes<Text, Token> {
