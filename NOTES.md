@@ -1,10 +1,7 @@
 # Notes
 
 ## Open questions
-- **Should a thaw stop a reversal that's already running without `to`?** It does, as a close would, so
-  that the token's new work is safe, even if it's frozen again at once. That reversal gets 400
-  `to_needed`, but unlike one that's refused at the start, what it has saved stands. A repeat with `to`
-  does the rest.
+None.
 
 ## Rules that must always hold
 1. A reversal never costs me my work: damage that's under anyone else's change is left alone, and
@@ -29,7 +26,7 @@
 11. When I ask for copies, every lost version is copied, or listed with the reason why not.
 12. Only the administrator thaws a token.
 13. A token never has two open incidents.
-14. While a token is thawed, a reversal of it that has no `to` saves nothing.
+14. Once a token has been thawed, no reversal from that incident saves anything without `to`.
 
 ## Other rules
 - Every member can read and change every file. The administrator can read files, but changes them
@@ -54,8 +51,8 @@
 - An open incident holds all of its token's history, and not just the burst. That includes what the
   token does while it's thawed, so none of that leaves its quotas until the incident is closed.
 - Closing an incident starts the counts again even if its token is already thawed.
-- A thawed token's `to` may be any time, so one that's after the thaw takes in new work. If it's in the
-  future, what the token saves during the reversal may be undone, copied from, or left for a repeat.
+- After a thaw, `to` may be any time, so one that's later than the thaw takes in new work. If it's in
+  the future, what the token saves during the reversal may be undone, copied from, or left for a repeat.
 - A reversal removes the files that the token created in the period, unless they're conflicts. It
   doesn't list one that the token also deleted.
 - If several files had one path, it goes to the one that's still there, or to one that has traded

@@ -104,8 +104,8 @@ the token's counts again.
 Shuffling a file's bytes, cutting it short, or encrypting one that's already compressed, barely moves
 its distribution, so that's counted like any other overwrite.
 
-`from` and `to` are RFC 3339 times, both included. `recover_into` may be left out, and so may `to` while
-the token is frozen. Any other name in the query gets 400, and so does a reversal with a body.
+`from` and `to` are RFC 3339 times, both included. `recover_into` may be left out, and so may `to` until
+the token is first thawed. Any other name in the query gets 400, and so does a reversal with a body.
 `burst_began_at` is only the first change in the window that counted toward the cause's limit, so look
 in the token's history for earlier damage before you choose `from`. A reversal reports:
 - `restores`: each file's `current` and `earlier` state, either of which is null if it doesn't exist
@@ -128,11 +128,12 @@ An incident's `is_frozen` is true just when it's open and its token is frozen. I
 crosses a limit, or you freeze it by hand, it's frozen under the same incident, which keeps its `cause`,
 `burst_began_at` and `opened_at`. You can thaw it again, and close the incident either way.
 
-Previews and reversals work while the token is thawed, and don't freeze it, but **they need `to`,** so
-that you don't undo its new work by accident. Without it they get 400 `to_needed`, and change nothing.
-A thaw also stops a reversal that's under way without `to`, with the same error. What that has saved
-stands, and a repeat with `to` does the rest. Once the token is frozen again, a new reversal needs no
-`to`, and without one it takes in the work that was done while it was thawed.
+Previews and reversals work while the token is thawed, and don't freeze it. But **after a thaw, that
+incident's always need `to`,** even if the token is frozen again, so that you don't undo its new work by
+accident. Without it they get 400 `to_needed`, and change nothing. A thaw also stops a reversal that's
+under way without `to`, with the same error. What that has saved stands, and a repeat with `to` does
+the rest. A later incident starts afresh. In data from before this rule, an incident counts as having
+been thawed only if its token is still thawed.
 
 ### Recovering what the conflicts lost
 With `recover_into=FOLDER`, which has to be a valid path, a reversal makes the same restores, and then
@@ -175,7 +176,8 @@ otherwise, these are only tested:
 **Proved of everything that's saved,** and checked again at each change (src/rules.stet):
 - A reversal undoes only its token's changes in its period, newest first, and only while that token
   has an open incident. The file gets exactly the path and contents that it had before them.
-- While a token is thawed, no reversal restores or copies anything for it without a `to`.
+- Once a token has been thawed, no reversal restores or copies anything for it without a `to` until
+  that incident is closed, even if it's frozen again.
 - Whenever a file is overwritten, renamed, deleted or restored, the history gets the version that it
   had and the time. A change in the history is never edited.
 - A change doesn't expire while its token has an open incident, or before it's as old as
@@ -198,8 +200,7 @@ that old contents do expire.
 **Proved of a thaw:** it works for any open incident, and leaves a revoked token revoked. It changes
 only that incident's token, and only if that's frozen. No batch of restores or copies freezes a token.
 
-Only tested: `is_frozen`, that a preview needs `to`, and that a reversal without `to` stops if its
-token is thawed and frozen again between two batches.
+Only tested: `is_frozen`, that a preview needs `to`, and that a later incident's reversal doesn't.
 
 **Proved of a reversal:**
 - Once you've saved or deleted a file, a batch of another token's reversal never takes it back to

@@ -27,6 +27,7 @@ pub fn freeze(edit state: State, edit tx: Tx, token_id: Str, cause: Cause) -> Te
     state.incidents.insert(id, Incident { token_id, cause, opened_at: tx.now })
   }
 
+  token.is_refrozen = token.has_been_thawed()
   token.open_incident = id
   token.is_thawed = false
   state.tokens.put(token_id, token)
@@ -144,6 +145,7 @@ fn close(admin: Staff<Text>, request: Request, id: Str) -> Response {
     var token = state.token_of(incident)
     token.open_incident = none
     token.is_thawed = false
+    token.is_refrozen = false
     token.round += 1
     state.tokens.put(incident.token_id, token)
     state.incidents.put(id, Incident { ..incident, closed_at: tx.now })

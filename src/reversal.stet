@@ -37,13 +37,10 @@ fn check_query_names(request: Request) {
   }
 }
 
-// A reversal that's under way passes the token's `round` at its start, since the token may have
-// been thawed, done new work and been frozen again between two of its steps.
-fn scope_of(state: State, incident_id: Str, period: Period, round: Size? = none) -> Scope {
+// Each step of a reversal calls this, so a thaw or a close stops one that's under way.
+fn scope_of(state: State, incident_id: Str, period: Period) -> Scope {
   incident = incidents.find_open(state, incident_id)
-  token = state.token_of(incident)
-  was_thawed = token.is_thawed or (round is not none and round != token.round)
-  if was_thawed and period.to is none {
+  if state.token_of(incident).has_been_thawed() and period.to is none {
     fail error.bad_request("The token was thawed, so end the period with to.", code: "to_needed")
   }
 
@@ -183,11 +180,10 @@ fn apply(
     fail error.bad_request("Send no body. The period goes in the query.", code: "unexpected_body")
   }
 
-  (round, batches, left_alone) = database.read(request, state => {
+  (batches, left_alone) = database.read(request, state => {
     scope = scope_of(state, id, period)
     whole = plan.whole(state, scope)
     (
-      state.token_of(incidents.find_open(state, id)).round,
       whole.batches(files_per_batch),
       report_of(state, scope, Plan { groups: [], conflicts: whole.conflicts }),
     )
@@ -197,7 +193,7 @@ fn apply(
   for batch in batches {
     done = database.change(admin, (state, tx) => {
       tx.allow_when_full()  // The runaway may be what filled the server.
-      apply_batch(edit state, tx, scope_of(state, id, period, round), batch)
+      apply_batch(edit state, tx, scope_of(state, id, period), batch)
     })
 
     report.restores.append(done.restores)
@@ -205,7 +201,7 @@ fn apply(
   }
 
   if wanted.recover_into is some(folder) {
-    report.copies = recover(admin, request, id, period, round, folder)
+    report.copies = recover(admin, request, id, period, folder)
   }
 
   report
@@ -218,25 +214,16 @@ fn recover(
   request: Request,
   id: Str,
   period: Period,
-  round: Size,
   folder: FilePath,
 ) -> List<copies.Entry> {
-  lost_ids =
-    database.read(request, state => { lost.find(state, scope_of(state, id, period, round), Map()) })
+  lost_ids = database.read(request, state => lost.find(state, scope_of(state, id, period), Map()))
 
   var entries = List<copies.Entry>(), taken: copies.Taken = Map()
   for batch in lost_ids.chunks(files_per_batch) {
     room = history.measure_room()
     saved = database.change(admin, (state, tx) => {
-      copies.save_batch(
-        edit state,
-        edit tx,
-        scope_of(state, id, period, round),
-        folder,
-        batch,
-        taken,
-        room,
-      )
+      scope = scope_of(state, id, period)
+      copies.save_batch(edit state, edit tx, scope, folder, batch, taken, room)
     })
 
     entries.append(saved.entries)

@@ -21,6 +21,7 @@ pub State is saved_state.Stored {
         ..was,
         open_incident: token.open_incident,
         is_thawed: token.is_thawed,
+        is_refrozen: token.is_refrozen,
         next_sweep: token.next_sweep,
         forgotten_through: token.forgotten_through,
       }
@@ -133,16 +134,6 @@ pub State is saved_state.Stored {
     kept_has_end = tx.keeps_rule("once a token has been thawed, its reversal has an end", has_end)
     proved require kept_has_end
 
-    remembers_thaw = tokens.all_changes(before.tokens, (_, old_token, new_token) => {
-      was = old_token else return true
-      token = new_token else return false
-      not token.is_frozen() or token.has_been_thawed() == was.has_been_thawed()
-    })
-
-    kept_remembers_thaw =
-      tx.keeps_rule("a freeze neither forgets a thaw nor makes one up", remembers_thaw)
-    proved require kept_remembers_thaw
-
     not_frozen = changes.all_changes(before.changes, (_, _, new_change) => {
       change = new_change else return true
       if change.is_reversal() { return is_admin }
@@ -225,6 +216,16 @@ pub State is saved_state.Stored {
       opening_freezes and keeps_incident,
     )
     proved require kept_incident
+
+    remembers_thaw = tokens.all_changes(before.tokens, (_, old_token, new_token) => {
+      was = old_token else return true
+      token = new_token else return false
+      not token.is_frozen() or token.has_been_thawed() == was.has_been_thawed()
+    })
+
+    kept_remembers_thaw =
+      tx.keeps_rule("a freeze neither forgets a thaw nor makes one up", remembers_thaw)
+    proved require kept_remembers_thaw
 
     only_closes = incidents.all_changes(before.incidents, (_, old_incident, new_incident) => {
       was = old_incident else return true

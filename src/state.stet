@@ -25,13 +25,14 @@ pub data Token {
   next_sweep: Moment = Moment.epoch(),  // when to look for changes that have expired
   forgotten_through: Moment? = none,  // the latest time of any that has
   is_thawed: Bool = false,  // It may write, though its incident is open.
+  is_refrozen: Bool = false,  // It has been frozen again under that incident, after a thaw.
 }
 
 pub fn Token.has_open_incident(self) -> Bool { @open_incident is not none }
 pub fn Token.is_frozen(self) -> Bool { @has_open_incident() and not @is_thawed }
 
 // Whether it has been thawed under its open incident, so that its history may have good new work.
-pub fn Token.has_been_thawed(self) -> Bool { @has_open_incident() and @is_thawed }
+pub fn Token.has_been_thawed(self) -> Bool { @has_open_incident() and (@is_thawed or @is_refrozen) }
 
 pub data TokenIndexes { secret_hash: store.Index<Text>, sweeps: store.Due }
 

@@ -261,6 +261,24 @@ test "restoring and copying need an end while the token is thawed, and an incide
   })
 }
 
+test "a second freeze can't forget the thaw, and the reversal still needs an end" {
+  expect broken_once_thawed("admin", (state, _) => {
+    _ = state.tokens.update("ann", token => { token.is_thawed = false })
+  }).contains("forgets a thaw")
+
+  expect breaks("makes one up", "admin", (state, _) => {
+    _ = state.tokens.update("ann", token => { token.is_refrozen = true })
+  })
+
+  var before = sample(), tx = tx_of("admin")
+  thaw_ann(edit before, edit tx)
+  _ = incidents.freeze(edit before, edit tx, "ann", :by_hand)
+  var after = copy before
+  reverse(edit after, edit tx, all_time, 2, is_copy: each(false, true))
+  saved_state.run_rules(before, after, edit tx)
+  expect tx.broken_rule is some(rule) and "{rule.text()}".contains("has an end")
+}
+
 fn reverse(edit state: State, edit tx: Tx, period: Period, id: ChangeId, is_copy: Bool) {
   if is_copy {
     history.add_copy(edit state, edit tx, period, id, "saved")
