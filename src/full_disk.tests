@@ -1,0 +1,72 @@
+// Reversals on a disk that's completely full, where only the store's reserve is left.
+import server/scenarios { main_host }
+import ./scenes { Member, admin, apply_from, join, with_server }
+
+with scenarios
+
+// README.md promises this many restores, of files whose paths are no longer than this.
+const promised_files = 250
+const short_path_bytes = 100
+
+// Leaves no room on the disk, or in what the journal has already taken of it.
+fn fill_disk(member: Member) {
+  _ = member.upload("spare", "x")
+  main_host().edit_disk(disk => { disk.free_bytes = 0 })
+  var from = "spare", to = "moved"
+  while member.rename(from, to).status() == 200 { swap(edit from, edit to) }
+  expect member.rename(from, to).status() == 507 and member.upload(to, "x").status() == 507
+  expect member.delete(from).status() == 507
+}
+
+fn make_room() {
+  main_host().edit_disk(disk => { disk.free_bytes = 1 << 30 })
+}
+
+// How many of the files that begin with f hold "good", and how many hold "bad".
+fn good_and_bad() -> (Int, Int) {
+  listed = admin().get("/files?prefix=f&limit=1000").body
+  (listed.count(`"size":4,`), listed.count(`"size":3,`))
+}
+
+// Runs a scene in which Ann has overwritten this many of Bo's files, and the disk has then filled.
+// The scene is given her incident, and Bo.
+fn with_damage(count: Int, scene: fn(Text, Member)) {
+  with_server(() => {
+    (ann, bo) = (join("ann"), join("bo"))
+    _ = admin().patch("/limits", `{"max_overwritten":2000}`)
+    paths = List.filled_by(count, i => "f{i}-".pad_end(short_path_bytes, 'x'))
+    for path in paths { _ = bo.upload(path, "good") }
+    for path in paths { _ = ann.upload(path, "bad") }
+    fill_disk(bo)
+    frozen = ann.try_freeze()
+    expect frozen.status() == 201
+    scene(frozen.text_at("id"), bo)
+  })
+}
+
+test "on a full disk, a reversal restores as many files as are promised" {
+  set_time_limit(120s)
+  count = each(2, promised_files)
+  with_damage(count, (incident, _) => {
+    report = apply_from(incident, Moment.epoch())
+    expect report.status() == 200 and report.int_at("restores.size") == count
+    expect good_and_bad() == (count, 0)
+  })
+}
+
+test "on a full disk, a larger reversal restores that many too, and a repeat does the rest" {
+  set_time_limit(5m)
+  with_damage(1000, (incident, bo) => {
+    refused = apply_from(incident, Moment.epoch())
+    expect refused.status() == 507 and refused.text_at("error") == "full"
+    (good, bad) = good_and_bad()
+    expect good >= promised_files and good + bad == 1000
+
+    // The restores haven't used up what another freeze needs.
+    expect bo.try_freeze().status() == 201
+
+    make_room()
+    expect apply_from(incident, Moment.epoch()).int_at("restores.size") == bad
+    expect good_and_bad() == (1000, 0)
+  })
+}
