@@ -1,6 +1,6 @@
 // Reversals on a disk that's completely full, where only the store's reserve is left.
-import server/scenarios { main_host }
-import ./scenes { Member, admin, apply_from, join, with_server }
+import server/scenarios { main_host, wait }
+import ./scenes { Member, admin, all_files, apply_from, join, with_server }
 
 with scenarios
 
@@ -33,6 +33,7 @@ fn good_and_bad() -> (Int, Int) {
 fn with_damage(count: Int, scene: fn(Text, Member)) {
   with_server(() => {
     (ann, bo) = (join("ann"), join("bo"))
+    for _ in 0..10 { _ = join("idle") }
     _ = admin().patch("/limits", `{"max_overwritten":2000}`)
     paths = List.filled_by(count, i => "f{i}-".pad_end(short_path_bytes, 'x'))
     for path in paths { _ = bo.upload(path, "good") }
@@ -68,5 +69,75 @@ test "on a full disk, a larger reversal restores that many too, and a repeat doe
     make_room()
     expect apply_from(incident, Moment.epoch()).int_at("restores.size") == bad
     expect good_and_bad() == (1000, 0)
+  })
+}
+
+// The reserve may be too small for the last two, whose restores are larger.
+type Deed = create | overwrite | rename | delete | overwrite_long_path | trade_paths
+type Deeds = List<Deed> where it.size <= 12
+
+// Has Bo save what this deed needs, and then has Ann do it. Each file's path begins with `path`.
+fn do_damage(ann: Member, bo: Member, deed: Deed, path: Str) {
+  own: Text = if deed is :overwrite_long_path { path.pad_end(1024, 'x') } else { path }
+  if deed is not :create { _ = bo.upload(own, "good") }
+  match deed {
+    :create | :overwrite | :overwrite_long_path => _ = ann.upload(own, "bad")
+    :rename => _ = ann.rename(own, "{path}locked")
+    :delete => _ = ann.delete(own)
+    :trade_paths => {
+      _ = bo.upload("{path}other", "fine")
+      for (from, to) in [("", "spare"), ("other", ""), ("spare", "other")] {
+        _ = ann.rename("{path}{from}", "{path}{to}")
+      }
+    }
+  }
+}
+
+fn undamaged(deed: Deed, path: Str) -> List<Text> {
+  match deed {
+    :create => []
+    :overwrite | :rename | :delete => ["{path}=good"]
+    :overwrite_long_path => ["{path.pad_end(1024, 'x')}=good"]
+    :trade_paths => ["{path}=good", "{path}other=fine"]
+  }
+}
+
+test "on a full disk, every small restore is made, whatever comes before it" (deeds: Deeds) {
+  set_time_limit(120s)
+  with_server(() => {
+    (ann, bo) = (join("ann"), join("bo"))
+    for at, deed in deeds { do_damage(ann, bo, deed, "{at}-") }
+    fill_disk(bo)
+    damaged = all_files()
+    incident = ann.freeze()
+    status = apply_from(incident, Moment.epoch()).status()
+
+    var is_finished = true
+    files = all_files()
+    for at, deed in deeds {
+      path = "{at}-"
+      left = files.filter(it => it.starts_with(path))
+      if left == undamaged(deed, path) { continue }
+      expect deed is :overwrite_long_path | :trade_paths
+      expect left == damaged.filter(it => it.starts_with(path))
+      is_finished = false
+    }
+
+    expect status == if is_finished { 200 } else { 507 }
+    make_room()
+    expect apply_from(incident, Moment.epoch()).status() == 200
+    restored = all_files()
+    for at, deed in deeds {
+      expect restored.filter(it => it.starts_with("{at}-")) == undamaged(deed, "{at}-")
+    }
+  })
+}
+
+test "the room for those restores is still there after weeks on a full disk" {
+  set_time_limit(120s)
+  with_damage(promised_files, (incident, _) => {
+    wait(24h * 20)
+    expect apply_from(incident, Moment.epoch()).status() == 200
+    expect good_and_bad() == (promised_files, 0)
   })
 }
