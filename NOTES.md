@@ -67,8 +67,6 @@ None.
 - A copy is `path_too_long` if the first free path is, even when that's only for its `-2`.
 - A copy is like any other file to a later reversal, so it can have a path that one wants.
 - Files that have traded paths in a circle go back in one step, and other writers wait for it.
-- On a disk that's completely full, a token can still be frozen and some files restored, about 250
-  if their paths are short. A larger reversal gets 507 until there's room, and a repeat does the rest.
 - Once members' share of memory is full, none of them can write, even to delete, until history
   expires or the limit is raised. A reversal frees none of it. A circle of nearly all the files can
   need more than is left, and then takes a restart with more memory.

@@ -117,6 +117,14 @@ in the token's history for earlier damage before you choose `from`. A reversal r
 - `copies`: the versions that the conflicts lost, as below. It's empty without `recover_into`.
 - `is_history_complete`: false if changes since `from` had expired before the incident was opened.
 
+### On a full disk
+When the disk is completely full, you can still freeze a token, and a reversal still restores **at least
+250 files whose paths have up to 100 bytes,** even if it has more to do. That room is shared by all
+reversals until the disk has space again. Longer paths take more of it, and a file whose path has
+several hundred bytes, or that has traded paths in a circle, may have to wait, as does one that needs
+its path. If anything is left, the reversal gets 507 `full`. What it has saved stands, and a repeat
+does the rest once there's room.
+
 ### Letting a token work before its incident is closed
 `POST /incidents/ID/thaw` lets the token write again, starts its counts again, and replies with the
 incident. That stays open, so the token's history is still held and can still be reversed. Thawing a
@@ -162,7 +170,7 @@ lack of room to copy, its restores and the copies so far stand, and a repeat doe
 
 ## What's proved, and what's tested
 A reversal first makes a *plan* of its restores and conflicts. It saves the restores in *batches* of
-about 250 files, and then the copies. The *damage* is what its token changed in its period.
+about 250 files, or of one on a full disk, and then the copies. The *damage* is what its token changed in its period.
 
 The proofs trust the library that stores rows and files, and its sign-in. Unless a rule below says
 otherwise, these are only tested:

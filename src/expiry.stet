@@ -32,7 +32,6 @@ pub fn sweep(edit state: State, edit tx: Tx, token_id: Str, most: Size) {
 
   var token = state.tokens.get(token_id) else panic("a row that's due is there")
   if token.has_open_incident() { return }
-  tx.allow_when_full()
 
   var forgotten = 0
   oldest = state.changes.all_with_key(it => it.token, token_id).limit(most).keys()
@@ -63,6 +62,8 @@ pub fn sweep(edit state: State, edit tx: Tx, token_id: Str, most: Size) {
     }
   }
 
+  // A sweep that frees nothing can wait for room, or each hour would eat into a reversal's reserve.
+  if forgotten > 0 { tx.allow_when_full() }
   token.next_sweep = tx.now + if forgotten == most { 1ms } else { sweep_interval }
   state.tokens.put(token_id, token)
 }

@@ -1,4 +1,5 @@
 // Reversals on a disk that's completely full, where only the store's reserve is left.
+import tasks
 import server/scenarios { main_host, wait }
 import ./scenes { Member, admin, all_files, apply_from, join, with_server }
 
@@ -139,5 +140,27 @@ test "the room for those restores is still there after weeks on a full disk" {
     wait(24h * 20)
     expect apply_from(incident, Moment.epoch()).status() == 200
     expect good_and_bad() == (promised_files, 0)
+  })
+}
+
+test "on a full disk, history still expires on time" {
+  with_server(() => {
+    ann = join("ann")
+    _ = admin().patch("/limits", `{"retention_days":1}`)
+    _ = ann.upload("a", "one")
+    _ = ann.delete("a")
+    fill_disk(join("bo"))
+    wait(23h)
+    expect ann.change_count() == 2
+    wait(2h)
+    expect ann.change_count() == 0
+  })
+}
+
+test "on a full disk, two reversals at once restore each file once" {
+  with_damage(3, (incident, _) => {
+    reports =
+      simulate(only: [], () => tasks.map_index(2, _ => apply_from(incident, Moment.epoch())))
+    expect reports.sum(it => it.int_at("restores.size")) == 3 and good_and_bad() == (3, 0)
   })
 }

@@ -182,29 +182,66 @@ fn apply(
 
   (batches, left_alone) = database.read(request, state => {
     scope = scope_of(state, id, period)
-    whole = plan.whole(state, scope)
-    (
-      whole.batches(files_per_batch),
-      report_of(state, scope, Plan { groups: [], conflicts: whole.conflicts }),
-    )
+    in_batches(state, scope, plan.whole(state, scope), files_per_batch)
   })
 
-  var report = left_alone
+  var report = left_alone, refusal: error.Error? = none
   for batch in batches {
-    done = database.change(admin, (state, tx) => {
-      tx.allow_when_full()  // The runaway may be what filled the server.
-      apply_batch(edit state, tx, scope_of(state, id, period), batch)
+    if try_batch(admin, id, period, batch, edit report) is none { continue }
+
+    // On a full disk, the store's reserve only takes a change that's about as small as one file's.
+    // So each group is tried by itself, and one that's too large keeps back no other.
+    (groups, changed_since) = database.read(request, state => {
+      scope = scope_of(state, id, period)
+      in_batches(state, scope, plan.make(state, scope, batch), 1)
     })
 
-    report.restores.append(done.restores)
-    report.conflicts.append(done.conflicts)
+    report.conflicts.append(changed_since.conflicts)
+    for group in groups {
+      refusal = try_batch(admin, id, period, group, edit report) else refusal
+    }
   }
 
+  if refusal is some(no_room) { fail no_room }
   if wanted.recover_into is some(folder) {
     report.copies = recover(admin, request, id, period, folder)
   }
 
   report
+}
+
+// Returns a plan's restores in batches of about `size` files, and the report of its conflicts.
+fn in_batches(
+  state: State,
+  scope: Scope,
+  planned: Plan,
+  size: Size,
+) -> (List<List<Damage>>, Report) {
+  (
+    planned.batches(size),
+    report_of(state, scope, Plan { groups: [], conflicts: planned.conflicts }),
+  )
+}
+
+// Saves a batch of restores and adds it to the report, or returns the refusal if the disk is full.
+fn try_batch(
+  admin: Staff<Text>,
+  id: Str,
+  period: Period,
+  batch: [Damage],
+  edit report: Report,
+) -> error.Error? {
+  done = database.change(admin, (state, tx) => {
+    tx.allow_when_full()  // The runaway may be what filled the server.
+    apply_batch(edit state, tx, scope_of(state, id, period), batch)
+  }) catch refusal {
+    if refusal.cause is :full and refusal.had_no_effect() { return refusal }
+    fail refusal
+  }
+
+  report.restores.append(done.restores)
+  report.conflicts.append(done.conflicts)
+  none
 }
 
 // Call this once all of the restores are saved. No copy can then take a path that one needs, and
