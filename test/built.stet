@@ -33,6 +33,10 @@ pub fn start(extra: List<exec.EnvVar> = []) -> exec.Child {
   server
 }
 
+pub fn stop(edit server: exec.Child) {
+  if exec.stop(server, :term, 30s) is not :exited(0) { panic("the server didn't stop cleanly") }
+}
+
 pub fn client(token: Str) -> web.Client {
   url = settings.url("URL") else panic("URL isn't set")
   web.Client { site: web.site(url), auth: web.bearer_from_secret(copy token, url), timeout: 10m }
@@ -40,6 +44,13 @@ pub fn client(token: Str) -> web.Client {
 
 pub fn join(admin: web.Client) -> web.Client {
   client(admin.post_json<Issued>("/tokens", `{"member":"someone"}`).token)
+}
+
+// Issues a token, and freezes it at once.
+pub fn join_frozen(admin: web.Client) -> web.Client {
+  issued = admin.post_json<Issued>("/tokens", `{"member":"someone"}`)
+  _ = admin.post_json<Incident>("/incidents", json.object().put("token_id", issued.id).finish())
+  client(issued.token)
 }
 
 pub fn upload(member: web.Client, path: Str, contents: [u8], headers: [(Str, Str)] = []) -> u16? {

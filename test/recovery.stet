@@ -9,7 +9,8 @@ import sha256
 import tasks
 import web
 import ./built {
-  Incident, Issued, Listing, Page, admin_token, all_files, client, join, rename, start, upload,
+  Incident, Issued, Listing, Page, admin_token, all_files, client, join, rename, start, stop,
+  upload,
 }
 
 data Entry is Json { skipped: Text? }
@@ -84,10 +85,6 @@ fn fill_with_conflicts(admin: web.Client) -> Text {
   })
 
   admin.post_json<Incident>("/incidents", json.object().put("token_id", issued.id).finish()).id
-}
-
-fn stop(edit server: exec.Child) {
-  if exec.stop(server, :term, 30s) is not :exited(0) { panic("the server didn't stop cleanly") }
 }
 
 fn main() {
