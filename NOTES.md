@@ -27,6 +27,8 @@ None.
 12. Only the administrator thaws a token.
 13. A token never has two open incidents.
 14. Once a token has been thawed, no reversal from that incident saves anything without `to`.
+15. I'm told that members' share of memory is full only when the files and their history fill it, and
+    what's kept for restores stays kept.
 
 ## Other rules
 - Every member can read and change every file. The administrator can read files, but changes them
@@ -67,6 +69,9 @@ None.
 - A copy is `path_too_long` if the first free path is, even when that's only for its `-2`.
 - A copy is like any other file to a later reversal, so it can have a path that one wants.
 - Files that have traded paths in a circle go back in one step, and other writers wait for it.
+- The replies that are kept for repeats under a key count as history in members' share of memory, for
+  up to 25 hours. Those that a build from before this rule kept don't.
+- If the whole process is short of memory, writes and copies get 507 `memory` however empty the share is.
 - Once members' share of memory is full, none of them can write, even to delete, until history
   expires or the limit is raised. A reversal frees none of it. A circle of nearly all the files can
   need more than is left, and then takes a restart with more memory.

@@ -19,9 +19,10 @@ that's been mended can be thawed in the meantime.
 keeps its data in the folder `DATA` (data).
 
 Members' writes and a reversal's copies get 507 once the files' rows and their history take a quarter
-of the memory limit, `STET_MEMORY`, since the rest is kept for restores. Allow about 6 KB for each
-file and each change that's kept, or three times that with the longest paths, and at least 520 MB for
-the largest upload.
+of the memory limit, `STET_MEMORY`, since the rest is kept for restores. Allow about 7 KB for each
+file and each change that's kept, or two and a half times that with the longest paths, and at
+least 520 MB for the largest upload. A write under an idempotency key takes about 3 KB more for a day,
+or up to 15 KB with the longest paths. Requests and replies that are under way don't count.
 
 Here a script is frozen at its first deletion, and undone:
 
@@ -262,8 +263,8 @@ Only tested: **that the members' five refuse strangers and revoked tokens,** and
 doesn't sign in as the administrator.
 
 **Proved of memory:** a check for room comes before each member's change and each copy. What that check
-decides isn't proved. That it leaves enough for a reversal is only tested, by test/full_memory.stet,
-and it can refuse a write when there is room (REVIEWS.md).
+decides isn't proved. It adds up an estimate for each row. That this leaves enough for a reversal is
+only tested, by test/full_memory.stet, and so is that traffic makes no difference, by test/share.stet.
 
 **Checked on every call,** and relied on by those proofs: that the changes being undone are in order
 and the oldest belongs to that file, that a batch has no file twice, that an open incident is its

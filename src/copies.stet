@@ -2,8 +2,9 @@
 import json { Json }
 import server/http
 import server/saved_state { Tx }
-import ./history { Room }
+import ./history
 import ./lost
+import ./memory { Room }
 import ./paths { FilePath, max_path_bytes }
 import ./plan { Plan }
 import ./rewind { Scope }
@@ -190,7 +191,7 @@ pub fn save_batch(
     entry = judge(state, Pending {}, folder, id, edit taken)
     if entry.skipped is none and entry.path is some(path) {
       // A copy stays for good, so it mustn't take the memory that's kept for restores.
-      history.check_room(room)
+      memory.check_room(state, tx.now, room)
       history.add_copy(edit state, edit tx, scope.period, id, path)
     }
 

@@ -11,6 +11,7 @@ import ./conditions { Conditions }
 import ./distribution
 import ./downloads
 import ./history
+import ./memory
 import ./pages { Page }
 import ./paths { FilePath }
 import ./state { Listing, State, Version, database }
@@ -64,7 +65,7 @@ fn upload(caller: SignedIn<Text>, request: Request, rest: http.Rest, body: http.
 
   // This saves storing an upload that would be refused. It's the check in the change that counts.
   history.check_writer(database.state(), caller.id)
-  history.check_room(history.measure_room())
+  memory.check_room(database.state(), Clock.now(), memory.measure_room())
   measured = request.compute(() => distribution.of(body.bytes))
   prove measured.describes(body.bytes)
   required = conditions.of(request)
@@ -97,11 +98,7 @@ pub fn save_upload(
 pub data Rename is Json { from: FilePath, to: FilePath }
 
 fn rename(caller: SignedIn<Text>, request: Request, wanted: Rename) -> Response {
-  room = history.measure_room()
-  database.write(request, caller, (state, tx) => {
-    history.check_room(room)
-    save_rename(edit state, edit tx, wanted)
-  })
+  memory.write(request, caller, (state, tx) => save_rename(edit state, edit tx, wanted))
 }
 
 // A rename never replaces a file, so each change is to just one.
@@ -126,9 +123,7 @@ pub fn save_rename(edit state: State, edit tx: Tx, wanted: Rename) -> Response {
 
 fn delete(caller: SignedIn<Text>, request: Request, path: http.Rest) -> Response {
   required = conditions.of(request)
-  room = history.measure_room()
-  database.write(request, caller, (state, tx) => {
-    history.check_room(room)
+  memory.write(request, caller, (state, tx) => {
     save_deletion(edit state, edit tx, path.text, required)
   })
 }

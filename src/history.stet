@@ -1,7 +1,6 @@
 // The history of each token's changes, which holds the contents that they displaced.
 import error
 import json { Json }
-import runtime
 import server/http { Request, Staff }
 import server/saved_state { Tx }
 import server/verbs { Verbs }
@@ -30,26 +29,6 @@ pub fn check_writer(state: State, token_id: Str, quota: Int = max_kept_changes) 
 
   if state.changes.count_by(it => it.token, token_id) >= quota {
     fail error.new(403, "This token has too many changes on record.", code: "over_quota")
-  }
-}
-
-// Members' share of memory, as it was just before a change, which can't measure it itself.
-pub type Room { is_full: Bool }
-
-// It's full once what's stored takes a quarter of the memory limit. The store would go on to three
-// quarters, where a large request is stopped, but a reversal needs up to twice as much again as the
-// rows that it goes through.
-pub fn measure_room() -> Room {
-  is_full = runtime.read(:memory_limit) is some(limit)
-    and runtime.read(:memory_long_lived) is some(stored)
-    and stored > limit / 4
-  Room { is_full }
-}
-
-// Call this inside each change by a member, where it doesn't refuse the repeat of one that's saved.
-pub fn check_room(room: Room) {
-  if room.is_full {
-    fail error.new(507, "Members' share of the server's memory is full.", code: "memory")
   }
 }
 

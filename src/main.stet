@@ -12,6 +12,7 @@ import ./files
 import ./history
 import ./incidents
 import ./later_work
+import ./memory
 import ./privacy
 import ./reversal
 import ./state { admin_role, database, store_options }
@@ -28,8 +29,8 @@ fn add_routes(edit router: http.Router<Text>) {
   }
 
   // No route lets a member or a copy use the memory that's kept for restores.
-  claim before history.change_file(_, _, _, _) { history.check_room returned _ }
-  claim before history.add_copy(_, _, _, _, _) { history.check_room returned _ }
+  claim before history.change_file(_, _, _, _) { memory.check_room returned _ }
+  claim before history.add_copy(_, _, _, _, _) { memory.check_room returned _ }
 
   tokens.add_routes(edit router)
   files.add_routes(edit router)

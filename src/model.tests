@@ -8,6 +8,7 @@ import ./expiry
 import ./history
 import ./incidents
 import ./lost
+import ./memory
 import ./paths { FilePath }
 import ./period { Period }
 import ./plan
@@ -215,7 +216,7 @@ fn copy_in_state(
   lost_ids = lost.find(state, scope, Map())
   for batch in lost_ids.chunks(2) {
     change(edit state, "admin", time + 1s * entries.size, (it, tx) => {
-      room = history.measure_room()
+      room = memory.measure_room()
       saved = copies.save_batch(edit it, edit tx, scope, folder, batch, taken, room)
       entries.append(saved.entries)
       for path, count in saved.taken { taken[path] = count }

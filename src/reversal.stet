@@ -10,6 +10,7 @@ import ./damage { Damage }
 import ./history
 import ./incidents
 import ./lost
+import ./memory
 import ./paths { FilePath }
 import ./period { Period }
 import ./plan { Conflict, Plan, Reason, Restore }
@@ -257,7 +258,7 @@ fn recover(
 
   var entries = List<copies.Entry>(), taken: copies.Taken = Map()
   for batch in lost_ids.chunks(files_per_batch) {
-    room = history.measure_room()
+    room = memory.measure_room()
     saved = database.change(admin, (state, tx) => {
       scope = scope_of(state, id, period)
       copies.save_batch(edit state, edit tx, scope, folder, batch, taken, room)

@@ -11,7 +11,8 @@ pub State is saved_state.Stored {
 
   fn rules(before: State, after: State, edit tx: Tx) {
     // A new table won't compile until it's listed here.
-    State { files, changes, tokens, incidents, staged: _, limits, last_change_id } = after
+    State { files, changes, tokens, incidents, staged: _, reply_bytes: _, limits, last_change_id } =
+      after
 
     is_admin = tx.role >= admin_role
     same_credentials = tokens.all_changes(before.tokens, (_, old_token, new_token) => {

@@ -8,6 +8,7 @@ import server/attachments
 import server/saved_state { Tx }
 import server/store
 import ./distribution { Distribution, Percent }
+import ./memory
 import ./paths { FilePath }
 import ./period { Period }
 import ./rewind { Scope }
@@ -65,11 +66,12 @@ pub type ChangeId = Int
 // can take it back to before it was made.
 pub data File { version: Version?, latest: ChangeId, head: ChangeId? }
 
-pub data FileIndexes { path: store.Index<Text> }
+pub data FileIndexes { path: store.Index<Text>, memory: store.Index<Int> }
 
 pub FileIndexes is store.Indexes<Text, File> {
   fn add_keys(edit self, _id: Text, file: File) {
     if file.version is some(version) { @path.add_unique(version.path) }
+    @memory.add_amount(memory.all_rows, memory.bytes_of_file(file))
   }
 }
 
@@ -118,11 +120,13 @@ pub data ChangeIndexes {
   token: store.Index<Text>,
   counts: store.Index<CountKey>,
   copy_of: store.Index<ChangeId>,
+  memory: store.Index<Int>,
 }
 
 pub ChangeIndexes is store.Indexes<ChangeId, Change> {
   fn add_keys(edit self, _id: ChangeId, change: Change) {
     @token.add(change.token_id)
+    @memory.add_amount(memory.all_rows, memory.bytes_of_change(change))
     if change.copy_of is some(source_id) { @copy_of.add_unique(source_id) }
     for limit in Limit.all {
       if change.counts_toward(limit) {
@@ -188,6 +192,7 @@ pub type State {
   pub tokens: store.Table<Text, Token, store.InMemory, TokenIndexes> = store.Table(),
   pub incidents: store.Table<Text, Incident> = store.Table(),
   pub staged: store.Table<Text, Staged, store.InMemory, StagedIndexes> = store.Table(),
+  pub reply_bytes: store.Table<Moment, Size> = store.Table(),  // See memory.stet.
   pub limits: Limits = Limits {},
   pub last_change_id: ChangeId = 0,
 }

@@ -2,7 +2,7 @@
 //
 // The library's `create_many` ignores keys, and its `receive` takes three times the memory for a
 // body that has been read, as ours has to be to measure it. So an upload with a key takes two
-// changes. The first only stages its contents, and the second is a `database.write`, which shares
+// changes. The first only stages its contents, and the second is a `memory.write`, which shares
 // its keys with renames and deletions.
 import error
 import server/attachments
@@ -10,6 +10,7 @@ import server/http { Request, Response, SignedIn }
 import server/jobs
 import server/rules
 import server/saved_state
+import ./memory
 import ./state { Staged, State, database }
 
 pub const time_limit = 1h
@@ -25,7 +26,7 @@ pub fn add_job(edit router: http.Router<Text>) {
   })
 }
 
-fn has_key(request: Request) -> Bool { request.header("idempotency-key") is not none }
+pub fn has_key(request: Request) -> Bool { request.header("idempotency-key") is not none }
 
 // Returns the first reply if this request is a repeat, and fails if its key was used for another.
 pub fn first_reply(request: Request, caller: SignedIn<Text>) -> Response? {
@@ -40,7 +41,7 @@ pub fn first_reply(request: Request, caller: SignedIn<Text>) -> Response? {
   if reply.is_repeat { reply } else { none }
 }
 
-// Like `database.write`, but it stores these bytes first, and gives them to `save`.
+// Like `memory.write`, but it stores these bytes first, and gives them to `save`.
 pub inline fn write(
   request: Request,
   caller: SignedIn<Text>,
@@ -49,13 +50,17 @@ pub inline fn write(
 ) -> Response {
   folder = database.upload_folder()
   if not has_key(request) {
+    room = memory.measure_room()
     return attachments.create_many(
       caller,
       caller.id,
       folder,
       [bytes],
       database,
-      (state, tx, stored) => save(edit state, edit tx, stored[0]),
+      (state, tx, stored) => {
+        memory.check_room(state, tx.now, room)
+        save(edit state, edit tx, stored[0])
+      },
     )
   }
 
@@ -72,7 +77,7 @@ pub inline fn write(
     },
   )
 
-  reply = database.write(request, caller, (state, tx) => {
+  reply = memory.write(request, caller, (state, tx) => {
     staged = state.staged.get(id) else fail error.unavailable("the staged upload has expired")
     state.staged.remove(id)
     save(edit state, edit tx, staged.contents)

@@ -1,12 +1,14 @@
 // A runaway writes until the built server has no more room in memory, and is then reversed. That's
-// tried for each kind of change, with the paths that make a reversal take the most memory.
+// tried for each kind of change, with the paths that make a reversal take the most memory, and with
+// and without idempotency keys, whose replies take some too.
 import exec
 import io
 import json
 import tasks
 import web
 import ./built {
-  Incident, Issued, admin_token, all_files, client, join, largest_file, reverse, start, upload,
+  Incident, Issued, admin_token, all_files, client, join, largest_file, reverse, start, stop,
+  upload,
 }
 
 const workers = 8
@@ -19,14 +21,15 @@ type Deed = create | overwrite | rename | delete
 // A quote takes two bytes in a report.
 fn path_of(number: Int) -> Text { "{number}".pad_end(1024, '"') }
 
-fn status_of(runaway: web.Client, deed: Deed, number: Int) -> u16? {
-  path = path_of(number)
+fn status_of(runaway: web.Client, deed: Deed, has_key: Bool, number: Int) -> u16? {
+  (path, key) = (path_of(number), "key-{number}")
+  headers: List<(Str, Str)> = if has_key { [("idempotency-key", key)] } else { [] }
   match deed {
-    :create | :overwrite => upload(runaway, path, "rubbish")
-    :delete => runaway.send("/files/{path}", web.Request { method: "DELETE" }).status()
+    :create | :overwrite => upload(runaway, path, "rubbish", headers)
+    :delete => runaway.send("/files/{path}", web.Request { method: "DELETE", headers }).status()
     :rename => {
       body = json.object().put("from", path).put("to", path_of(-1 - number)).finish()
-      runaway.send("/renames", web.Request { method: "POST", body: :json(body) }).status()
+      runaway.send("/renames", web.Request { method: "POST", headers, body: :json(body) }).status()
     }
   }
 }
@@ -39,7 +42,7 @@ fn is_saved(status: u16?) -> Bool {
   }
 }
 
-fn fill_and_reverse(admin: web.Client, deed: Deed) {
+fn fill_and_reverse(admin: web.Client, deed: Deed, has_key: Bool) {
   _ = admin.request("/limits", web.Request {
     method: "PATCH",
     body: :json(`{"max_deleted":250000,"max_overwritten":250000,"max_changed":250000}`),
@@ -57,7 +60,7 @@ fn fill_and_reverse(admin: web.Client, deed: Deed) {
         paths.push(path_of(number))
       }
 
-      if not is_saved(status_of(runaway, deed, number)) { break }
+      if not is_saved(status_of(runaway, deed, has_key, number)) { break }
     }
 
     paths
@@ -80,10 +83,12 @@ fn fill_and_reverse(admin: web.Client, deed: Deed) {
 fn main() {
   admin = client(admin_token)
   for deed in Deed.all {
-    var server = start([exec.EnvVar { name: "STET_MEMORY", value: "128M" }])
-    fill_and_reverse(admin, deed)
-    if exec.stop(server, :term, 30s) is not :exited(0) { panic("the server didn't stop cleanly") }
-    io.remove_tree("data")
+    for has_key in [false, true] {
+      var server = start([exec.EnvVar { name: "STET_MEMORY", value: "128M" }])
+      fill_and_reverse(admin, deed, has_key)
+      stop(edit server)
+      io.remove_tree("data")
+    }
   }
 
   // An upload that's only passing through memory doesn't fill the server.

@@ -1,0 +1,90 @@
+// Members' share of memory, which is a quarter of the limit. The store would go on to three
+// quarters, where a large request is stopped, but a reversal needs up to twice as much again as the
+// rows that it goes through.
+//
+// What's in the share is added up from the rows. The runtime's own figure for long-lived memory can
+// be off, either way, by the size of any large request or reply that's under way.
+import error
+import runtime
+import serving
+import server/http { Request, Response, SignedIn }
+import server/saved_state
+import ./state { Change, File, State, database, store_options }
+import ./uploads
+
+// These were measured on the built server, with each row's keys and indexes. test/full_memory.stet
+// fails if they come to be far too small.
+const file_bytes = 1450
+const change_bytes = 1350
+const contents_bytes = 360
+const reply_bytes = 500
+
+fn bytes_of_path(path: Str) -> Size { path.size * 6 / 5 }
+
+pub fn bytes_of_file(file: File) -> Size {
+  version = file.version else return file_bytes
+  file_bytes + contents_bytes + 2 * bytes_of_path(version.path)  // An index has the path too.
+}
+
+pub fn bytes_of_change(change: Change) -> Size {
+  var bytes: Size = change_bytes
+  if change.displaced is some(was) { bytes += contents_bytes + bytes_of_path(was.path) }
+  if change.result is some(made) { bytes += bytes_of_path(made.path) }
+  bytes
+}
+
+// A reply that's kept for repeats is counted under its hour, for as long as it may be kept.
+fn first_kept_hour(now: Moment) -> Moment {
+  (now - store_options.idempotency_key_ttl).round_down(1h)
+}
+
+fn count_reply(edit state: State, now: Moment, reply: Response) {
+  _ = state.reply_bytes.remove_range(:before(first_kept_hour(now)))
+  hour = now.round_down(1h)
+  body = reply.bytes() else panic("a write's reply is in memory")
+  added = reply_bytes + body.size * 3 / 2
+  state.reply_bytes.put(hour, (state.reply_bytes.get(hour) else 0) + added)
+}
+
+fn bytes_used(state: State, now: Moment) -> Int {
+  state.files.sum_by(it => it.memory, all_rows)
+    + state.changes.sum_by(it => it.memory, all_rows)
+    + state.reply_bytes.all().from(first_kept_hour(now)).values().sum()
+}
+
+// The one key under which a table's `memory` index adds up its rows.
+pub const all_rows = 0
+
+// What a change has to know of the process, and can't read itself. There's no `share` if there's no
+// limit. `is_short` is the store's own test, from which it lets off the administrator's copies.
+pub type Room { share: Int?, is_short: Bool }
+
+pub fn measure_room() -> Room {
+  share = runtime.read(:memory_limit).map(limit => limit / 4)
+  Room { share, is_short: serving.lasts_past(75, 0) }
+}
+
+pub fn check_room(state: State, now: Moment, room: Room) {
+  if room.share is some(share) and bytes_used(state, now) > share {
+    fail error.new(507, "Members' share of the server's memory is full.", code: "memory")
+  }
+
+  if room.is_short {
+    fail error.new(507, "The server's memory is nearly full.", code: "memory")
+  }
+}
+
+// Like `database.write`, but only if there's room. A repeat of one that's saved needs none.
+pub inline fn write(
+  request: Request,
+  caller: SignedIn<Text>,
+  save: saved_state.Edit<State, Response>,
+) -> Response {
+  (room, is_reply_kept) = (measure_room(), uploads.has_key(request))
+  database.write(request, caller, (state, tx) => {
+    check_room(state, tx.now, room)
+    reply = save(edit state, edit tx)
+    if is_reply_kept { count_reply(edit state, tx.now, reply) }
+    reply
+  })
+}
