@@ -2,7 +2,7 @@
 import runtime
 import tasks
 import server/scenarios { Reply, kill, move_clock, power_loss, start, stored_rows, wait }
-import ./scenes { Member, all_files, join, with_server }
+import ./scenes { Member, admin, all_files, join, with_server }
 
 with scenarios
 
@@ -106,6 +106,19 @@ test "of two uploads at once under one key, one is saved" {
     expect statuses.sorted() == if contents[1] == "one" { [201, 201] } else { [201, 409] }
     expect all_files() == ["a={contents[if statuses[0] == 201 { 0 } else { 1 }]}"]
     expect ann.change_count() == 1 and stored_rows("staged").is_empty()
+  })
+}
+
+test "repeats that arrive with an upload that freezes its token all get its reply" {
+  set_time_limit(120s)
+  with_server(() => {
+    (ann, script) = (join("ann"), join("script"))
+    _ = admin().patch("/limits", `{"max_emptied":0}`)
+    _ = ann.upload("a", "one")
+    replies =
+      simulate(only: [], () => tasks.map_index(12, _ => with_key(script, "k1").upload("a", "")))
+    expect replies.all(it => it.status() == 200 and it.body == replies[0].body)
+    expect script.change_count() == 1 and with_key(script, "k2").upload("a", "").status() == 423
   })
 }
 
