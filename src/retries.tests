@@ -1,7 +1,9 @@
 // Writes that are sent again under an idempotency key.
 import runtime
 import tasks
-import server/scenarios { Reply, kill, move_clock, power_loss, start, stored_rows, wait }
+import server/scenarios {
+  Reply, kill, main_host, move_clock, power_loss, set_disk_fault, start, stored_rows, wait,
+}
 import ./scenes { Member, admin, all_files, join, with_server }
 
 with scenarios
@@ -119,6 +121,43 @@ test "repeats that arrive with an upload that freezes its token all get its repl
       simulate(only: [], () => tasks.map_index(12, _ => with_key(script, "k1").upload("a", "")))
     expect replies.all(it => it.status() == 200 and it.body == replies[0].body)
     expect script.change_count() == 1 and with_key(script, "k2").upload("a", "").status() == 423
+  })
+}
+
+// What a write can use up, so that another like it would be refused.
+type UsedUp = limit | condition | disk
+
+test "however soon repeats arrive, they get the reply of a write that leaves no way for another" {
+  set_time_limit(5m)
+  (used_up, kind) = (each(UsedUp.all), each("upload", "rename", "delete"))
+  gap = each(0ms, 150ms, 400ms)
+  with_server(() => {
+    _ = join("ann").upload("a", "one")
+    var script = with_key(join("script"), "k1")
+    contents = "x".repeat(if used_up is :disk { 100_000 } else { 1 })
+    match used_up {
+      :limit => _ = admin().patch("/limits", `{"max_changed":0}`)
+      :condition => {
+        tag = "\"{admin().get("/files").text_at("items.0.sha256")}\""
+        script = script.with_header("if-match", tag)
+      }
+
+      // An upload has to leave a MiB free, and twice what the store takes.
+      :disk => main_host().edit_disk(disk => { disk.free_bytes = (1 << 20) + 150_000 })
+    }
+
+    set_disk_fault(:slow(100ms))
+    replies = simulate(only: [], () => tasks.map_index(4, i => {
+      wait(gap * i)
+      match kind {
+        "upload" => script.upload("a", contents)
+        "rename" => script.rename("a", "b")
+        else => script.delete("a")
+      }
+    }))
+
+    expect replies[0].status() < 300 and replies.all(it => is_same(it, replies[0]))
+    expect script.change_count() == 1 and stored_rows("staged").is_empty()
   })
 }
 
