@@ -29,6 +29,7 @@ None.
 14. Once a token has been thawed, no reversal from that incident saves anything without `to`.
 15. I'm told that members' share of memory is full only when the files and their history fill it, and
     what's kept for restores stays kept.
+16. If a write under a key is saved, every repeat gets its reply, however soon it arrives.
 
 ## Other rules
 - Every member can read and change every file. The administrator can read files, but changes them

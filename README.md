@@ -57,7 +57,8 @@ Send a token as `Authorization: Bearer …`. A failure is `{"error": code, "mess
 
 **To retry safely,** send an `Idempotency-Key` with an upload, a rename or a deletion. For a day,
 a repeat gets the first reply and changes nothing, even after a restart, and a different request
-under that key gets 409 `key_reused`. Without a key, every upload is a change.
+under that key gets 409 `key_reused`. One that arrives while the first is being saved waits for it.
+Without a key, every upload is a change.
 
 **To keep from replacing someone's newer work,** send `If-Match` with an upload or a deletion, and the
 file's `sha256` in quotes, from a listing or an upload. That's also an upload's `ETag`.

@@ -50,10 +50,8 @@ fn download(_: SignedIn<Text>, edit out: http.Stream, path: http.Rest, request: 
 pub fn version_at(state: State, path: Str) -> Version { error.found(state.file_at(path)).1 }
 
 fn upload(caller: SignedIn<Text>, request: Request, rest: http.Rest, body: http.Body) -> Response {
-  // What's watched is the distribution of the bytes that were sent.
-  claim before history.change_file(_, _, _, saved) {
-    saved is some(it) and it.distribution.describes(body.bytes)
-  }
+  // What's stored and measured is what was sent.
+  claim before store_upload(_, _, _, bytes) { bytes == body.bytes }
 
   path =
     FilePath.of(rest.text) else fail error.bad_request("That isn't a valid path.", code: "bad_path")
@@ -61,15 +59,22 @@ fn upload(caller: SignedIn<Text>, request: Request, rest: http.Rest, body: http.
     fail error.bad_request("Send the whole file, with no Content-Range.", code: "partial_upload")
   }
 
-  if uploads.first_reply(request, caller) is some(reply) { return reply }
+  uploads.once(request, caller, () => store_upload(request, caller, path, body.bytes))
+}
+
+fn store_upload(request: Request, caller: SignedIn<Text>, path: FilePath, bytes: [u8]) -> Response {
+  // What's watched is the distribution of these bytes.
+  claim before history.change_file(_, _, _, saved) {
+    saved is some(it) and it.distribution.describes(bytes)
+  }
 
   // This saves storing an upload that would be refused. It's the check in the change that counts.
   history.check_writer(database.state(), caller.id)
   memory.check_room(database.state(), Clock.now(), memory.measure_room())
-  measured = request.compute(() => distribution.of(body.bytes))
-  prove measured.describes(body.bytes)
+  measured = request.compute(() => distribution.of(bytes))
+  prove measured.describes(bytes)
   required = conditions.of(request)
-  uploads.write(request, caller, body.bytes, (state, tx, contents) => {
+  uploads.write(request, caller, bytes, (state, tx, contents) => {
     save_upload(edit state, edit tx, Version { path, contents, distribution: measured }, required)
   })
 }

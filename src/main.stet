@@ -7,6 +7,7 @@ import system
 import server/config
 import server/http
 import server/saved_state
+import server/slots
 import ./expiry
 import ./files
 import ./history
@@ -61,7 +62,7 @@ fn main() {
 
   // Check the settings first, since opening the data may upgrade it, and that can't be undone.
   http_config.validate(host)
-  with saved_state.Store = database.open(store_options) {
+  with saved_state.Store = database.open(store_options), slots.Slots = slots.SlotTable.new() {
     cores.each(config.core_count(port), _ => {
       http.serve(
         host,

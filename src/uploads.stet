@@ -10,6 +10,7 @@ import server/http { Request, Response, SignedIn }
 import server/jobs
 import server/rules
 import server/saved_state
+import server/slots
 import ./memory
 import ./state { Staged, State, database }
 
@@ -28,10 +29,23 @@ pub fn add_job(edit router: http.Router<Text>) {
 
 pub fn has_key(request: Request) -> Bool { request.header("idempotency-key") is not none }
 
-// Returns the first reply if this request is a repeat, and fails if its key was used for another.
-pub fn first_reply(request: Request, caller: SignedIn<Text>) -> Response? {
-  if not has_key(request) { return none }
+// Runs `upload`, unless this request is a repeat. Uploads under one key take turns, since one that
+// ran beside the first could be refused for what that has used up, such as a limit or the disk.
+pub inline fn once(
+  request: Request,
+  caller: SignedIn<Text>,
+  upload: fn() -> Response fails error.Error,
+) -> Response {
+  key = request.header("idempotency-key") else return upload()
+  reply = slots.run_when_free("{caller.id} {key}", () => 1, time_limit, () => {
+    first_reply(request, caller) else upload()
+  })
 
+  reply else fail error.unavailable("another upload under this key hasn't finished")
+}
+
+// Returns the first reply if this request is a repeat, and fails if its key was used for another.
+fn first_reply(request: Request, caller: SignedIn<Text>) -> Response? {
   // A write that's rolled back and refused leaves the key unused, for the real one.
   reply = database.write(request, caller, (_, tx) => {
     tx.rollback()
