@@ -9,16 +9,18 @@ fn upload_in_chunks(
   path: Str,
   contents: [u8],
   headers: [(Str, Str)] = [],
+  chunk_size: Size = 1 << 16,
 ) -> web.SendResult {
   member.upload("/files/{path}", web.Request { method: "PUT", headers }, none, sent => {
     if sent == contents.size { return none }
-    chunk = contents[sent..].first_items(1 << 16)
+    chunk = contents[sent..].first_items(chunk_size)
     sent += chunk.size
     copy chunk
   })
 }
 
 fn check_saved(member: web.Client, path: Str, contents: [u8], sent: web.SendResult) {
+  Console.print(path)
   if sent.status() != 201 { panic("an upload in chunks was refused") }
   listed = member.get_json<Page<Listing>>("/files?prefix={path}").items
   stored = member.request("/files/{path}", web.Request { max_body: largest_file })
@@ -38,8 +40,23 @@ fn send_in_chunks(ann: web.Client) {
   }
 }
 
+// A buffer of unknown size grows by doubling, so these are the sizes at which it may go wrong.
+fn send_each_size(ann: web.Client) {
+  contents = List.filled_by(largest_file, i => u8(i % 251))
+  for power in [0, 16, 20, 26, 27] {
+    for size in (1 << power) - 1..=min((1 << power) + 1, largest_file) {
+      for chunk_size in [10_007, largest_file] {
+        (path, sent) = ("{size}-by-{chunk_size}", contents[..size])
+        check_saved(ann, path, sent, upload_in_chunks(ann, path, sent, chunk_size: chunk_size))
+      }
+    }
+  }
+}
+
 fn main() {
   var server = start([exec.EnvVar { name: "STET_MEMORY", value: "520M" }])
-  send_in_chunks(join(client(admin_token)))
+  ann = join(client(admin_token))
+  send_each_size(ann)
+  send_in_chunks(ann)
   stop(edit server)
 }
