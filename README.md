@@ -51,7 +51,7 @@ Send a token as `Authorization: Bearer …`. A failure is `{"error": code, "mess
 |-|-|
 | `GET /files?prefix=` | Lists each file's `path`, `size` and `sha256` |
 | `GET /files/PATH` | Downloads a file |
-| `PUT /files/PATH` | Creates (201) or overwrites (200) a file with the body, of up to 128 MiB. A `Content-Range` gets 400 |
+| `PUT /files/PATH` | Creates (201) or overwrites (200) a file with the body, of up to 128 MiB, which may be sent in chunks. A `Content-Range` gets 400 |
 | `POST /renames` `{"from", "to"}` | Renames a file. It's 409 if another has that path |
 | `DELETE /files/PATH` | Deletes a file |
 

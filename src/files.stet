@@ -20,13 +20,21 @@ import ./uploads
 // An upload is held in memory until it's stored.
 const max_file_bytes = 128 << 20
 
+// A body that's sent in chunks briefly takes twice its size, and the request needs a little more.
+const upload_memory = 3 * max_file_bytes
+
 pub fn add_routes(edit router: http.Router<Text>) {
   router.read("GET /files", list)
   router.stream("GET /files/*", download)
   router.write("DELETE /files/*", delete)
   router.write("POST /renames", rename)
   router.with(
-    http.Options { max_body: max_file_bytes, time_limit: uploads.time_limit, cpu: 5s },
+    http.Options {
+      max_body: max_file_bytes,
+      time_limit: uploads.time_limit,
+      cpu: 5s,
+      memory: upload_memory,
+    },
     group => { group.write("PUT /files/*", upload) },
   )
 }
