@@ -80,7 +80,6 @@ fn store_upload(request: Request, caller: SignedIn<Text>, path: FilePath, bytes:
   history.check_writer(database.state(), caller.id)
   memory.check_room(database.state(), Clock.now(), memory.measure_room())
   measured = request.compute(() => distribution.of(bytes))
-  prove measured.describes(bytes)
   required = conditions.of(request)
   uploads.write(request, caller, bytes, (state, tx, contents) => {
     save_upload(edit state, edit tx, Version { path, contents, distribution: measured }, required)
@@ -93,6 +92,9 @@ pub fn save_upload(
   version: Version,
   required: Conditions,
 ) -> Response {
+  // It saves this very version.
+  claim before history.change_file(_, _, _, saved) { saved == version }
+
   // Nobody's work is replaced unless it meets the conditions at that moment.
   claim before history.change_file(before, _, changed_id, _) {
     required.hold_for(before.files.row(changed_id)?.version)
