@@ -58,8 +58,10 @@ fn download(_: SignedIn<Text>, edit out: http.Stream, path: http.Rest, request: 
 pub fn version_at(state: State, path: Str) -> Version { error.found(state.file_at(path)).1 }
 
 fn upload(caller: SignedIn<Text>, request: Request, rest: http.Rest, body: http.Body) -> Response {
-  // What's stored and measured is what was sent.
-  claim before store_upload(_, _, _, bytes) { bytes == body.bytes }
+  // What's watched is the distribution of the bytes that were sent.
+  claim before history.change_file(_, _, _, saved) {
+    saved is some(it) and it.distribution.describes(body.bytes)
+  }
 
   path =
     FilePath.of(rest.text) else fail error.bad_request("That isn't a valid path.", code: "bad_path")
@@ -71,7 +73,6 @@ fn upload(caller: SignedIn<Text>, request: Request, rest: http.Rest, body: http.
 }
 
 fn store_upload(request: Request, caller: SignedIn<Text>, path: FilePath, bytes: [u8]) -> Response {
-  // What's watched is the distribution of these bytes.
   claim before history.change_file(_, _, _, saved) {
     saved is some(it) and it.distribution.describes(bytes)
   }

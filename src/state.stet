@@ -33,7 +33,12 @@ pub fn Token.has_open_incident(self) -> Bool { @open_incident is not none }
 pub fn Token.is_frozen(self) -> Bool { @has_open_incident() and not @is_thawed }
 
 // Whether it has been thawed under its open incident, so that its history may have good new work.
-pub fn Token.has_been_thawed(self) -> Bool { @has_open_incident() and (@is_thawed or @is_refrozen) }
+pub fn Token.has_been_thawed(self) -> Bool {
+  // The rules and the code both call this, so only this claim would notice if it missed a thaw.
+  claim if @has_open_incident() and not @is_frozen() { result }
+
+  @has_open_incident() and (@is_thawed or @is_refrozen)
+}
 
 pub data TokenIndexes { secret_hash: store.Index<Text>, sweeps: store.Due }
 
