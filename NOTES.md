@@ -71,7 +71,7 @@ None.
 - A copy is like any other file to a later reversal, so it can have a path that one wants.
 - Files that have traded paths in a circle go back in one step, and other writers wait for it.
 - The replies that are kept for repeats under a key count as history in members' share of memory, for
-  up to 25 hours. Those that a build from before this rule kept don't.
+  up to 25 hours.
 - If the whole process is short of memory, writes and copies get 507 `memory` however empty the share is.
 - Once members' share of memory is full, none of them can write, even to delete, until history
   expires or the limit is raised. A reversal frees none of it. A circle of nearly all the files can

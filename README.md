@@ -20,9 +20,13 @@ keeps its data in the folder `DATA` (data).
 
 Members' writes and a reversal's copies get 507 once the files' rows and their history take a quarter
 of the memory limit, `STET_MEMORY`, since the rest is kept for restores. Allow about 7 KB for each
-file and each change that's kept, or two and a half times that with the longest paths, and at
-least 520 MB for the largest upload. A write under an idempotency key takes about 3 KB more for a day,
-or up to 15 KB with the longest paths. Requests and replies that are under way don't count.
+file and each change that's kept, or two and a half times that with the longest paths. A write under an
+idempotency key takes about 3 KB more for a day, or up to 15 KB with the longest paths. Requests and
+replies that are under way don't count.
+
+The largest upload needs at least 520 MB, or 560 MB if it's sent in chunks when that quarter is all but
+full. Large bodies that are under way share another quarter. Past that, one with a `Content-Length`
+waits its turn, and one in chunks gets 503, and can be sent again.
 
 Here a script is frozen at its first deletion, and undone:
 
@@ -181,7 +185,8 @@ otherwise, these are only tested:
 - That the bytes on the disk are the ones that were sent, and come back unchanged. The proofs only
   follow which stored contents each file has.
 - The loops that save a reversal's batches, restores first, and join their reports.
-- Races, crashes, power failures and full disks.
+- Races, crashes, power failures and full disks. The 250 restores on a full disk are tested on a
+  simulated one, by src/full_disk.tests.
 
 **Proved of everything that's saved,** and checked again at each change (src/rules.stet):
 - A reversal undoes only its token's changes in its period, newest first, and only while that token
@@ -273,4 +278,6 @@ token's, that what's copied was displaced by the token in the period, and that a
 unused. If one of those fails, that batch or upload saves nothing.
 
 **Tested on the built server:** test/runaway.stet uses the largest file and 2,000 renamed ones, and
-test/recovery.stet runs two recoveries at once and one that has no room.
+test/recovery.stet runs two recoveries at once and one that has no room. test/large_uploads.stet makes
+small writes beside the largest, test/chunks.stet sends that in chunks, and test/repeats.stet sends one
+upload twelve times at once under a key.

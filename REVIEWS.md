@@ -1,4 +1,6 @@
 # Reviews
+Each review says what was so at its commit. The four bugs below have since been fixed, and a second
+freeze no longer takes away the need for `to`. The owner has left the other behaviors as they are.
 
 ## 2027-01-07, of 709e0fb
 A second look at the same code, where the review below didn't go. Its bug is still open. There are
