@@ -8,7 +8,7 @@ import server/http { Request, Response, SignedIn }
 import server/saved_state { Tx }
 import server/verbs { Verbs }
 import ./conditions { Conditions }
-import ./distribution
+import ./distribution { Distribution }
 import ./downloads
 import ./history
 import ./memory
@@ -69,18 +69,27 @@ fn upload(caller: SignedIn<Text>, request: Request, rest: http.Rest, body: http.
     fail error.bad_request("Send the whole file, with no Content-Range.", code: "partial_upload")
   }
 
-  uploads.once(request, caller, () => store_upload(request, caller, path, body.bytes))
+  uploads.once(request, caller, () => {
+    // This saves storing an upload that would be refused. It's the check in the change that counts.
+    history.check_writer(database.state(), caller.id)
+    memory.check_room(database.state(), Clock.now(), memory.measure_room())
+    measured = request.compute(() => distribution.of(body.bytes))
+    prove measured.describes(body.bytes)
+    store_upload(request, caller, path, body.bytes, measured)
+  })
 }
 
-fn store_upload(request: Request, caller: SignedIn<Text>, path: FilePath, bytes: [u8]) -> Response {
+fn store_upload(
+  request: Request,
+  caller: SignedIn<Text>,
+  path: FilePath,
+  bytes: [u8],
+  measured: Distribution,
+) -> Response {
   claim before history.change_file(_, _, _, saved) {
-    saved is some(it) and it.distribution.describes(bytes)
+    saved is some(it) and identical(it.distribution, measured)
   }
 
-  // This saves storing an upload that would be refused. It's the check in the change that counts.
-  history.check_writer(database.state(), caller.id)
-  memory.check_room(database.state(), Clock.now(), memory.measure_room())
-  measured = request.compute(() => distribution.of(bytes))
   required = conditions.of(request)
   uploads.write(request, caller, bytes, (state, tx, contents) => {
     save_upload(edit state, edit tx, Version { path, contents, distribution: measured }, required)
