@@ -5,8 +5,8 @@ import server/scenarios {
   stored_rows, wait,
 }
 import ./scenes {
-  Member, admin, all_files, apply_from, close_incident, join, now, outline, thaw_incident,
-  with_server,
+  Member, admin, all_files, apply_from, close_incident, join, now, outline, preview_and_apply,
+  preview_from, thaw_incident, with_server, year_2020,
 }
 
 with scenarios
@@ -16,16 +16,12 @@ fn with_members(scene: fn(Member, Member, Member)) {
   with_server(() => scene(join("ann"), join("bo"), join("script")))
 }
 
-fn route(incident: Str, folder: Str) -> Text {
-  "/incidents/{incident}/reversal?from=2020-01-01T00:00:00Z&recover_into={folder}"
-}
-
 fn preview_into(incident: Str, folder: Str = "saved") -> Reply {
-  admin().get(route(incident, folder))
+  preview_from(incident, year_2020, "&recover_into={folder}")
 }
 
 fn recover_into(incident: Str, folder: Str = "saved") -> Reply {
-  admin().post(route(incident, folder), "")
+  apply_from(incident, year_2020, "&recover_into={folder}")
 }
 
 // Returns each copy's change, path and reason for being skipped, leaving out those that are null.
@@ -57,7 +53,7 @@ test "a preview shows where a conflict's lost version would be copied, and chang
       == json.encode(Listing { path: "docs/a", size: 3, sha256: hash_of_one })
     expect all_files() == ["docs/b=bad", "done/a=bad"] and script.change_count() == 2
 
-    plain = admin().get("/incidents/{incident}/reversal?from=2020-01-01T00:00:00Z")
+    plain = preview_from(incident, year_2020)
     expect plain.body == previewed.body.replace(previewed.json_at("copies"), "[]")
   })
 }
@@ -223,7 +219,7 @@ test "a folder has to be one valid path" {
     }
 
     expect all_files() == ["docs/b=bad", "done/a=bad"] and script.change_count() == 2
-    expect admin().get(route(incident, "").trim_suffix("=")).status() == 400
+    expect preview_from(incident, year_2020, "&recover_into").status() == 400
     expect copies_in(preview_into(incident, "caf%C3%A9%2Fold")) == ["3 café/old/docs/a"]
   })
 }
@@ -387,8 +383,7 @@ test "what a thawed token's new work lies on is copied, and that doesn't freeze 
     expect script.upload("a", "good").status() == 200
 
     _ = admin().patch("/limits", `{"max_changed":0}`)
-    bounded = "{route(incident, "saved")}&to={end}"
-    for report in [admin().get(bounded), admin().post(bounded, "")] {
+    for report in preview_and_apply(incident, year_2020, "&recover_into=saved&to={end}") {
       expect outline(report) == ["changed_after_period a>a"] and copies_in(report) == ["2 saved/a"]
     }
 

@@ -3,7 +3,8 @@ import runtime
 import tasks
 import server/scenarios { kill, main_host, set_disk_fault, start, wait }
 import ./scenes {
-  admin, all_files, apply_from, close_incident, join, now, outline, thaw_incident, with_server,
+  admin, all_files, apply_from, close_incident, join, newest_incident, now, outline, thaw_incident,
+  with_server,
 }
 
 with scenarios
@@ -73,7 +74,7 @@ test "what a thawed token saves during its reversal is kept" {
     (report, _) = simulate(
       only: [],
       () => tasks.all(
-        () => admin().post("/incidents/{incident}/reversal?from={Moment.epoch()}{query}", ""),
+        () => apply_from(incident, Moment.epoch(), query),
         () => {
           expect thaw_incident(incident).status() == 200
           expect ann.upload("a", "good").status() == 200
@@ -140,9 +141,8 @@ test "whatever fails during the damage, it's counted, kept and reversed" {
     if deletion.end is :status(204) { expect not files.has("b=b") }
 
     // The deletion and the freeze are saved together, or not at all.
-    listed = admin().get("/incidents")
-    expect listed.int_at("items.size") == if files.has("b=b") { 0 } else { 1 }
-    incident = if files.has("b=b") { ann.freeze() } else { listed.text_at("items.0.id") }
+    expect admin().get("/incidents").int_at("items.size") == if files.has("b=b") { 0 } else { 1 }
+    incident = if files.has("b=b") { ann.freeze() } else { newest_incident() }
     expect apply_from(incident, began).status() == 200
     expect all_files() == ["a=a", "b=b"]
   })
@@ -228,7 +228,7 @@ test "a thaw stops a reversal that has no end, even if the token is frozen again
     set_disk_fault(:ok)
     expect replies[0].status() == 400 and replies[0].text_at("error") == "to_needed"
     expect replies[1..].all(it => it.status() == 200)
-    repeat = admin().post("/incidents/{incident}/reversal?from={Moment.epoch()}&to={end}", "")
+    repeat = apply_from(incident, Moment.epoch(), "&to={end}")
     expect repeat.int_at("restores.size") == 9
     expect outline(repeat).last() == "changed_after_period mended>259"
   })

@@ -1,8 +1,8 @@
 import tasks
 import server/scenarios { Reply, kill, start, wait }
 import ./scenes {
-  Member, admin, all_files, apply_from, close_incident, join, outline, preview_from, thaw_incident,
-  with_server,
+  Member, admin, all_files, apply_from, close_incident, join, newest_incident, outline,
+  preview_and_apply, preview_from, thaw_incident, with_server, year_2020,
 }
 
 with scenarios
@@ -77,7 +77,7 @@ fn with_thawed_script(scene: fn(Member, Reply)) {
     _ = admin().patch("/limits", `{"max_deleted":1}`)
     for path in ["a", "b", "c", "d"] { _ = ann.upload(path, "one") }
     for path in ["a", "b"] { _ = script.delete(path) }
-    id = admin().get("/incidents").text_at("items.0.id")
+    id = newest_incident()
     frozen = admin().get("/incidents/{id}")
     expect frozen.text_at("cause") == "deleted" and frozen.json_at("is_frozen") == "true"
 
@@ -131,10 +131,6 @@ test "each of the five limits freezes a thawed token, and its incident keeps its
   })
 }
 
-fn reversal_of(incident: Reply) -> Text {
-  "/incidents/{incident.text_at("id")}/reversal?from=2020-01-01T00:00:00Z"
-}
-
 test "a thawed token is frozen by hand under the same incident" {
   with_thawed_script((script, frozen) => {
     again = script.try_freeze()
@@ -144,7 +140,7 @@ test "a thawed token is frozen by hand under the same incident" {
     expect script.upload("m", "good").status() == 423
 
     // Its reversal still needs an end.
-    expect admin().post(reversal_of(frozen), "").text_at("error") == "to_needed"
+    expect apply_from(frozen.text_at("id"), year_2020).text_at("error") == "to_needed"
     expect all_files() == ["c=one", "d=one", "n=good"]
   })
 }
@@ -152,15 +148,15 @@ test "a thawed token is frozen by hand under the same incident" {
 test "a thawed token's reversal needs an end, and leaves it working" {
   copying = each("", "&recover_into=saved")
   with_thawed_script((script, frozen) => {
-    endless = "{reversal_of(frozen)}{copying}"
-    for refused in [admin().get(endless), admin().post(endless, "")] {
+    incident = frozen.text_at("id")
+    for refused in preview_and_apply(incident, year_2020, copying) {
       expect refused.status() == 400 and refused.text_at("error") == "to_needed"
     }
 
     expect all_files() == ["c=one", "d=one", "n=good"] and script.change_count() == 3
 
-    route = "{endless}&to={script.history().text_at("items.1.at")}"
-    for report in [admin().get(route), admin().post(route, "")] {
+    end = script.history().text_at("items.1.at")
+    for report in preview_and_apply(incident, year_2020, "{copying}&to={end}") {
       expect outline(report).sorted() == [">a", ">b"]
     }
 
@@ -175,15 +171,14 @@ test "once a token has been thawed, reversals need an end until the next inciden
     _ = admin().patch("/limits", `{"max_deleted":0}`)
     for path in ["a", "b"] { _ = ann.upload(path, "one") }
     _ = script.delete("a")
-    thawed = thaw_incident(admin().get("/incidents").text_at("items.0.id"))
+    first = thaw_incident(newest_incident()).text_at("id")
     wait(1s)
     _ = script.upload("report", "good")
     _ = script.delete("b")
-    expect is_frozen(thawed.text_at("id"))
+    expect is_frozen(first)
 
-    endless = reversal_of(thawed)
     for _ in 0..2 {
-      for refused in [admin().get(endless), admin().post(endless, "")] {
+      for refused in preview_and_apply(first, year_2020) {
         expect refused.status() == 400 and refused.text_at("error") == "to_needed"
       }
 
@@ -193,15 +188,15 @@ test "once a token has been thawed, reversals need an end until the next inciden
     }
 
     end = script.history().text_at("items.2.at")
-    expect admin().post("{endless}&to={end}", "").int_at("restores.size") == 1
+    expect apply_from(first, year_2020, "&to={end}").int_at("restores.size") == 1
     expect all_files() == ["a=one", "report=good"]
-    expect admin().post("{endless}&to=2099-01-01T00:00:00Z", "").int_at("restores.size") == 2
+    expect apply_from(first, year_2020, "&to=2099-01-01T00:00:00Z").int_at("restores.size") == 2
     expect all_files() == ["a=one", "b=one"]
 
-    _ = close_incident(thawed.text_at("id"))
+    _ = close_incident(first)
     _ = script.delete("a")
-    second = admin().get("/incidents").text_at("items.0.id")
-    expect second != thawed.text_at("id")
+    second = newest_incident()
+    expect second != first
     expect apply_from(second, Moment.epoch()).int_at("restores.size") == 1
     expect all_files() == ["a=one", "b=one"]
   })
@@ -253,7 +248,7 @@ test "a token's freezes and thaws agree with a model, in any order" (steps: Step
     _ = script.freeze()
     var phase = Phase.frozen, has_had_thaw = false, opened = 1, count = 0
     for at, step in steps {
-      incident = admin().get("/incidents").text_at("items.0.id")
+      incident = newest_incident()
       was = phase
       match step {
         :upload => {
@@ -294,7 +289,7 @@ test "a token's freezes and thaws agree with a model, in any order" (steps: Step
       expect listed.body.count(`"closed_at":null`) == if phase is :working { 0 } else { 1 }
       expect listed.body.count(`"is_frozen":true`) == if phase is :frozen { 1 } else { 0 }
       if phase is not :working {
-        preview = preview_from(listed.text_at("items.0.id"), Moment.epoch())
+        preview = preview_from(newest_incident(), Moment.epoch())
         expect preview.status() == if has_had_thaw { 400 } else { 200 }
       }
     }

@@ -1,8 +1,8 @@
 import json
 import server/scenarios { day, move_clock, wait }
 import ./scenes {
-  Member, admin, all_files, apply_from, close_incident, join, now, outline, preview_from,
-  with_server,
+  Member, admin, all_files, apply_from, close_incident, join, now, outline, preview_and_apply,
+  preview_from, reversal_url, with_server, year_2020,
 }
 
 with scenarios
@@ -44,10 +44,9 @@ test "a preview lists restores and conflicts, and changes nothing" {
 test "a preview takes the administrator, an open incident and a real period" {
   with_files((ann, _, began) => {
     incident = ann.freeze()
-    route = "/incidents/{incident}/reversal"
-    expect ann.client.get("{route}?from={began}").status() == 403
+    expect ann.client.get(reversal_url(incident, "from={began}")).status() == 403
     for query in ["", "from=yesterday", "from={began}&to={began - 1s}", "from={began}&to="] {
-      expect admin().get("{route}?{query}").status() == 400
+      expect admin().get(reversal_url(incident, query)).status() == 400
     }
 
     expect preview_from("unknown", began).status() == 404
@@ -100,7 +99,7 @@ test "a reversal does what its preview said, and keeps everyone else's later wor
 
     incident = ann.freeze()
     previewed = preview_from(incident, began)
-    expect ann.client.post("/incidents/{incident}/reversal?from={began}", "").status() == 403
+    expect ann.client.post(reversal_url(incident, "from={began}"), "").status() == 403
     expect apply_from(incident, began).body == previewed.body
     expect all_files() == ["a=a", "c=c", "d=a new d", "d.locked=d", "moved=rubbish"]
 
@@ -186,9 +185,8 @@ test "changes outside the period stay, and can be reversed later" {
     for path in ["b", "c"] { _ = ann.upload(path, "late") }
 
     incident = ann.freeze()
-    route = "/incidents/{incident}/reversal?from={from}&to={to}"
-    previewed = admin().get(route)
-    report = admin().post(route, "")
+    previewed = preview_from(incident, from, "&to={to}")
+    report = apply_from(incident, from, "&to={to}")
     expect previewed.body == report.body
     expect outline(report) == ["a>a", "changed_after_period b>b"]
     expect all_files() == ["a=early", "b=late", "c=late", "d=d"]
@@ -245,17 +243,18 @@ test "a reversal whose end is misspelled, or is in its body, is refused" {
     end = script.history().text_at("items.0.at")
     wait(1s)
     _ = script.upload("report", "good")
-    route = "/incidents/{script.freeze()}/reversal?from=2020-01-01T00:00:00Z"
+    incident = script.freeze()
 
-    misspelled = [admin().get("{route}&too={end}"), admin().post("{route}&too={end}", "")]
-    in_body = admin().post(route, json.object().put("to", end).finish())
+    misspelled = preview_and_apply(incident, year_2020, "&too={end}")
+    body = json.object().put("to", end).finish()
+    in_body = admin().post(reversal_url(incident, "from={year_2020}"), body)
     expect all_files() == ["junk=junk", "report=good"]
     for reply in misspelled {
       expect reply.status() == 400 and reply.text_at("message").starts_with("too: ")
     }
 
     expect in_body.status() == 400 and in_body.text_at("message").contains("body")
-    expect admin().post("{route}&to={end}", "").status() == 200
+    expect apply_from(incident, year_2020, "&to={end}").status() == 200
     expect all_files() == ["report=good"]
   })
 }
@@ -277,7 +276,7 @@ test "no part of a reversal's request is ignored" (end: End) {
       :in_body(bytes) => ("to={to}", bytes.is_empty())
     }
 
-    route = "/incidents/{ann.freeze()}/reversal?from={began}&{query}"
+    route = reversal_url(ann.freeze(), "from={began}&{query}")
     status = if is_understood { 200 } else { 400 }
     if end is :in_body(bytes) {
       expect admin().call_with_bytes("POST", route, bytes).status() == status

@@ -53,6 +53,10 @@ pub fn Member.try_freeze(self) -> Reply {
 // Freezes the token by hand, and returns its incident's id.
 pub fn Member.freeze(self) -> Text { @try_freeze().text_at("id") }
 
+pub fn newest_incident(field: Str = "id") -> Text {
+  admin().get("/incidents").text_at("items.0.{field}")
+}
+
 pub fn thaw_incident(incident: Str) -> Reply { admin().post("/incidents/{incident}/thaw", "") }
 
 pub fn close_incident(incident: Str) -> Reply { admin().post("/incidents/{incident}/close", "") }
@@ -65,12 +69,21 @@ pub fn now() -> Moment {
   time
 }
 
-pub fn preview_from(incident: Str, from: Moment) -> Reply {
-  admin().get("/incidents/{incident}/reversal?from={from}")
+pub const year_2020 = Moment.from_seconds(1_577_836_800)  // Scenes take place in 2027.
+
+pub fn reversal_url(incident: Str, query: Str) -> Text { "/incidents/{incident}/reversal?{query}" }
+
+// `more` is the rest of the query, such as "&recover_into=saved".
+pub fn preview_from(incident: Str, from: Moment, more: Str = "") -> Reply {
+  admin().get(reversal_url(incident, "from={from}{more}"))
 }
 
-pub fn apply_from(incident: Str, from: Moment) -> Reply {
-  admin().post("/incidents/{incident}/reversal?from={from}", "")
+pub fn apply_from(incident: Str, from: Moment, more: Str = "") -> Reply {
+  admin().post(reversal_url(incident, "from={from}{more}"), "")
+}
+
+pub fn preview_and_apply(incident: Str, from: Moment, more: Str = "") -> List<Reply> {
+  [preview_from(incident, from, more), apply_from(incident, from, more)]
 }
 
 // Returns a line for each entry of a report. "a>b" is a file that's at a and used to be at b.

@@ -1,7 +1,9 @@
 import tasks
 import server/scenarios { Reply, kill, move_clock, start, wait }
 import ./samples { noise, other_prose, prose }
-import ./scenes { Member, admin, all_files, close_incident, join, with_server }
+import ./scenes {
+  Member, admin, all_files, close_incident, join, newest_incident, reversal_url, with_server,
+}
 
 with scenarios
 
@@ -42,12 +44,10 @@ test "the change that crosses a limit freezes its token, and nobody else's" {
     expect damage(ann, harm, 3)
     expect not damage(ann, harm, 4) and damage(bo, harm, 4)
 
-    incident = admin().get("/incidents")
-    expect incident.text_at("items.0.token_id") == ann.token_id
-    expect incident.text_at("items.0.cause") == harm.name
+    expect newest_incident("token_id") == ann.token_id and newest_incident("cause") == harm.name
     changes = admin().get("/tokens/{ann.token_id}/changes")
     expect changes.text_at("items.0.harm") == harm.name
-    expect incident.text_at("items.0.burst_began_at") == changes.text_at("items.2.at")
+    expect newest_incident("burst_began_at") == changes.text_at("items.2.at")
   })
 }
 
@@ -107,7 +107,7 @@ test "ordinary work isn't counted" {
 test "closing an incident starts the count again" {
   with_limits_of_two(ann => {
     for file in 0..3 { expect damage(ann, :deleted, file) }
-    _ = close_incident(admin().get("/incidents").text_at("items.0.id"))
+    _ = close_incident(newest_incident())
     for file in 3..6 { expect damage(ann, :deleted, file) }
     expect not damage(ann, :deleted, 6) and incident_count() == 2
   })
@@ -140,11 +140,8 @@ test "only the administrator sets limits, and only valid ones" {
   })
 }
 
-fn newest_incident(field: Str) -> Text { admin().get("/incidents").text_at("items.0.{field}") }
-
 fn reverse_burst() -> Reply {
-  from = newest_incident("burst_began_at")
-  admin().post("/incidents/{newest_incident("id")}/reversal?from={from}", "")
+  admin().post(reversal_url(newest_incident(), "from={newest_incident("burst_began_at")}"), "")
 }
 
 test "a script that encrypts compressed files is frozen by default, and reversed" {
@@ -184,7 +181,7 @@ test "every saved change counts, but not a refusal, a repeat or a reversal's" {
     expect newest_incident("burst_began_at") == script.history().text_at("items.3.at")
 
     expect reverse_burst().status() == 200 and all_files().is_empty()
-    _ = close_incident(newest_incident("id"))
+    _ = close_incident(newest_incident())
     for file in 0..4 {
       expect incident_count() == 1 and script.upload("{file}", "new").status() == 201
     }
