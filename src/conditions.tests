@@ -32,6 +32,19 @@ test "a write whose condition fails doesn't replace a colleague's work" {
   })
 }
 
+test "a rename ignores conditions but can't keep its path, and an upload ignores dates" {
+  with_server(() => {
+    ann = join("ann")
+    _ = ann.upload("a", "one")
+    in_place = ann.rename("a", "a")
+    expect in_place.status() == 409 and in_place.text_at("error") == "path_taken"
+    expect ann.with_header("if-match", `"wrong"`).rename("a", "b").status() == 200
+    dated = ann.with_header("if-unmodified-since", "Sat, 29 Oct 1994 19:43:31 GMT")
+    expect dated.upload("b", "two").status() == 200
+    expect all_files() == ["b=two"] and ann.change_count() == 3
+  })
+}
+
 test "of two uploads at once over the same version, one is saved" {
   has_keys = each(false, true)
   with_server(() => {

@@ -1,3 +1,4 @@
+import codec
 import tasks
 import server/scenarios { anonymous, power_loss, start }
 import ./scenes { admin, all_files, join, with_server }
@@ -32,6 +33,27 @@ test "files are listed in order of path" {
     expect first.text_at("items.0.sha256").starts_with("ba7816bf")
     second = ann.client.get("/files?prefix=b/&cursor={first.text_at("next")}")
     expect second.text_at("items.0.path") == "b/2" and second.int_at("items.size") == 1
+  })
+}
+
+test "paths differ by case, and aren't folders" {
+  with_server(() => {
+    ann = join("ann")
+    for path in ["a", "a/b", "A"] { expect ann.upload(path, path).status() == 201 }
+    expect all_files() == ["A=A", "a=a", "a/b=a/b"]
+    expect ann.delete("a").status() == 204 and all_files() == ["A=A", "a/b=a/b"]
+  })
+}
+
+test "an upload's Content-Encoding is ignored" {
+  gzipped = codec.from_hex("1f8b0800000000000203cbcf4b0500f1866c7a03000000") else panic("it's hex")
+  with_server(() => {
+    ann = join("ann").with_header("content-encoding", "gzip")
+    saved = ann.client.call_with_bytes("PUT", "/files/z", gzipped)
+    expect saved.status() == 201 and saved.int_at("size") == gzipped.size
+    download = admin().get("/files/z")
+    expect download.bytes() == gzipped and download.header("content-length") == "{gzipped.size}"
+    expect download.contains("content-length") and not download.contains("content-encoding")
   })
 }
 

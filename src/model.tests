@@ -91,7 +91,7 @@ fn Model.reverse(edit self, client: Str, from: Int, to: Int) -> List<Text> {
   }
 
   // A file that isn't in a circle gives up if another is staying at its path, or if another wants
-  // that and had it more recently or is in a circle. That can make a third give up.
+  // that and goes back less far or is in a circle. That can make a third give up.
   hoped = copy wanted
   positions = List.filled_by(@files.size, file => file)
   loop {

@@ -157,7 +157,7 @@ pub fn make(state: State, scope: Scope, damaged: [Damage]) -> Plan {
     }
   }
 
-  // Of several files that want one path, this favors the one that had it last.
+  // Of several files that want one path, this favors the one whose undone changes began last.
   restores.sort_by_int(restore => restore.undoes_from)
   prove every restore in restores { restore.is_right(state, scope) }
   placed = place(state, restores)

@@ -1,8 +1,8 @@
 import json
-import server/scenarios { day, move_clock, wait }
+import server/scenarios { Reply, day, move_clock, wait }
 import ./scenes {
   Member, admin, all_files, apply_from, close_incident, join, now, outline, preview_and_apply,
-  preview_from, reversal_url, with_server, year_2020,
+  preview_from, reversal_url, thaw_incident, with_server, year_2020,
 }
 
 with scenarios
@@ -115,6 +115,21 @@ test "a reversal does what its preview said, and keeps everyone else's later wor
   })
 }
 
+test "a reversal ignores an idempotency key" {
+  with_server(() => {
+    (ann, script) = (join("ann"), join("script"))
+    _ = ann.upload("a", "one")
+    _ = script.upload("a", "bad")
+    url = reversal_url(script.freeze(), "from={year_2020}")
+    for restores in [1, 0] {
+      report = admin().with_header("idempotency-key", "k1").post(url, "")
+      expect report.status() == 200 and report.int_at("restores.size") == restores
+    }
+
+    expect all_files() == ["a=one"]
+  })
+}
+
 test "work that's saved after the preview is kept" {
   with_files((ann, bo, began) => {
     _ = ann.upload("a", "rubbish")
@@ -163,7 +178,24 @@ test "damage that stays under someone else's change is a conflict, even if later
   })
 }
 
-test "a path goes to the file that had it last, even if its damage began first" {
+test "a path goes to the file whose undone changes began last, even if another had it since" {
+  with_server(() => {
+    (ann, bo, script) = (join("ann"), join("bo"), join("script"))
+    _ = ann.upload("a", "ann")
+    _ = script.rename("a", "x")
+    _ = bo.upload("a", "bo")
+    _ = script.delete("a")
+    _ = script.rename("x", "a")
+    _ = script.delete("a")
+
+    report = apply_from(script.freeze(), year_2020)
+    expect outline(report) == [">a", "path_taken >a"]
+    expect report.int_at("conflicts.0.change_id") == 2
+    expect all_files() == ["a=bo"] and admin().get("/changes/2/displaced").body == "ann"
+  })
+}
+
+test "a path goes to the file whose undone changes began last, even if its damage began first" {
   with_files((ann, bo, began) => {
     _ = ann.upload("a", "rubbish")
     _ = ann.delete("b")
@@ -258,6 +290,27 @@ test "a reversal whose end is misspelled, or is in its body, is refused" {
     expect all_files() == ["report=good"]
   })
 }
+
+test "a reversal's request is checked for its names, its body, its incident, and then its period" {
+  with_server(() => {
+    script = join("script")
+    incident = script.freeze()
+    _ = thaw_incident(incident)
+    _ = script.freeze()
+    from = year_2020 + day * 366
+    endings = ["&too=x", "", "&to={year_2020}"]
+    expect endings.map(it => refusal_in(preview_from(incident, from, it)))
+      == ["400 unknown_name", "400 to_needed", "400 bad_period"]
+    with_body = admin().post(reversal_url(incident, "from={from}"), "\{}")
+    expect refusal_in(with_body) == "400 unexpected_body"
+
+    _ = close_incident(incident)
+    expect endings.map(it => refusal_in(preview_from(incident, from, it)))
+      == ["400 unknown_name", "409 incident_closed", "409 incident_closed"]
+  })
+}
+
+fn refusal_in(reply: Reply) -> Text { "{reply.status()} {reply.text_at("error")}" }
 
 // The ways in which a client might try to say where a period ends.
 type End = named(Text) | bare(Text) | after_to(Text) | twice | escaped | in_body(List<u8>)
