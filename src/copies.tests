@@ -1,8 +1,7 @@
 import runtime
 import tasks
 import server/scenarios {
-  main_host, set_disk_fault, Reply, count_files_containing, day, kill, move_clock, start,
-  stored_rows, wait,
+  set_disk_fault, Reply, count_files_containing, day, kill, move_clock, start, stored_rows, wait,
 }
 import ./scenes {
   Member, admin, all_files, apply_from, close_incident, join, now, outline, preview_and_apply,
@@ -337,27 +336,6 @@ test "copies of one path go on from a batch to the next, and after a crash" {
 
     expect admin().get("/files?limit=1000").int_at("items.size") == 260
     expect bo.client.get("/files/saved-260/a").body == "259"
-  })
-}
-
-test "on a full disk, the restores stand and a repeat makes the copies" {
-  set_time_limit(120s)
-  with_members((ann, bo, script) => {
-    _ = admin().patch("/limits", `{"max_deleted":1000}`)
-    for number in 0..250 {
-      path = number.zero_pad(1000)
-      _ = ann.upload(path, "one")
-      _ = script.upload(path, "bad")
-      _ = bo.delete(path)
-    }
-
-    _ = script.upload("junk", "junk")
-    incident = script.freeze()
-    free_bytes = main_host().edit_disk(disk => replace(edit disk.free_bytes, 0))
-    expect recover_into(incident).status() == 507 and all_files().is_empty()
-    main_host().edit_disk(disk => { disk.free_bytes = free_bytes })
-    expect recover_into(incident).status() == 200
-    expect admin().get("/files?limit=1000").int_at("items.size") == 250
   })
 }
 

@@ -1,7 +1,8 @@
-// Races, crashes and failing disks. `simulate` runs each test many times.
+// Races, crashes and failing disks. `simulate` runs each test many times. full_disk.tests has the
+// reversals on a full disk.
 import runtime
 import tasks
-import server/scenarios { kill, main_host, set_disk_fault, start, wait }
+import server/scenarios { kill, set_disk_fault, start, wait }
 import ./scenes {
   admin, all_files, apply_from, close_incident, join, newest_incident, now, outline, thaw_incident,
   with_server,
@@ -231,22 +232,6 @@ test "a thaw stops a reversal that has no end, even if the token is frozen again
     repeat = apply_from(incident, Moment.epoch(), "&to={end}")
     expect repeat.int_at("restores.size") == 9
     expect outline(repeat).last() == "changed_after_period mended>259"
-  })
-}
-
-test "on a full disk, a runaway can still be frozen, and a little damage reversed" {
-  with_server(() => {
-    (ann, bo) = (join("ann"), join("bo"))
-    _ = bo.upload("a", "a")
-    _ = ann.upload("a", "rubbish")
-    main_host().edit_disk(disk => { disk.free_bytes = 0 })
-    expect ann.upload("b", "more").status() == 507
-    expect ann.rename("a", "b").status() == 507
-
-    incident = ann.freeze()
-    expect outline(apply_from(incident, Moment.epoch())) == ["a>a"]
-    expect all_files() == ["a=a"]
-    expect thaw_incident(incident).status() == 200 and ann.try_freeze().status() == 200
   })
 }
 

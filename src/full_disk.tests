@@ -1,7 +1,7 @@
 // Reversals on a disk that's completely full, where only the store's reserve is left.
 import tasks
 import server/scenarios { main_host, wait }
-import ./scenes { Member, admin, all_files, apply_from, join, with_server }
+import ./scenes { Member, admin, all_files, apply_from, join, outline, thaw_incident, with_server }
 
 with scenarios
 
@@ -9,15 +9,18 @@ with scenarios
 const promised_files = 250
 const short_path_bytes = 100
 
-// Leaves no room on the disk, or in what the journal has already taken of it.
+// Leaves no room on the disk, or in what the journal has already taken of it. That takes a file,
+// which `other_files` leaves out.
 fn fill_disk(member: Member) {
-  _ = member.upload("spare", "x")
+  _ = member.upload("padding", "x")
   main_host().edit_disk(disk => { disk.free_bytes = 0 })
-  var from = "spare", to = "moved"
+  var from = "padding", to = "padding.moved"
   while member.rename(from, to).status() == 200 { swap(edit from, edit to) }
   expect member.rename(from, to).status() == 507 and member.upload(to, "x").status() == 507
   expect member.delete(from).status() == 507
 }
+
+fn other_files() -> List<Text> { all_files().filter(it => not it.starts_with("padding")) }
 
 fn make_room() {
   main_host().edit_disk(disk => { disk.free_bytes = 1 << 30 })
@@ -46,6 +49,22 @@ fn with_damage(count: Int, scene: fn(Text, Member)) {
   })
 }
 
+test "on a full disk, a runaway can still be frozen, and a little damage reversed" {
+  with_server(() => {
+    (ann, bo) = (join("ann"), join("bo"))
+    _ = bo.upload("a", "a")
+    _ = ann.upload("a", "rubbish")
+    fill_disk(bo)
+    expect ann.upload("b", "more").status() == 507
+    expect ann.rename("a", "b").status() == 507
+
+    incident = ann.freeze()
+    expect outline(apply_from(incident, Moment.epoch())) == ["a>a"]
+    expect other_files() == ["a=a"]
+    expect thaw_incident(incident).status() == 200 and ann.try_freeze().status() == 200
+  })
+}
+
 test "on a full disk, a reversal restores as many files as are promised" {
   set_time_limit(120s)
   count = each(2, promised_files)
@@ -70,6 +89,30 @@ test "on a full disk, a larger reversal restores that many too, and a repeat doe
     make_room()
     expect apply_from(incident, Moment.epoch()).int_at("restores.size") == bad
     expect good_and_bad() == (1000, 0)
+  })
+}
+
+test "on a full disk, the restores stand and a repeat makes the copies" {
+  set_time_limit(120s)
+  with_server(() => {
+    (ann, bo, script) = (join("ann"), join("bo"), join("script"))
+    _ = admin().patch("/limits", `{"max_deleted":1000}`)
+    for number in 0..250 {
+      path = number.zero_pad(1000)
+      _ = ann.upload(path, "one")
+      _ = script.upload(path, "bad")
+      _ = bo.delete(path)
+    }
+
+    _ = script.upload("junk", "junk")
+    incident = script.freeze()
+    fill_disk(bo)
+    expect apply_from(incident, Moment.epoch(), "&recover_into=saved").status() == 507
+    expect other_files().is_empty()
+    make_room()
+    expect apply_from(incident, Moment.epoch(), "&recover_into=saved").status() == 200
+    expect admin().get("/files?prefix=saved/&limit=1000").int_at("items.size") == 250
+    expect admin().get("/files?limit=1000").int_at("items.size") == 251  // with the padding
   })
 }
 
