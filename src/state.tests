@@ -34,16 +34,18 @@ fn sample() -> State {
 
 const new_id = 11  // of the next change to the sample
 
-// Returns the name of the first rule that this edit of the sample breaks.
+// Returns the name of the first rule that this edit breaks. It starts from the sample, unless
+// it's given another state.
 fn broken_rule(
   user_id: Str,
   make_edit: fn(edit State, edit Tx) fails error.Error,
   days: Int = 0,
+  before: State? = none,
 ) -> Text? {
-  before = sample()
-  var after = copy before, tx = tx_of(user_id, days)
+  start = before else sample()
+  var after = copy start, tx = tx_of(user_id, days)
   make_edit(edit after, edit tx)
-  saved_state.run_rules(before, after, edit tx)
+  saved_state.run_rules(start, after, edit tx)
   tx.broken_rule.map(it => "{it.text()}")
 }
 
@@ -51,8 +53,9 @@ fn is_allowed(
   user_id: Str,
   make_edit: fn(edit State, edit Tx) fails error.Error,
   days: Int = 0,
+  before: State? = none,
 ) -> Bool {
-  broken_rule(user_id, make_edit, days) is none
+  broken_rule(user_id, make_edit, days, before) is none
 }
 
 // Naming the rule keeps another one from passing the test in its place.
@@ -61,8 +64,9 @@ fn breaks(
   user_id: Str,
   make_edit: fn(edit State, edit Tx) fails error.Error,
   days: Int = 0,
+  before: State? = none,
 ) -> Bool {
-  broken_rule(user_id, make_edit, days)?.contains(rule) == true
+  broken_rule(user_id, make_edit, days, before)?.contains(rule) == true
 }
 
 fn overwrite(edit state: State, edit tx: Tx) {
@@ -213,70 +217,63 @@ test "only the administrator thaws a token, which starts its counts again" {
   })
 }
 
-// Like `broken_rule`, but Ann has been thawed first.
-fn broken_once_thawed(
-  user_id: Str,
-  make_edit: fn(edit State, edit Tx) fails error.Error,
-  days: Int = 0,
-) -> Text {
-  var before = sample(), admins = tx_of("admin"), tx = tx_of(user_id, days)
-  thaw_ann(edit before, edit admins)
-  var after = copy before
-  make_edit(edit after, edit tx)
-  saved_state.run_rules(before, after, edit tx)
-  tx.broken_rule.map(it => "{it.text()}") else "none"
+fn thawed_sample() -> State {
+  var state = sample(), tx = tx_of("admin")
+  thaw_ann(edit state, edit tx)
+  state
 }
 
 test "a thawed token is frozen by crossing a limit, and its counts don't start again by themselves" {
-  expect broken_once_thawed("ann", overwrite) == "none"
-  expect broken_once_thawed("ann", delete) == "none"
-  expect broken_once_thawed("ann", (state, tx) => {
+  expect is_allowed("ann", overwrite, before: thawed_sample())
+  expect is_allowed("ann", delete, before: thawed_sample())
+  expect breaks("crosses a limit is frozen", "ann", (state, tx) => {
     delete(edit state, edit tx)
     _ = state.tokens.update("ann", token => { token.is_thawed = true })
-  }).contains("crosses a limit is frozen")
+  }, before: thawed_sample())
 
-  expect broken_once_thawed("admin", (state, _) => {
+  expect breaks("starts the counts again", "admin", (state, _) => {
     _ = state.tokens.update("ann", token => { token.round += 1 })
-  }).contains("starts the counts again")
+  }, before: thawed_sample())
 }
 
 test "a thawed token can't get a second incident, or lose the history that its first holds" {
-  expect broken_once_thawed("admin", (state, tx) => {
+  expect breaks("is its only one", "admin", (state, tx) => {
     _ = state.tokens.update("ann", token => { token.open_incident = none })
     _ = incidents.freeze(edit state, edit tx, "ann", :by_hand)
-  }).contains("is its only one")
+  }, before: thawed_sample())
 
-  expect broken_once_thawed("", (state, _) => forget(edit state, 2), days: 9000)
-    .contains("while its incident is open")
+  rule = "while its incident is open"
+  expect breaks(rule, "", (state, _) => forget(edit state, 2), days: 9000, before: thawed_sample())
 }
 
 test "restoring and copying need an end while the token is thawed, and an incident even with one" {
   first_day = Period { from: Moment.epoch(), to: Moment.epoch() + 1h }
   (period, is_copy) = (each(first_day, all_time), each(false, true))
-  rule =
-    broken_once_thawed("admin", (state, tx) => reverse(edit state, edit tx, period, 2, is_copy))
-  expect if period == first_day { rule == "none" } else { rule.contains("has an end") }
+  rule = broken_rule("admin", (state, tx) => {
+    reverse(edit state, edit tx, period, 2, is_copy)
+  }, before: thawed_sample())
+
+  expect if period == first_day { rule is none } else { rule?.contains("has an end") == true }
   expect breaks("its incident's token", "admin", (state, tx) => {
     reverse(edit state, edit tx, period, 4, is_copy)
   })
 }
 
 test "a second freeze can't forget the thaw, and the reversal still needs an end" {
-  expect broken_once_thawed("admin", (state, _) => {
+  expect breaks("forgets a thaw", "admin", (state, _) => {
     _ = state.tokens.update("ann", token => { token.is_thawed = false })
-  }).contains("forgets a thaw")
+  }, before: thawed_sample())
 
   expect breaks("makes one up", "admin", (state, _) => {
     _ = state.tokens.update("ann", token => { token.is_refrozen = true })
   })
 
-  var before = sample(), tx = tx_of("admin")
-  thaw_ann(edit before, edit tx)
-  _ = incidents.freeze(edit before, edit tx, "ann", :by_hand)
-  var after = copy before
-  reverse(edit after, edit tx, all_time, 2, is_copy: each(false, true))
-  saved_state.run_rules(before, after, edit tx)
-  expect tx.broken_rule is some(rule) and "{rule.text()}".contains("has an end")
+  var refrozen = thawed_sample(), admins = tx_of("admin")
+  _ = incidents.freeze(edit refrozen, edit admins, "ann", :by_hand)
+  is_copy = each(false, true)
+  expect breaks("has an end", "admin", (state, tx) => {
+    reverse(edit state, edit tx, all_time, 2, is_copy)
+  }, before: refrozen)
 }
 
 fn reverse(edit state: State, edit tx: Tx, period: Period, id: ChangeId, is_copy: Bool) {
@@ -343,13 +340,13 @@ test "a token is frozen if it crosses a limit, and not otherwise" {
 
 test "a change that does no harm can cross a limit too" {
   strict = each(Limits { max_overwritten: 0 }, Limits { max_changed: 0 })
-  var before = sample(), tx = tx_of("bo")
-  var after = copy before
-  overwrite(edit after, edit tx)
+  var before = sample()
   before.limits = strict
-  after.limits = strict
-  saved_state.run_rules(before, after, edit tx)
-  expect tx.broken_rule is some(rule) and "{rule.text()}".contains("crosses a limit is frozen")
+  expect breaks("crosses a limit is frozen", "bo", (state, tx) => {
+    state.limits = Limits {}
+    overwrite(edit state, edit tx)
+    state.limits = strict
+  }, before: before)
 }
 
 type Who = ann | anna
@@ -407,10 +404,13 @@ test "a change can't expire without its token's noting that" {
 test "a deleted file isn't forgotten while its deletion is kept" {
   var before = sample(), tx = tx_of("bo")
   delete(edit before, edit tx)
-  var after = copy before, job = tx_of("", days: 9000)
-  after.files.remove("a")
-  saved_state.run_rules(before, after, edit job)
-  expect job.broken_rule is some(rule) and "{rule.text()}".contains("isn't forgotten")
+  expect breaks(
+    "isn't forgotten",
+    "",
+    (state, _) => state.files.remove("a"),
+    days: 9000,
+    before: before,
+  )
 }
 
 test "a change is never edited, nor removed early or while its incident is open" {
