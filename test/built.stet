@@ -11,20 +11,25 @@ pub const admin_token = "the-administrators-long-token"
 pub const largest_file = 128 << 20
 
 pub data Issued is Json { id: Text, token: Text }
-pub data Incident is Json { id: Text }
+data Incident is Json { id: Text }
 pub data Listing is Json { path: Text, size: Int, sha256: Text }
 pub data Page<Item> { items: List<Item>, next: Text? }
 pub Page<Item: Json> is Json
 pub data Entry is Json {}
 pub data Report is Json { restores: List<Entry>, conflicts: List<Entry> }
 
-// Starts the server, and waits until it says that it's ready.
-pub fn start(extra: List<exec.EnvVar> = []) -> exec.Child {
+// Starts the server, and waits until it says that it's ready. `memory` is a limit, such as "128M".
+pub fn start(memory: Setting? = none) -> exec.Child {
   program = settings.program("PROGRAM") else panic("PROGRAM isn't set")
+  var variables: List<exec.EnvVar> = [exec.EnvVar { name: "ADMIN_TOKEN", value: admin_token }]
+  if memory is some(limit) {
+    variables.push(exec.EnvVar { name: "STET_MEMORY", value: limit })
+  }
+
   options = exec.Start {
     output: :pipe,
     error: :inherit,
-    settings: [exec.EnvVar { name: "ADMIN_TOKEN", value: admin_token }] + extra,
+    settings: variables,
     overrides: exec.any_environment(),
   }
 
@@ -42,15 +47,30 @@ pub fn client(token: Str) -> web.Client {
   web.Client { site: web.site(url), auth: web.bearer_from_secret(copy token, url), timeout: 10m }
 }
 
-pub fn join(admin: web.Client) -> web.Client {
-  client(admin.post_json<Issued>("/tokens", `{"member":"someone"}`).token)
+pub fn set_limits(admin: web.Client, limits: Str) {
+  _ = admin.request("/limits", web.Request { method: "PATCH", body: :json(limits) })
+}
+
+pub fn issue(admin: web.Client) -> Issued {
+  admin.post_json<Issued>("/tokens", `{"member":"someone"}`)
+}
+
+pub fn join(admin: web.Client) -> web.Client { client(issue(admin).token) }
+
+// Freezes the token by hand, and returns its incident's id.
+pub fn freeze(admin: web.Client, issued: Issued) -> Text {
+  admin.post_json<Incident>("/incidents", json.object().put("token_id", issued.id).finish()).id
 }
 
 // Issues a token, and freezes it at once.
 pub fn join_frozen(admin: web.Client) -> web.Client {
-  issued = admin.post_json<Issued>("/tokens", `{"member":"someone"}`)
-  _ = admin.post_json<Incident>("/incidents", json.object().put("token_id", issued.id).finish())
+  issued = issue(admin)
+  _ = freeze(admin, issued)
   client(issued.token)
+}
+
+pub fn newest_incident(admin: web.Client) -> Text {
+  admin.get_json<Page<Incident>>("/incidents").items[0].id
 }
 
 pub fn upload(member: web.Client, path: Str, contents: [u8], headers: [(Str, Str)] = []) -> u16? {
@@ -72,10 +92,14 @@ pub fn all_files(admin: web.Client) -> List<Listing> {
   files
 }
 
+pub fn reversal_url(incident: Str) -> Url {
+  "/incidents/{incident}/reversal?from=2020-01-01T00:00:00Z"
+}
+
 pub fn reverse(admin: web.Client, method: Str, incident: Str) -> Report {
   began = Clock.monotonic()
   request = web.Request { method, max_body: 4 << 30 }
-  reply = admin.request("/incidents/{incident}/reversal?from=2000-01-01T00:00:00Z", request)
+  reply = admin.request(reversal_url(incident), request)
   Console.print("{method} took {Clock.monotonic() - began} for {reply.body.size} bytes")
   reply.parse_json<Report>()
 }

@@ -1,5 +1,4 @@
 // Sends the largest uploads in chunks, to a built server with the least memory for them.
-import exec
 import web
 import ./built { Listing, Page, admin_token, client, join, largest_file, start, stop }
 
@@ -54,7 +53,7 @@ fn send_each_size(ann: web.Client) {
 }
 
 fn main() {
-  var server = start([exec.EnvVar { name: "STET_MEMORY", value: "520M" }])
+  var server = start(memory: "520M")
   ann = join(client(admin_token))
   send_each_size(ann)
   send_in_chunks(ann)

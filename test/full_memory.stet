@@ -1,14 +1,12 @@
 // A runaway writes until the built server has no more room in memory, and is then reversed. That's
 // tried for each kind of change, with the paths that make a reversal take the most memory, and with
 // and without idempotency keys, whose replies take some too.
-import exec
 import io
 import json
 import tasks
 import web
 import ./built {
-  Incident, Issued, admin_token, all_files, client, join, largest_file, reverse, start, stop,
-  upload,
+  admin_token, all_files, client, freeze, issue, join, reverse, set_limits, start, stop, upload,
 }
 
 const workers = 8
@@ -43,12 +41,9 @@ fn is_saved(status: u16?) -> Bool {
 }
 
 fn fill_and_reverse(admin: web.Client, deed: Deed, has_key: Bool) {
-  _ = admin.request("/limits", web.Request {
-    method: "PATCH",
-    body: :json(`{"max_deleted":250000,"max_overwritten":250000,"max_changed":250000}`),
-  })
+  set_limits(admin, `{"max_deleted":250000,"max_overwritten":250000,"max_changed":250000}`)
 
-  issued = admin.post_json<Issued>("/tokens", `{"member":"runaway"}`)
+  issued = issue(admin)
   (member, runaway) = (join(admin), client(issued.token))
 
   // The runaway follows the member, so that it has damaged all that there is.
@@ -66,10 +61,9 @@ fn fill_and_reverse(admin: web.Client, deed: Deed, has_key: Bool) {
     paths
   })
 
-  incident =
-    admin.post_json<Incident>("/incidents", json.object().put("token_id", issued.id).finish())
+  incident = freeze(admin, issued)
   for method in ["GET", "POST"] {
-    report = reverse(admin, method, incident.id)
+    report = reverse(admin, method, incident)
     if report.restores.size < min_files { panic("the server was full too soon") }
   }
 
@@ -84,27 +78,10 @@ fn main() {
   admin = client(admin_token)
   for deed in Deed.all {
     for has_key in [false, true] {
-      var server = start([exec.EnvVar { name: "STET_MEMORY", value: "128M" }])
+      var server = start(memory: "128M")
       fill_and_reverse(admin, deed, has_key)
       stop(edit server)
       io.remove_tree("data")
     }
   }
-
-  // An upload that's only passing through memory doesn't fill the server.
-  var server = start([exec.EnvVar { name: "STET_MEMORY", value: "520M" }])
-  if upload(join(admin), "large", List.filled(largest_file, u8(0))) != 201 {
-    panic("the largest file was refused")
-  }
-
-  // Nor does one that has a key, or its repeat, which would get 200 if it were saved again.
-  member = join(admin)
-  for _ in 0..2 {
-    if upload(member, "keyed", List.filled(largest_file, u8(0)), [("idempotency-key", "k")])
-        != 201 {
-      panic("the largest file wasn't saved once under its key")
-    }
-  }
-
-  _ = exec.stop(server, :term, 30s)
 }

@@ -1,7 +1,6 @@
 // Runs the built server: two reversals at once recover what 100 conflicts lost, and then one that
 // has no room to copy is finished after a restart with more memory.
 import codec
-import exec
 import io
 import json { Json }
 import random
@@ -9,19 +8,17 @@ import sha256
 import tasks
 import web
 import ./built {
-  Incident, Issued, Listing, Page, admin_token, all_files, client, join, rename, start, stop,
-  upload,
+  Listing, admin_token, all_files, client, freeze, issue, join, newest_incident, rename,
+  reversal_url, set_limits, start, stop, upload,
 }
 
 data Entry is Json { skipped: Text? }
 data Report is Json { copies: List<Entry> }
 
-fn route(incident: Str) -> Url {
-  "/incidents/{incident}/reversal?from=2020-01-01T00:00:00Z&recover_into=saved"
-}
+fn recovery_url(incident: Str) -> Url { "{reversal_url(incident)}&recover_into=saved" }
 
 fn copied_by(admin: web.Client, method: Str, incident: Str) -> Int {
-  reply = admin.request(route(incident), web.Request { method, max_body: 4 << 30 })
+  reply = admin.request(recovery_url(incident), web.Request { method, max_body: 4 << 30 })
   reply.parse_json<Report>().copies.count(it => it.skipped is none)
 }
 
@@ -47,7 +44,7 @@ fn race(admin: web.Client) {
   }
 
   for number in 0..100 { rename(bo, "{number}", "moved/{number}") }
-  incident = admin.get_json<Page<Incident>>("/incidents").items[0].id
+  incident = newest_incident(admin)
   if tasks.map_index(2, _ => copied_by(admin, "POST", incident)).sum() != 100 {
     panic("the reports don't have each copy once")
   }
@@ -65,12 +62,9 @@ fn race(admin: web.Client) {
 
 // Makes conflicts until members' share of memory is full. Returns the incident.
 fn fill_with_conflicts(admin: web.Client) -> Text {
-  _ = admin.request("/limits", web.Request {
-    method: "PATCH",
-    body: :json(`{"max_overwritten":250000,"max_changed":250000}`),
-  })
+  set_limits(admin, `{"max_overwritten":250000,"max_changed":250000}`)
 
-  issued = admin.post_json<Issued>("/tokens", `{"member":"script"}`)
+  issued = issue(admin)
   (ann, script) = (join(admin), client(issued.token))
   _ = upload(script, "junk", "junk")
   _ = tasks.map_index(8, worker => {
@@ -84,7 +78,7 @@ fn fill_with_conflicts(admin: web.Client) -> Text {
     }
   })
 
-  admin.post_json<Incident>("/incidents", json.object().put("token_id", issued.id).finish()).id
+  freeze(admin, issued)
 }
 
 fn main() {
@@ -94,18 +88,18 @@ fn main() {
   stop(edit server)
   io.remove_tree("data")
 
-  server = start([exec.EnvVar { name: "STET_MEMORY", value: "128M" }])
+  server = start(memory: "128M")
   incident = fill_with_conflicts(admin)
   lost = copied_by(admin, "GET", incident)
   if lost < 1000 { panic("the server was full too soon") }
-  if admin.send(route(incident), web.Request { method: "POST" }).status() != 507 {
+  if admin.send(recovery_url(incident), web.Request { method: "POST" }).status() != 507 {
     panic("copies took the memory that's kept for restores")
   }
 
   if all_files(admin).any(it => it.path == "junk") { panic("the restore didn't stand") }
   stop(edit server)
 
-  server = start([exec.EnvVar { name: "STET_MEMORY", value: "512M" }])
+  server = start(memory: "512M")
   _ = copied_by(admin, "POST", incident)
   if all_files(admin).count(it => it.path.starts_with("saved/")) != lost {
     panic("the repeat didn't do the rest")

@@ -1,7 +1,7 @@
 // On the built server's cores, an upload that freezes its token is sent twelve times at once.
 import tasks
 import web
-import ./built { Entry, Issued, Page, admin_token, client, join, start, stop, upload }
+import ./built { Entry, Page, admin_token, client, issue, join, set_limits, start, stop, upload }
 
 fn empty_file(script: web.Client) -> List<u8> {
   headers: [(Str, Str)] = [("idempotency-key", "k1")]
@@ -13,15 +13,12 @@ fn empty_file(script: web.Client) -> List<u8> {
 fn main() {
   var server = start()
   admin = client(admin_token)
-  _ = admin.request("/limits", web.Request {
-    method: "PATCH",
-    body: :json(`{"max_emptied":0,"max_overwritten":1000}`),
-  })
+  set_limits(admin, `{"max_emptied":0,"max_overwritten":1000}`)
 
   ann = join(admin)
   for _ in 0..1000 {
     if upload(ann, "a", "one") is not some(200 | 201) { panic("an upload failed") }
-    issued = admin.post_json<Issued>("/tokens", `{"member":"script"}`)
+    issued = issue(admin)
     script = client(issued.token)
     bodies = tasks.map_index(12, _ => empty_file(script))
     if bodies.any(it => it != bodies[0]) { panic("a repeat got another body") }

@@ -8,8 +8,8 @@ import exec
 import tasks
 import web
 import ./built {
-  Incident, Page, admin_token, all_files, client, join, largest_file, rename, reverse, start,
-  upload,
+  admin_token, all_files, client, join, largest_file, newest_incident, rename, reverse, set_limits,
+  start, stop, upload,
 }
 
 fn path_of(number: Int) -> Text { number.zero_pad(1024) }
@@ -19,10 +19,7 @@ fn main() {
   var server = start()
   admin = client(admin_token)
   (member, runaway) = (join(admin), join(admin))
-  _ = admin.request("/limits", web.Request {
-    method: "PATCH",
-    body: :json(`{"max_changed":250000}`),
-  })
+  set_limits(admin, `{"max_changed":250000}`)
 
   large = List.filled_by(largest_file, i => u8(i % 251))
   if upload(member, "large", large) != 201 { panic("the largest file was refused") }
@@ -39,14 +36,14 @@ fn main() {
   rename(runaway, path_of(0), "spare")
   for number in 1..count { rename(runaway, path_of(number), path_of(number - 1)) }
   rename(runaway, "spare", path_of(count - 1))
-  _ = admin.request("/limits", web.Request { method: "PATCH", body: :json(`{"max_scrambled":0}`) })
+  set_limits(admin, `{"max_scrambled":0}`)
   if upload(runaway, "large", List.filled(largest_file, u8(0))) != 200 { panic("no overwrite") }
   if upload(runaway, "more", "") != 423 { panic("the runaway wasn't frozen") }
 
   // All of that is really on the disk.
   _ = exec.stop(server, :kill, 0s)
   server = start()
-  incident = admin.get_json<Page<Incident>>("/incidents").items[0].id
+  incident = newest_incident(admin)
   for method in ["GET", "POST"] {
     report = reverse(admin, method, incident)
     if report.restores.size != count + 1 or report.conflicts.size != 0 { panic("a wrong report") }
@@ -55,5 +52,5 @@ fn main() {
   if all_files(admin) != before { panic("the files weren't restored") }
   restored = member.request("/files/large", web.Request { max_body: largest_file })
   if restored.body != large { panic("the largest file came back different") }
-  if exec.stop(server, :term, 30s) is not :exited(0) { panic("the server didn't stop cleanly") }
+  stop(edit server)
 }

@@ -1,6 +1,5 @@
 // Members' share of memory is filled by what's saved, and by nothing that only passes through. So a
 // busy server has to take exactly as many files as a quiet one, and then no more.
-import exec
 import io
 import tasks
 import web
@@ -41,7 +40,7 @@ fn make_traffic(frozen: web.Client) {
 }
 
 fn capacity(is_busy: Bool) -> Int {
-  var server = start([exec.EnvVar { name: "STET_MEMORY", value: "128M" }])
+  var server = start(memory: "128M")
   admin = client(admin_token)
   (member, frozen) = (join(admin), join_frozen(admin))
   count = if is_busy {
