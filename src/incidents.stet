@@ -22,14 +22,12 @@ pub fn freeze(edit state: State, edit tx: Tx, token_id: Str, cause: Cause) -> Te
     fail error.conflict("That token is already frozen.", code: "already_frozen")
   }
 
-  id = copy token.open_incident else tx.new_id()
+  id = token.open_incident() else tx.new_id()
   if not token.has_open_incident() {
     state.incidents.insert(id, Incident { token_id, cause, opened_at: tx.now })
   }
 
-  token.is_refrozen = token.has_been_thawed()
-  token.open_incident = id
-  token.is_thawed = false
+  token.freeze(id)
   state.tokens.put(token_id, token)
   tx.log_after_commit("incident {id} froze token {token_id}: {cause}")
   id
@@ -41,7 +39,7 @@ pub fn find_open(state: State, id: Str) -> Incident {
     fail error.conflict("That incident is closed.", code: "incident_closed")
   }
 
-  if state.token_of(incident).open_incident != id { panic("an open incident is its token's") }
+  if state.token_of(incident).open_incident() != id { panic("an open incident is its token's") }
   incident
 }
 
@@ -121,7 +119,7 @@ pub fn save_thaw(edit state: State, edit tx: Tx, id: Text) {
       if (old state).tokens.row(it) is some(was) {
         state.tokens.row(it)
           == if it == token_id and was.is_frozen() {
-            Token { ..was, is_thawed: true, round: was.round + 1 }
+            Token { ..was, standing: :thawed(id), round: was.round + 1 }
           } else {
             was
           }
@@ -131,9 +129,8 @@ pub fn save_thaw(edit state: State, edit tx: Tx, id: Text) {
 
   incident = find_open(state, id)
   var token = state.token_of(incident)
-  if token.is_thawed { return }
-  token.is_thawed = true
-  token.round += 1
+  if not token.is_frozen() { return }
+  token.thaw()
   state.tokens.put(incident.token_id, token)
   tx.log_after_commit("incident {id} thawed token {incident.token_id}")
 }
@@ -141,14 +138,16 @@ pub fn save_thaw(edit state: State, edit tx: Tx, id: Text) {
 fn close(admin: Staff<Text>, request: Request, id: Str) -> Response {
   database.write(request, admin, (state, tx) => {
     tx.allow_when_full()
-    incident = find_open(state, id)
-    var token = state.token_of(incident)
-    token.open_incident = none
-    token.is_thawed = false
-    token.is_refrozen = false
-    token.round += 1
-    state.tokens.put(incident.token_id, token)
-    state.incidents.put(id, Incident { ..incident, closed_at: tx.now })
+    save_close(edit state, tx, id)
     http.json_of(200, view(state, id))
   })
+}
+
+// Closes an open incident, which lets its token write and starts its counts again.
+pub fn save_close(edit state: State, tx: Tx, id: Str) {
+  incident = find_open(state, id)
+  var token = state.token_of(incident)
+  token.close_incident()
+  state.tokens.put(incident.token_id, token)
+  state.incidents.put(id, Incident { ..incident, closed_at: tx.now })
 }

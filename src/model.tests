@@ -265,7 +265,7 @@ fn reverse_in_state(
     == lines_of(Report { ..preview, restores: [] })
   if folder is some(it) { expect copy_in_state(edit state, scope, time, it) == entries }
   if not is_thawed {
-    _ = state.tokens.update(scope.token_id, token => { token.open_incident = none })
+    change(edit state, "admin", time, (it, tx) => incidents.save_close(edit it, tx, incident))
   }
 
   lines_of(preview) + entries.map(line_of)

@@ -20,9 +20,7 @@ pub State is saved_state.Stored {
       token = new_token else return false
       token == Token {
         ..was,
-        open_incident: token.open_incident,
-        is_thawed: token.is_thawed,
-        is_refrozen: token.is_refrozen,
+        standing: token.standing,
         next_sweep: token.next_sweep,
         forgotten_through: token.forgotten_through,
       }
@@ -204,12 +202,12 @@ pub State is saved_state.Stored {
       incident = new_incident else return false
       if not incident.is_open() { return true }
       token = tokens.get(incident.token_id) else return false
-      token.open_incident == id and token.is_frozen()
+      token.open_incident() == id and token.is_frozen()
     })
 
     keeps_incident = tokens.all_changes(before.tokens, (_, old_token, new_token) => {
-      id = old_token?.open_incident else return true
-      new_token?.open_incident == id or (is_admin and incidents.get(id)?.is_open() == false)
+      id = old_token?.open_incident() else return true
+      new_token?.open_incident() == id or (is_admin and incidents.get(id)?.is_open() == false)
     })
 
     kept_incident = tx.keeps_rule(
@@ -329,7 +327,7 @@ pub proof fn new_state_has_single_copies() { claim State {}.has_single_copies() 
 spec fn State.knows_open_incidents(self) -> Bool {
   every id: Text {
     if @incidents.row(id) is some(incident) and incident.closed_at is none {
-      @tokens.row(incident.token_id)?.open_incident == id
+      @tokens.row(incident.token_id)?.open_incident() == id
     }
   }
 }

@@ -1,5 +1,5 @@
 // The stored data. rules.stet has the rules that every change to it has to pass.
-part rules
+part rules, standing
 
 import error
 import json { Json }
@@ -21,23 +21,10 @@ pub data Token {
   member: MemberName,
   secret_hash: Text,
   is_revoked: Bool = false,
-  open_incident: Text? = none,
+  standing: Standing = :no_incident,  // See standing.stet.
   round: Size = 0,  // A thaw or a close begins a new round, in which the counts start again.
   next_sweep: Moment = Moment.epoch(),  // when to look for changes that have expired
   forgotten_through: Moment? = none,  // the latest time of any that has
-  is_thawed: Bool = false,  // It may write, though its incident is open.
-  is_refrozen: Bool = false,  // It has been frozen again under that incident, after a thaw.
-}
-
-pub fn Token.has_open_incident(self) -> Bool { @open_incident is not none }
-pub fn Token.is_frozen(self) -> Bool { @has_open_incident() and not @is_thawed }
-
-// Whether it has been thawed under its open incident, so that its history may have good new work.
-pub fn Token.has_been_thawed(self) -> Bool {
-  // The rules and the code both call this, so only this claim would notice if it missed a thaw.
-  claim if @has_open_incident() and not @is_frozen() { result }
-
-  @has_open_incident() and (@is_thawed or @is_refrozen)
 }
 
 pub data TokenIndexes { secret_hash: store.Index<Text>, sweeps: store.Due }

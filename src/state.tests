@@ -196,24 +196,30 @@ test "making a copy counts toward no limit, and is remembered" {
 
 test "a frozen token changes no file, and keeps its incident while that's open" {
   expect not is_allowed("ann", overwrite)
-  expect not is_allowed("admin", (state, _) => {
-    _ = state.tokens.update("ann", token => { token.open_incident = none })
-  })
+  expect not is_allowed("admin", (state, _) => { set_anns_standing(edit state, :no_incident) })
 
   incident = Incident { token_id: "bo", cause: :by_hand, opened_at: Moment.epoch() }
   expect not is_allowed("admin", (state, _) => state.incidents.put("new", incident))
 }
 
+fn anns_incident(state: State) -> Text {
+  state.tokens.get("ann")?.open_incident() else panic("Ann has an incident")
+}
+
+// This skips whatever else a real move does.
+fn set_anns_standing(edit state: State, standing: Standing) {
+  _ = state.tokens.update("ann", token => { token.standing = standing })
+}
+
 fn thaw_ann(edit state: State, edit tx: Tx) {
-  incident = state.tokens.get("ann")?.open_incident else panic("Ann has an incident")
-  incidents.save_thaw(edit state, edit tx, copy incident)
+  incidents.save_thaw(edit state, edit tx, anns_incident(state))
 }
 
 test "only the administrator thaws a token, which starts its counts again" {
   expect is_allowed("admin", thaw_ann)
   expect not is_allowed(each("ann", "bo", ""), thaw_ann)
   expect breaks("starts the counts again", "admin", (state, _) => {
-    _ = state.tokens.update("ann", token => { token.is_thawed = true })
+    set_anns_standing(edit state, :thawed(anns_incident(state)))
   })
 }
 
@@ -228,7 +234,7 @@ test "a thawed token is frozen by crossing a limit, and its counts don't start a
   expect is_allowed("ann", delete, before: thawed_sample())
   expect breaks("crosses a limit is frozen", "ann", (state, tx) => {
     delete(edit state, edit tx)
-    _ = state.tokens.update("ann", token => { token.is_thawed = true })
+    set_anns_standing(edit state, :thawed(anns_incident(state)))
   }, before: thawed_sample())
 
   expect breaks("starts the counts again", "admin", (state, _) => {
@@ -238,7 +244,7 @@ test "a thawed token is frozen by crossing a limit, and its counts don't start a
 
 test "a thawed token can't get a second incident, or lose the history that its first holds" {
   expect breaks("is its only one", "admin", (state, tx) => {
-    _ = state.tokens.update("ann", token => { token.open_incident = none })
+    set_anns_standing(edit state, :no_incident)
     _ = incidents.freeze(edit state, edit tx, "ann", :by_hand)
   }, before: thawed_sample())
 
@@ -261,11 +267,11 @@ test "restoring and copying need an end while the token is thawed, and an incide
 
 test "a second freeze can't forget the thaw, and the reversal still needs an end" {
   expect breaks("forgets a thaw", "admin", (state, _) => {
-    _ = state.tokens.update("ann", token => { token.is_thawed = false })
+    set_anns_standing(edit state, :frozen(anns_incident(state)))
   }, before: thawed_sample())
 
   expect breaks("makes one up", "admin", (state, _) => {
-    _ = state.tokens.update("ann", token => { token.is_refrozen = true })
+    set_anns_standing(edit state, :refrozen(anns_incident(state)))
   })
 
   var refrozen = thawed_sample(), admins = tx_of("admin")
@@ -385,7 +391,7 @@ test "a burst is what counts toward a limit, by one token in its round and windo
 test "an incident isn't edited, or closed while its token stays frozen" {
   edited = each(false, true)
   expect breaks("an incident is only ever closed", "admin", (state, tx) => {
-    _ = state.incidents.update(state.tokens.get("ann")?.open_incident else "", incident => {
+    _ = state.incidents.update(anns_incident(state), incident => {
       if edited { incident.opened_at = tx.now } else { incident.closed_at = tx.now }
     })
   })
@@ -420,4 +426,17 @@ test "a change is never edited, nor removed early or while its incident is open"
   expect not is_allowed("bo", (state, _) => {
     _ = state.changes.update(4, change => { change.displaced = none })
   }, days: 30)
+}
+
+test "a token that an older build saved has the standing that its three fields meant" (
+  saved: TokenV1,
+) {
+  token = Token.upgrade(copy saved)
+  is_open = saved.open_incident is not none
+  expect token.open_incident() == saved.open_incident
+  expect token.is_frozen() == (is_open and not saved.is_thawed)
+  expect token.has_been_thawed() == (is_open and (saved.is_thawed or saved.is_refrozen))
+  expect token.member == saved.member and token.secret_hash == saved.secret_hash
+  expect token.is_revoked == saved.is_revoked and token.round == saved.round
+  expect token.next_sweep == saved.next_sweep and token.forgotten_through == saved.forgotten_through
 }

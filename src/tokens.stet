@@ -40,7 +40,7 @@ fn view(id: Str, token: Token) -> TokenView {
     id,
     member: token.member,
     is_revoked: token.is_revoked,
-    open_incident: token.open_incident,
+    open_incident: token.open_incident(),
   }
 }
 
