@@ -10,8 +10,8 @@ import ./plan { Plan }
 import ./rewind { Scope }
 import ./state { ChangeId, Listing, State, Version }
 
-pub data Wanted { recover_into: FilePath? }
-pub Wanted is http.Query { null_is_none = false }
+pub data CopyQuery { recover_into: FilePath? }
+pub CopyQuery is http.Query { null_is_none = false }
 
 pub type Skip = already_copied | same_contents | path_too_long
 
@@ -113,7 +113,7 @@ spec fn is_copying(before: State, after: State, scope: Scope, now: Moment, id: C
   earlier = source.displaced else return false
   file = after.files.row(added.file_id) else return false
   version = file.version else return false
-  lost.is_damage(scope, source)
+  lost.is_own_change(scope, source)
     and added.token_id == scope.token_id
     and added.period == scope.period
     and added.at == now
@@ -187,7 +187,7 @@ pub fn save_batch(
     invariant every entry in entries { entry.is_true_of(state) }
     invariant only_adds_copies(before, state, scope, tx.now)
 
-    if not lost.is_damage(scope, state.change(id)) { panic("only damage loses a version") }
+    if not lost.is_own_change(scope, state.change(id)) { panic("only damage loses a version") }
     entry = judge(state, Pending {}, folder, id, edit taken)
     if entry.skipped is none and entry.path is some(path) {
       // A copy stays for good, so it mustn't take the memory that's kept for restores.

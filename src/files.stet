@@ -39,15 +39,19 @@ pub fn add_routes(edit router: http.Router<Text>) {
   )
 }
 
-pub data Folder is http.Query { prefix: Text = "", cursor: Text = "", limit: pages.Limit = 100 }
-
-fn list(_: SignedIn<Text>, request: Request, wanted: Folder) -> Page<Listing> {
-  database.read(request, state => page_of(state, wanted))
+pub data ListingQuery is http.Query {
+  prefix: Text = "",
+  cursor: Text = "",
+  limit: pages.PageSize = 100,
 }
 
-pub fn page_of(state: State, wanted: Folder) -> Page<Listing> {
-  rows = state.files.all_by(it => it.path).with_prefix(wanted.prefix)
-  page = rows.page(wanted.cursor, wanted.limit, (_, file) => file.version.map(it => it.listing()))
+fn list(_: SignedIn<Text>, request: Request, query: ListingQuery) -> Page<Listing> {
+  database.read(request, state => page_of(state, query))
+}
+
+pub fn page_of(state: State, query: ListingQuery) -> Page<Listing> {
+  rows = state.files.all_by(it => it.path).with_prefix(query.prefix)
+  page = rows.page(query.cursor, query.limit, (_, file) => file.version.map(it => it.listing()))
   Page { items: page.items, next: page.next }
 }
 

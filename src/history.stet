@@ -5,13 +5,14 @@ import server/http { Request, Staff }
 import server/saved_state { Tx }
 import server/verbs { Verbs }
 import ./downloads
-import ./pages { Page }
+import ./pages { Page, PageQuery }
 import ./paths { FilePath }
 import ./period { Period }
 import ./state { Change, ChangeId, File, Harm, Listing, State, Version, database }
 import ./watch
 
-// The history is in memory, so this keeps one token from filling the server.
+// This bounds what one reversal has to go through. A token can fill members' share of memory with
+// far fewer, and it's memory.stet that refuses its writes then.
 const max_kept_changes = 250_000
 
 pub fn add_routes(edit router: http.Router<Text>) {
@@ -197,11 +198,11 @@ fn view(id: ChangeId, change: Change) -> ChangeView {
   }
 }
 
-fn list(_: Staff<Text>, request: Request, id: Str, wanted: pages.Wanted) -> Page<ChangeView> {
+fn list(_: Staff<Text>, request: Request, id: Str, query: PageQuery) -> Page<ChangeView> {
   database.read(request, state => {
     _ = error.found(state.tokens.get(id))
     rows = state.changes.all_with_key(it => it.token, id).reversed()
-    page = rows.page(wanted.cursor, wanted.limit, (change_id, change) => view(change_id, change))
+    page = rows.page(query.cursor, query.limit, (change_id, change) => view(change_id, change))
     Page { items: page.items, next: page.next }
   })
 }

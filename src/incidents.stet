@@ -4,7 +4,7 @@ import json { Json }
 import server/http { Request, Response, Staff }
 import server/saved_state { Tx }
 import server/verbs { Verbs }
-import ./pages { Page }
+import ./pages { Page, PageQuery }
 import ./state { Cause, Incident, State, Token, database }
 
 pub fn add_routes(edit router: http.Router<Text>) {
@@ -76,10 +76,10 @@ fn view(state: State, id: Str) -> IncidentView {
   }
 }
 
-fn list(_: Staff<Text>, request: Request, wanted: pages.Wanted) -> Page<IncidentView> {
+fn list(_: Staff<Text>, request: Request, query: PageQuery) -> Page<IncidentView> {
   database.read(request, state => {
     rows = state.incidents.all().reversed()
-    page = rows.page(wanted.cursor, wanted.limit, (id, _) => view(state, id))
+    page = rows.page(query.cursor, query.limit, (id, _) => view(state, id))
     Page { items: page.items, next: page.next }
   })
 }

@@ -86,13 +86,14 @@ pub fn find(state: State, scope: Scope, pending: Map<Text, ChangeId>) -> List<Ch
   ids.reversed()
 }
 
-pub fn is_damage(scope: Scope, change: Change) -> Bool {
+// Whether the scope's token made this change itself, in the period. A reversal's isn't its own.
+pub fn is_own_change(scope: Scope, change: Change) -> Bool {
   not change.is_reversal() and scope.covers(change.token_id, change.at)
 }
 
 // Whether this is the first of an unbroken run of changes in scope, and displaced a version.
 fn begins_run(state: State, scope: Scope, change: Change) -> Bool {
-  if change.displaced is none or not is_damage(scope, change) { return false }
+  if change.displaced is none or not is_own_change(scope, change) { return false }
   below = state.changes.get(change.previous else return true) else return true
   not scope.covers(below.token_id, below.at)
 }

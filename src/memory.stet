@@ -14,21 +14,23 @@ import ./uploads
 
 // These were measured on the built server, with each row's keys and indexes. test/full_memory.stet
 // fails if they come to be far too small.
-const file_bytes = 1450
-const change_bytes = 1350
-const contents_bytes = 360
-const reply_bytes = 500
+const bytes_per_file = 1450
+const bytes_per_change = 1350
+const bytes_per_contents = 360
+const bytes_per_reply = 500
 
 fn bytes_of_path(path: Str) -> Size { path.size * 6 / 5 }
 
 pub fn bytes_of_file(file: File) -> Size {
-  version = file.version else return file_bytes
-  file_bytes + contents_bytes + 2 * bytes_of_path(version.path)  // An index has the path too.
+  version = file.version else return bytes_per_file
+
+  // An index has the path too.
+  bytes_per_file + bytes_per_contents + 2 * bytes_of_path(version.path)
 }
 
 pub fn bytes_of_change(change: Change) -> Size {
-  var bytes: Size = change_bytes
-  if change.displaced is some(was) { bytes += contents_bytes + bytes_of_path(was.path) }
+  var bytes: Size = bytes_per_change
+  if change.displaced is some(was) { bytes += bytes_per_contents + bytes_of_path(was.path) }
   if change.result is some(made) { bytes += bytes_of_path(made.path) }
   bytes
 }
@@ -42,7 +44,7 @@ fn count_reply(edit state: State, now: Moment, reply: Response) {
   _ = state.reply_bytes.remove_range(:before(first_kept_hour(now)))
   hour = now.round_down(1h)
   body = reply.bytes() else panic("a write's reply is in memory")
-  added = reply_bytes + body.size * 3 / 2
+  added = bytes_per_reply + body.size * 3 / 2
   state.reply_bytes.put(hour, (state.reply_bytes.get(hour) else 0) + added)
 }
 

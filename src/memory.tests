@@ -23,7 +23,7 @@ test "a kept reply counts for its day, and at most an hour more" {
   var state = State {}
   saved_at = Moment.epoch() + each(0m, 1ms, 59m)
   for _ in 0..2 { count_reply(edit state, saved_at, http.empty(204)) }
-  expect bytes_used(state, saved_at + 24h) == 2 * reply_bytes
+  expect bytes_used(state, saved_at + 24h) == 2 * bytes_per_reply
   expect bytes_used(state, saved_at + 25h) == 0
 
   count_reply(edit state, saved_at + 25h, http.empty(204))

@@ -26,17 +26,17 @@ spec fn has_to_wait(moves: [Move], arriving: Map<Text, Size>, at: Int) -> Bool {
     and (arriving.get(path) != at or (moves[at].is_taken and moves[at].from != path))
 }
 
-spec fn has_room(moves: [Move], arriving: Map<Text, Size>, made: [Size], at: Size) -> Bool {
+spec fn gets_its_path(moves: [Move], arriving: Map<Text, Size>, made: [Size], at: Size) -> Bool {
   at < moves.size
     and if moves[at].to is some(path) {
       arriving.get(path) == at and (not moves[at].is_taken or is_vacated(moves, made, path))
     }
 }
 
-// Whether each move that's made has room, and so is any that was waiting for it.
+// Whether each move that's made gets its path, and any that was waiting for it is made too.
 spec fn is_sound(moves: [Move], arriving: Map<Text, Size>, made: [Size]) -> Bool {
   every at in made {
-    has_room(moves, arriving, made, at)
+    gets_its_path(moves, arriving, made, at)
       and if next(moves, arriving, at) is some(then) { made.has(then) }
   }
 }
@@ -44,7 +44,7 @@ spec fn is_sound(moves: [Move], arriving: Map<Text, Size>, made: [Size]) -> Bool
 proof fn stays_sound(moves: [Move], arriving: Map<Text, Size>, made: [Size], steps: [Size]) {
   require is_allotted(moves, arriving) and is_sound(moves, arriving, made)
   require is_linked(moves, arriving, steps)
-  require if steps.first() is some(first) { has_room(moves, arriving, made + steps, first) }
+  require if steps.first() is some(first) { gets_its_path(moves, arriving, made + steps, first) }
 
   require if steps.last() is some(last) and next(moves, arriving, last) is some(then) {
     (made + steps).has(then)

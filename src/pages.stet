@@ -2,9 +2,9 @@
 import json { Json }
 import server/http
 
-pub type Limit = Int where 1 <= it <= 1000
+pub type PageSize = Int where 1 <= it <= 1000
 
-pub data Wanted is http.Query { cursor: Text = "", limit: Limit = 100 }
+pub data PageQuery is http.Query { cursor: Text = "", limit: PageSize = 100 }
 
 // `next` is the cursor of the following page, or null on the last.
 pub data Page<Item> { items: List<Item>, next: Text? }

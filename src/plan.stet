@@ -54,7 +54,7 @@ pub spec fn is_runaways(state: State, scope: Scope, file_id: Text) -> Bool {
 }
 
 // Whether each of these has a path to itself, which is free or which another of them leaves.
-pub spec fn has_room(state: State, restores: [Restore]) -> Bool {
+pub spec fn has_free_paths(state: State, restores: [Restore]) -> Bool {
   opaque
   every restore in restores {
     if restore.earlier?.path is some(path) {
@@ -100,7 +100,7 @@ pub fn whole(state: State, scope: Scope) -> Plan {
 pub fn make(state: State, scope: Scope, damaged: [Damage]) -> Plan {
   claim every restore in result.restores() { restore.is_right(state, scope) }
 
-  claim has_room(state, result.restores())
+  claim has_free_paths(state, result.restores())
 
   // No damaged file is passed over.
   claim every damage in damaged {
@@ -166,7 +166,7 @@ pub fn make(state: State, scope: Scope, damaged: [Damage]) -> Plan {
 
 // Puts these in an order in which they can be saved. Those whose paths are taken are conflicts.
 fn place(state: State, restores: [Restore]) -> Plan {
-  claim has_room(state, result.restores())
+  claim has_free_paths(state, result.restores())
   claim every restore in result.restores() { restores.has(restore) }
   claim every restore in restores {
     result.restores().has(restore)

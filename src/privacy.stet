@@ -3,13 +3,13 @@ import error
 import server/http { Response }
 import server/saved_state { Tx }
 import ./conditions { Conditions }
-import ./files { Folder, Rename }
+import ./files { ListingQuery, Rename }
 import ./pages { Page }
 import ./state { ChangeId, Listing, State, Version }
 
 // Every route that a member may call. main.stet claims that there are no others.
 pub type Call =
-  | list(Folder)
+  | list(ListingQuery)
   | download(Text)
   | upload(Version, Conditions)
   | rename(Rename)
@@ -19,7 +19,7 @@ type Outcome = listed(Page<Listing>) | sent(Version) | replied(Response) | refus
 
 fn answer(edit state: State, edit tx: Tx, call: Call) -> Outcome {
   match call {
-    :list(wanted) => :listed(files.page_of(state, wanted))
+    :list(query) => :listed(files.page_of(state, query))
     :download(path) => :sent(files.version_at(state, path))
     :upload(version, required) =>
       :replied(files.save_upload(edit state, edit tx, version, required))

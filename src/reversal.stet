@@ -131,7 +131,7 @@ fn preview(
   request: Request,
   id: Str,
   period: Period,
-  wanted: copies.Wanted,
+  copying: copies.CopyQuery,
 ) -> Report {
   claim before plan.whole(state, scope) {
     scope.period == period and scope.token_id == state.incidents.row(id)?.token_id
@@ -141,7 +141,7 @@ fn preview(
   database.read(request, state => {
     scope = scope_of(state, id, period)
     whole = plan.whole(state, scope)
-    entries = wanted.recover_into.map(folder => copies.preview(state, scope, whole, folder))
+    entries = copying.recover_into.map(folder => copies.preview(state, scope, whole, folder))
     Report { ..report_of(state, scope, whole), copies: entries else [] }
   })
 }
@@ -154,7 +154,7 @@ fn apply(
   request: Request,
   id: Str,
   period: Period,
-  wanted: copies.Wanted,
+  copying: copies.CopyQuery,
 ) -> Report {
   // What's saved is for the period that was asked for, and the token of the incident that was.
   claim before history.undo(state, _, saved_period, first_ids) {
@@ -169,7 +169,7 @@ fn apply(
 
   // Nothing is copied unless that's asked for.
   claim before copies.save_batch(state, _, scope, folder, _, _, _) {
-    wanted.recover_into == folder
+    copying.recover_into == folder
       and scope.period == period
       and scope.token_id == state.incidents.row(id)?.token_id
   }
@@ -204,7 +204,7 @@ fn apply(
   }
 
   if refusal is some(no_room) { fail no_room }
-  if wanted.recover_into is some(folder) {
+  if copying.recover_into is some(folder) {
     report.copies = recover(admin, request, id, period, folder)
   }
 
@@ -377,7 +377,7 @@ pub fn apply_batch(edit state: State, tx: Tx, scope: Scope, batch: [Damage]) -> 
 }
 
 proof fn paths_stay_distinct(before: State, after: State, restores: [Restore]) {
-  require plan.has_room(before, restores)
+  require plan.has_free_paths(before, restores)
   require every restore in restores {
     before.path_of(restore.damage.file_id) == restore.current?.path
       and after.path_of(restore.damage.file_id) == restore.earlier?.path

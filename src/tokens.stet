@@ -8,7 +8,7 @@ import server/auth
 import server/http { Created, Reply, Request, Response, Staff }
 import server/verbs { Verbs }
 import ./expiry
-import ./pages { Page }
+import ./pages { Page, PageQuery }
 import ./state { MemberName, Token, admin_role, database, member_role }
 
 pub fn add_routes(edit router: http.Router<Text>) {
@@ -59,9 +59,9 @@ fn issue(admin: Staff<Text>, request: Request, new: NewToken) -> Response {
   response.with_token("token", secret)
 }
 
-fn list(_: Staff<Text>, request: Request, wanted: pages.Wanted) -> Page<TokenView> {
+fn list(_: Staff<Text>, request: Request, query: PageQuery) -> Page<TokenView> {
   database.read(request, state => {
-    page = state.tokens.all().page(wanted.cursor, wanted.limit, (id, token) => view(id, token))
+    page = state.tokens.all().page(query.cursor, query.limit, (id, token) => view(id, token))
     Page { items: page.items, next: page.next }
   })
 }
