@@ -4,7 +4,7 @@ import error
 import server/saved_state { Tx }
 import ./damage { Damage }
 import ./history
-import ./reversal
+import ./restores
 import ./rewind { Scope }
 import ./state { ChangeId, State, Version }
 
@@ -50,7 +50,7 @@ pub fn my_work_is_never_undone(
     stops_above(state, scope, saved, work, later, state.last_change_id, first)
   }
 
-  _ = reversal.apply_batch(edit state, admins, scope, batch)
+  _ = restores.save_batch(edit state, admins, scope, batch)
   restored = state.files.get(file_id)?.version
   if later.all(it => scope.covers(it.tx.user_id, it.tx.now)) {
     restored == work or restored == damaged

@@ -12,7 +12,8 @@ import ./memory
 import ./paths { FilePath }
 import ./period { Period }
 import ./plan
-import ./reversal { Report }
+import ./reports { Report }
+import ./restores
 import ./rewind { Scope }
 import ./samples { state_with_tokens, version }
 import ./state { Listing, State, admin_role }
@@ -178,12 +179,12 @@ fn listing(state: State) -> List<Text> {
 }
 
 fn lines_of(report: Report) -> List<Text> {
-  restores = report.restores.map(it => {
+  restored = report.restores.map(it => {
     "{if it.is_partial { "partial" } else { "whole" }}: {show(it.current)} > {show(it.earlier)}"
   })
 
   conflicts = report.conflicts.map(it => "{it.reason}: {show(it.current)} > {show(it.earlier)}")
-  (restores + conflicts).sorted()
+  (restored + conflicts).sorted()
 }
 
 fn line_of(entry: copies.Entry) -> Text {
@@ -245,12 +246,12 @@ fn reverse_in_state(
   }
 
   whole = plan.whole(state, scope)
-  preview = reversal.report_of(state, scope, whole)
+  preview = reports.of_plan(state, scope, whole)
   entries = folder.map(it => copies.preview(state, scope, whole, it)) else []
-  var applied = reversal.report_of(state, scope, plan.Plan { ..whole, groups: [] })
+  var applied = reports.of_plan(state, scope, plan.Plan { ..whole, groups: [] })
   for batch in whole.batches(1) {
     change(edit state, "admin", time, (it, tx) => {
-      done = reversal.apply_batch(edit it, tx, scope, batch)
+      done = restores.save_batch(edit it, tx, scope, batch)
       applied.restores.append(done.restores)
       applied.conflicts.append(done.conflicts)
     })
@@ -261,7 +262,7 @@ fn reverse_in_state(
   // A repeat finds nothing more to restore, and no damage that the preview didn't list.
   repeat = plan.whole(state, scope)
   expect repeat.groups.is_empty()
-  expect lines_of(reversal.report_of(state, scope, repeat))
+  expect lines_of(reports.of_plan(state, scope, repeat))
     == lines_of(Report { ..preview, restores: [] })
   if folder is some(it) { expect copy_in_state(edit state, scope, time, it) == entries }
   if not is_thawed {

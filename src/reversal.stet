@@ -1,9 +1,7 @@
 // Reversing the changes that an incident's token made in a period.
 import error
-import json { Json }
 import url
 import server/http { Request, Staff }
-import server/saved_state { Tx }
 import server/verbs { Verbs }
 import ./copies
 import ./damage { Damage }
@@ -13,9 +11,11 @@ import ./lost
 import ./memory
 import ./paths { FilePath }
 import ./period { Period }
-import ./plan { Conflict, Plan, Reason, Restore }
+import ./plan { Plan }
+import ./reports { Report }
+import ./restores
 import ./rewind { Scope }
-import ./state { ChangeId, Listing, State, database }
+import ./state { State, database }
 
 const files_per_batch = 250
 
@@ -52,80 +52,6 @@ fn scope_of(state: State, incident_id: Str, period: Period) -> Scope {
   Scope { token_id: incident.token_id, period }
 }
 
-pub data RestoreView { current: Listing?, earlier: Listing?, is_partial: Bool }
-RestoreView is Json { writes_null = true }
-
-pub data ConflictView { reason: Reason, current: Listing?, earlier: Listing?, change_id: ChangeId }
-ConflictView is Json { writes_null = true }
-
-pub data Report is Json {
-  restores: List<RestoreView>,
-  conflicts: List<ConflictView>,
-  copies: List<copies.Entry> = [],
-  is_history_complete: Bool,
-}
-
-fn restore_view(restore: Restore) -> RestoreView {
-  is_partial = restore.stopped_by is not none
-  RestoreView { current: restore.current, earlier: restore.earlier, is_partial }
-}
-
-fn restore_views(planned: Plan) -> List<RestoreView> {
-  claim result == planned.restores().filter(it => it.is_visible()).map(restore_view)
-
-  planned.groups.flat_map(group => group.filter(it => it.is_visible()).map(restore_view))
-}
-
-fn conflict_view(state: State, conflict: Conflict) -> ConflictView {
-  ConflictView {
-    reason: conflict.reason,
-    current: state.files.get(conflict.file_id)?.version.map(it => it.listing()),
-    earlier: state.change(conflict.change_id).displaced.map(it => it.listing()),
-    change_id: conflict.change_id,
-  }
-}
-
-// The damage that a partial restore leaves, which is shown as a repeat of the reversal would.
-fn remainder_view(state: State, restore: Restore) -> ConflictView? {
-  reason = try restore.stopped_by
-  change_id = restore.damage.first_change
-  earlier = state.change(change_id).displaced.map(it => it.listing())
-  ConflictView { reason, current: restore.earlier, earlier, change_id }
-}
-
-pub fn report_of(state: State, scope: Scope, planned: Plan) -> Report {
-  // It has every conflict, and every file whose restoring makes a difference.
-  claim result.conflicts.size
-    == planned.conflicts.size + planned.restores().count(it => it.stopped_by is not none)
-  claim every at, conflict in planned.conflicts {
-    result.conflicts[at].change_id == conflict.change_id
-      and result.conflicts[at].reason == conflict.reason
-  }
-
-  claim every restore in planned.restores() {
-    restore.stopped_by is none
-      or any shown in result.conflicts { shown.change_id == restore.damage.first_change }
-  }
-
-  claim result.restores.map(it => (it.current, it.earlier))
-    == planned.restores()
-      .filter(it => it.current is not none or it.earlier is not none)
-      .map(it => (it.current, it.earlier))
-
-  // It only calls the history complete if nothing from the period's start on has expired.
-  claim result.is_history_complete
-    == (state.tokens.row(scope.token_id)?.forgotten_through is not some(time)
-      or time < scope.period.from)
-
-  forgotten = state.tokens.get(scope.token_id)?.forgotten_through
-  remainders = planned.groups.flat_map(group => group.filter_map(it => remainder_view(state, it)))
-  Report {
-    restores: restore_views(planned),
-    conflicts: planned.conflicts.map(conflict => conflict_view(state, conflict)) + remainders,
-    is_history_complete: not (forgotten is some(time) and scope.period.from <= time),
-  }
-}
-
 fn preview(
   _: Staff<Text>,
   request: Request,
@@ -142,7 +68,7 @@ fn preview(
     scope = scope_of(state, id, period)
     whole = plan.whole(state, scope)
     entries = copying.recover_into.map(folder => copies.preview(state, scope, whole, folder))
-    Report { ..report_of(state, scope, whole), copies: entries else [] }
+    Report { ..reports.of_plan(state, scope, whole), copies: entries else [] }
   })
 }
 
@@ -220,7 +146,7 @@ fn in_batches(
 ) -> (List<List<Damage>>, Report) {
   (
     planned.batches(size),
-    report_of(state, scope, Plan { groups: [], conflicts: planned.conflicts }),
+    reports.of_plan(state, scope, Plan { groups: [], conflicts: planned.conflicts }),
   )
 }
 
@@ -234,7 +160,7 @@ fn try_batch(
 ) -> error.Error? {
   done = database.change(admin, (state, tx) => {
     tx.allow_when_full()  // The runaway may be what filled the server.
-    apply_batch(edit state, tx, scope_of(state, id, period), batch)
+    restores.save_batch(edit state, tx, scope_of(state, id, period), batch)
   }) catch refusal {
     if refusal.cause is :full and refusal.had_no_effect() { return refusal }
     fail refusal
@@ -269,124 +195,4 @@ fn recover(
   }
 
   entries
-}
-
-// Whether this file has been saved again, and its newest change is no longer one in scope.
-spec fn is_restored(before: State, after: State, scope: Scope, file_id: Text) -> Bool {
-  file = after.files.row(file_id) else return false
-  file.latest > before.last_change_id
-    and not (file.head is some(head) and rewind.is_in_scope(before, scope, head))
-}
-
-// The batch is planned again here, since members may have changed its files in the meantime.
-pub fn apply_batch(edit state: State, tx: Tx, scope: Scope, batch: [Damage]) -> Report {
-  spec before = old state
-
-  // All that it adds to the history is the undoing of changes in this scope.
-  claim every id: ChangeId {
-    if state.changes.row(id) is some(added) and before.changes.row(id) is none {
-      added.token_id == scope.token_id
-        and added.period == scope.period
-        and added.undoes_from is some(first_id)
-        and before.files.row(added.file_id)?.head is some(head)
-        and rewind.is_clear(before, scope, head, first_id)
-    }
-  }
-
-  // Each file is saved as it was before all of its damage, or else reported as a conflict.
-  claim if every it in batch { before.changes.row(it.first_change)?.file_id == it.file_id } {
-    every it in batch {
-      plan.is_mended(before, it) or plan.is_mended(state, it) or any conflict in result.conflicts {
-        before.changes.row(conflict.change_id)?.file_id == it.file_id
-      }
-    }
-  }
-
-  // What's reported as restored has been.
-  claim every shown in result.restores {
-    any id: Text {
-      is_restored(before, state, scope, id)
-        and before.files.row(id)?.version.map(it => it.listing()) == shown.current
-        and state.files.row(id)?.version.map(it => it.listing()) == shown.earlier
-    }
-  }
-
-  // It freezes no token.
-  claim every id: Text { state.tokens.row(id) == before.tokens.row(id) }
-  claim if before.has_distinct_paths() { state.has_distinct_paths() }
-
-  planned = plan.make(state, scope, batch)
-  firsts = planned.first_changes()
-  prove every first_id in firsts {
-    state.changes.row(first_id) is some(first)
-      and first.token_id == scope.token_id
-      and state.files.row(first.file_id)?.head is some(head)
-      and rewind.is_clear(state, scope, head, first_id)
-  }
-
-  history.undo(edit state, tx, scope.period, firsts)
-  prove every id: ChangeId {
-    if state.changes.row(id) is some(added) and before.changes.row(id) is none {
-      added.token_id == scope.token_id
-        and added.period == scope.period
-        and added.undoes_from is some(first_id)
-        and before.files.row(added.file_id)?.head is some(head)
-        and rewind.is_clear(before, scope, head, first_id)
-    }
-  }
-
-  prove every restore in planned.restores() {
-    is_restored(before, state, scope, restore.damage.file_id)
-      and before.files.row(restore.damage.file_id)?.version.map(it => it.listing())
-        == restore.current
-      and state.files.row(restore.damage.file_id)?.version.map(it => it.listing())
-        == restore.earlier
-  } by {
-    prove firsts.has(restore.undoes_from)
-    prove restore.is_right(before, scope)
-      and history.is_taken_back(before, state, restore.undoes_from)
-  }
-
-  prove every id: Text {
-    state.files.row(id) == before.files.row(id)
-      or any restore in planned.restores() { restore.damage.file_id == id }
-  }
-
-  proof paths_stay_distinct(before, state, planned.restores())
-  report = report_of(state, scope, planned)
-  prove every shown in report.restores {
-    any restore in planned.restores() {
-      shown.current == restore.current and shown.earlier == restore.earlier
-    }
-  }
-
-  prove every conflict in planned.conflicts {
-    any shown in report.conflicts { shown.change_id == conflict.change_id }
-  }
-
-  prove every restore in planned.restores() {
-    plan.is_mended(state, restore.damage)
-      or any shown in report.conflicts { shown.change_id == restore.damage.first_change }
-  } by {
-    prove firsts.has(restore.undoes_from)
-    prove restore.is_right(before, scope)
-      and history.is_taken_back(before, state, restore.undoes_from)
-  }
-
-  report
-}
-
-proof fn paths_stay_distinct(before: State, after: State, restores: [Restore]) {
-  require plan.has_free_paths(before, restores)
-  require every restore in restores {
-    before.path_of(restore.damage.file_id) == restore.current?.path
-      and after.path_of(restore.damage.file_id) == restore.earlier?.path
-  }
-
-  require every id: Text {
-    after.files.row(id) == before.files.row(id)
-      or any restore in restores { restore.damage.file_id == id }
-  }
-
-  claim if before.has_distinct_paths() { after.has_distinct_paths() }
 }
