@@ -248,12 +248,10 @@ fn reverse_in_state(
   whole = plan.whole(state, scope)
   preview = reports.of_plan(state, scope, whole)
   entries = folder.map(it => copies.preview(state, scope, whole, it)) else []
-  var applied = reports.of_plan(state, scope, plan.Plan { ..whole, groups: [] })
+  var applied = reports.of_conflicts(state, scope, whole.conflicts)
   for batch in whole.batches(1) {
     change(edit state, "admin", time, (it, tx) => {
-      done = restores.save_batch(edit it, tx, scope, batch)
-      applied.restores.append(done.restores)
-      applied.conflicts.append(done.conflicts)
+      applied.add(restores.save_batch(edit it, tx, scope, batch))
     })
   }
 

@@ -18,6 +18,12 @@ pub data Report is Json {
   is_history_complete: Bool,
 }
 
+// Adds the restores and conflicts of a later batch.
+pub fn Report.add(edit self, take later: Report) {
+  @restores.append(later.restores)
+  @conflicts.append(later.conflicts)
+}
+
 fn restore_view(restore: Restore) -> RestoreView {
   is_partial = restore.stopped_by is not none
   RestoreView { current: restore.current, earlier: restore.earlier, is_partial }
@@ -46,6 +52,29 @@ fn remainder_view(state: State, restore: Restore) -> ConflictView? {
   ConflictView { reason, current: restore.earlier, earlier, change_id }
 }
 
+// Whether none of the token's changes from the period's start on has expired.
+spec fn is_complete(state: State, scope: Scope) -> Bool {
+  state.tokens.row(scope.token_id)?.forgotten_through is not some(time) or time < scope.period.from
+}
+
+// The report of a reversal that hasn't restored anything yet.
+pub fn of_conflicts(state: State, scope: Scope, conflicts: [Conflict]) -> Report {
+  claim result.restores.is_empty() and result.conflicts.size == conflicts.size
+  claim every at, conflict in conflicts {
+    result.conflicts[at].change_id == conflict.change_id
+      and result.conflicts[at].reason == conflict.reason
+  }
+
+  claim result.is_history_complete == is_complete(state, scope)
+
+  forgotten = state.tokens.get(scope.token_id)?.forgotten_through
+  Report {
+    restores: [],
+    conflicts: conflicts.map(conflict => conflict_view(state, conflict)),
+    is_history_complete: not (forgotten is some(time) and scope.period.from <= time),
+  }
+}
+
 pub fn of_plan(state: State, scope: Scope, planned: Plan) -> Report {
   // It has every conflict, and every file whose restoring makes a difference.
   claim result.conflicts.size
@@ -65,16 +94,11 @@ pub fn of_plan(state: State, scope: Scope, planned: Plan) -> Report {
       .filter(it => it.current is not none or it.earlier is not none)
       .map(it => (it.current, it.earlier))
 
-  // It only calls the history complete if nothing from the period's start on has expired.
-  claim result.is_history_complete
-    == (state.tokens.row(scope.token_id)?.forgotten_through is not some(time)
-      or time < scope.period.from)
+  claim result.is_history_complete == is_complete(state, scope)
 
-  forgotten = state.tokens.get(scope.token_id)?.forgotten_through
+  var report = of_conflicts(state, scope, planned.conflicts)
   remainders = planned.groups.flat_map(group => group.filter_map(it => remainder_view(state, it)))
-  Report {
-    restores: restore_views(planned),
-    conflicts: planned.conflicts.map(conflict => conflict_view(state, conflict)) + remainders,
-    is_history_complete: not (forgotten is some(time) and scope.period.from <= time),
-  }
+  report.conflicts.append(remainders)
+  report.restores = restore_views(planned)
+  report
 }

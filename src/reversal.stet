@@ -1,4 +1,7 @@
-// Reversing the changes that an incident's token made in a period.
+// Previews and applies the reversal of what an incident's token changed in a period.
+//
+// plan.stet works out what to do, restores.stet and copies.stet each save one batch of that, and
+// reports.stet makes the reply. This file checks the request, and takes a reversal through them.
 import error
 import url
 import server/http { Request, Staff }
@@ -11,7 +14,7 @@ import ./lost
 import ./memory
 import ./paths { FilePath }
 import ./period { Period }
-import ./plan { Plan }
+import ./plan
 import ./reports { Report }
 import ./restores
 import ./rewind { Scope }
@@ -38,22 +41,32 @@ fn check_query_names(request: Request) {
   }
 }
 
+// The body isn't an input, or the tests that make up requests would always send one.
+fn check_no_body(request: Request) {
+  if not request.any_sent().body().is_empty() {
+    fail error.bad_request("Send no body. The period goes in the query.", code: "unexpected_body")
+  }
+}
+
+// A reversal that the administrator has asked for.
+type Reversal { admin: Staff<Text>, request: Request, incident_id: Str, period: Period }
+
 // Each step of a reversal calls this, so a thaw or a close stops one that's under way.
-fn scope_of(state: State, incident_id: Str, period: Period) -> Scope {
-  incident = incidents.find_open(state, incident_id)
-  if state.token_of(incident).has_been_thawed() and period.to is none {
+fn Reversal.scope(self, state: State) -> Scope {
+  incident = incidents.find_open(state, @incident_id)
+  if state.token_of(incident).has_been_thawed() and @period.to is none {
     fail error.bad_request("The token was thawed, so end the period with to.", code: "to_needed")
   }
 
-  if period.to is some(to) and to < period.from {
+  if @period.to is some(to) and to < @period.from {
     fail error.bad_request("The period ends before it begins.", code: "bad_period")
   }
 
-  Scope { token_id: incident.token_id, period }
+  Scope { token_id: incident.token_id, period: @period }
 }
 
 fn preview(
-  _: Staff<Text>,
+  admin: Staff<Text>,
   request: Request,
   id: Str,
   period: Period,
@@ -64,17 +77,15 @@ fn preview(
   }
 
   check_query_names(request)
+  reversal = Reversal { admin, request, incident_id: id, period }
   database.read(request, state => {
-    scope = scope_of(state, id, period)
+    scope = reversal.scope(state)
     whole = plan.whole(state, scope)
     entries = copying.recover_into.map(folder => copies.preview(state, scope, whole, folder))
     Report { ..reports.of_plan(state, scope, whole), copies: entries else [] }
   })
 }
 
-// Other writers wait for a change, so a reversal is saved in batches, and members can work in
-// between. If it's cut short, each file is either restored or untouched, and a repeat does the
-// rest.
 fn apply(
   admin: Staff<Text>,
   request: Request,
@@ -101,93 +112,82 @@ fn apply(
   }
 
   check_query_names(request)
-
-  // The body isn't an input, or the tests that make up requests would always send one.
-  if not request.any_sent().body().is_empty() {
-    fail error.bad_request("Send no body. The period goes in the query.", code: "unexpected_body")
-  }
-
-  (batches, left_alone) = database.read(request, state => {
-    scope = scope_of(state, id, period)
-    in_batches(state, scope, plan.whole(state, scope), files_per_batch)
-  })
-
-  var report = left_alone, refusal: error.Error? = none
-  for batch in batches {
-    if try_batch(admin, id, period, batch, edit report) is none { continue }
-
-    // On a full disk, the store's reserve only takes a change that's about as small as one file's.
-    // So each group is tried by itself, and one that's too large keeps back no other.
-    (groups, changed_since) = database.read(request, state => {
-      scope = scope_of(state, id, period)
-      in_batches(state, scope, plan.make(state, scope, batch), 1)
-    })
-
-    report.conflicts.append(changed_since.conflicts)
-    for group in groups {
-      refusal = try_batch(admin, id, period, group, edit report) else refusal
-    }
-  }
-
-  if refusal is some(no_room) { fail no_room }
-  if copying.recover_into is some(folder) {
-    report.copies = recover(admin, request, id, period, folder)
-  }
-
+  check_no_body(request)
+  reversal = Reversal { admin, request, incident_id: id, period }
+  var report = reversal.restore_files()
+  if copying.recover_into is some(folder) { report.copies = reversal.copy_lost_versions(folder) }
   report
 }
 
-// Returns a plan's restores in batches of about `size` files, and the report of its conflicts.
-fn in_batches(
-  state: State,
-  scope: Scope,
-  planned: Plan,
-  size: Size,
-) -> (List<List<Damage>>, Report) {
-  (
-    planned.batches(size),
-    reports.of_plan(state, scope, Plan { groups: [], conflicts: planned.conflicts }),
-  )
+// What has been saved so far, and the store's refusal if a full disk has kept back any restore.
+type Progress { report: Report, refusal: error.Error? = none }
+
+// Other writers wait for a change, so the restores are saved in batches, and members can work in
+// between. If that's cut short, each file is either restored or untouched, and a repeat does the
+// rest.
+fn Reversal.restore_files(self) -> Report {
+  (batches, left_alone) = database.read(@request, state => {
+    scope = @scope(state)
+    whole = plan.whole(state, scope)
+    (whole.batches(files_per_batch), reports.of_conflicts(state, scope, whole.conflicts))
+  })
+
+  var progress = Progress { report: left_alone }
+  for batch in batches {
+    match @try_to_save(batch) {
+      :saved(done) => progress.report.add(done)
+      :disk_full(_) => @save_group_by_group(batch, edit progress)
+    }
+  }
+
+  if progress.refusal is some(refusal) { fail refusal }
+  progress.report
 }
 
-// Saves a batch of restores and adds it to the report, or returns the refusal if the disk is full.
-fn try_batch(
-  admin: Staff<Text>,
-  id: Str,
-  period: Period,
-  batch: [Damage],
-  edit report: Report,
-) -> error.Error? {
-  done = database.change(admin, (state, tx) => {
+// On a full disk, the store's reserve only takes a change that's about as small as one file's. So
+// each group is tried by itself, and one that's too large keeps back no other. The groups are
+// worked out again, since the batch's files may have changed.
+fn Reversal.save_group_by_group(self, batch: [Damage], edit progress: Progress) {
+  (groups, left_alone) = database.read(@request, state => {
+    scope = @scope(state)
+    planned = plan.make(state, scope, batch)
+    (planned.batches(1), reports.of_conflicts(state, scope, planned.conflicts))
+  })
+
+  progress.report.add(left_alone)
+  for group in groups {
+    match @try_to_save(group) {
+      :saved(done) => progress.report.add(done)
+      :disk_full(refusal) => progress.refusal = refusal
+    }
+  }
+}
+
+type Attempt = saved(Report) | disk_full(error.Error)
+
+// Saves these restores in one change. It fails for anything but a full disk.
+fn Reversal.try_to_save(self, batch: [Damage]) -> Attempt {
+  done = database.change(@admin, (state, tx) => {
     tx.allow_when_full()  // The runaway may be what filled the server.
-    restores.save_batch(edit state, tx, scope_of(state, id, period), batch)
+    restores.save_batch(edit state, tx, @scope(state), batch)
   }) catch refusal {
-    if refusal.cause is :full and refusal.had_no_effect() { return refusal }
+    if refusal.cause is :full and refusal.had_no_effect() { return :disk_full(refusal) }
     fail refusal
   }
 
-  report.restores.append(done.restores)
-  report.conflicts.append(done.conflicts)
-  none
+  :saved(done)
 }
 
 // Call this once all of the restores are saved. No copy can then take a path that one needs, and
 // the damage that's left is the conflicts', including any that members have just caused.
-fn recover(
-  admin: Staff<Text>,
-  request: Request,
-  id: Str,
-  period: Period,
-  folder: FilePath,
-) -> List<copies.Entry> {
-  lost_ids = database.read(request, state => lost.find(state, scope_of(state, id, period), Map()))
+fn Reversal.copy_lost_versions(self, folder: FilePath) -> List<copies.Entry> {
+  lost_ids = database.read(@request, state => lost.find(state, @scope(state), Map()))
 
   var entries = List<copies.Entry>(), taken: copies.Taken = Map()
   for batch in lost_ids.chunks(files_per_batch) {
     room = memory.measure_room()
-    saved = database.change(admin, (state, tx) => {
-      scope = scope_of(state, id, period)
-      copies.save_batch(edit state, edit tx, scope, folder, batch, taken, room)
+    saved = database.change(@admin, (state, tx) => {
+      copies.save_batch(edit state, edit tx, @scope(state), folder, batch, taken, room)
     })
 
     entries.append(saved.entries)
