@@ -35,6 +35,7 @@ fn add_routes(edit router: http.Router<Text>) {
 
   tokens.add_routes(edit router)
   files.add_routes(edit router)
+  uploads.add_routes(edit router)
   history.add_routes(edit router)
   incidents.add_routes(edit router)
   watch.add_routes(edit router)

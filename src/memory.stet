@@ -7,10 +7,8 @@
 import error
 import runtime
 import serving
-import server/http { Request, Response, SignedIn }
-import server/saved_state
-import ./state { Change, File, State, database, store_options }
-import ./uploads
+import server/http { Response }
+import ./state { Change, File, State, store_options }
 
 // These were measured on the built server, with each row's keys and indexes. test/full_memory.stet
 // fails if they come to be far too small.
@@ -40,7 +38,7 @@ fn first_kept_hour(now: Moment) -> Moment {
   (now - store_options.idempotency_key_ttl).round_down(1h)
 }
 
-fn count_reply(edit state: State, now: Moment, reply: Response) {
+pub fn count_reply(edit state: State, now: Moment, reply: Response) {
   _ = state.reply_bytes.remove_range(:before(first_kept_hour(now)))
   hour = now.round_down(1h)
   body = reply.bytes() else panic("a write's reply is in memory")
@@ -74,19 +72,4 @@ pub fn check_room(state: State, now: Moment, room: Room) {
   if room.is_short {
     fail error.new(507, "The server's memory is nearly full.", code: "memory")
   }
-}
-
-// Like `database.write`, but only if there's room. A repeat of one that's saved needs none.
-pub inline fn write(
-  request: Request,
-  caller: SignedIn<Text>,
-  save: saved_state.Edit<State, Response>,
-) -> Response {
-  (room, is_reply_kept) = (measure_room(), uploads.has_key(request))
-  database.write(request, caller, (state, tx) => {
-    check_room(state, tx.now, room)
-    reply = save(edit state, edit tx)
-    if is_reply_kept { count_reply(edit state, tx.now, reply) }
-    reply
-  })
 }

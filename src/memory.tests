@@ -1,3 +1,4 @@
+import server/saved_state
 import ./expiry
 import ./history
 import ./samples { state_with_tokens, version }

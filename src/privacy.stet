@@ -6,6 +6,7 @@ import ./conditions { Conditions }
 import ./files { ListingQuery, Rename }
 import ./pages { Page }
 import ./state { ChangeId, Listing, State, Version }
+import ./uploads
 
 // Every route that a member may call. main.stet claims that there are no others.
 pub type Call =
@@ -22,7 +23,7 @@ fn answer(edit state: State, edit tx: Tx, call: Call) -> Outcome {
     :list(query) => :listed(files.page_of(state, query))
     :download(path) => :sent(files.version_at(state, path))
     :upload(version, required) =>
-      :replied(files.save_upload(edit state, edit tx, version, required))
+      :replied(uploads.save_upload(edit state, edit tx, version, required))
     :rename(wanted) => :replied(files.save_rename(edit state, edit tx, wanted))
     :delete(path, required) => :replied(files.save_deletion(edit state, edit tx, path, required))
   }
