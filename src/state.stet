@@ -1,5 +1,12 @@
 // The stored data. rules.stet has the rules that every change to it has to pass.
-part rules, standing
+part standing
+part rules
+part rules/administration
+part rules/history
+part rules/reversals
+part rules/limits
+part rules/freezing
+part rules/expiry
 
 import error
 import json { Json }
