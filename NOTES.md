@@ -33,9 +33,9 @@
   `a` and `a/b` can both exist.
 - A file keeps its identity through renames. An upload to a free path is a new file, so it's no
   change to one that used to be there. Renaming a file to its own path gets 409 `path_taken`.
-- An idempotency key is its token's, across uploads, renames and deletions, and a token may use
-  100,000 in a day. A refused request leaves its key unused. A repeat has the same method, target and
-  body, whatever its headers, and gets the first reply even if the token is frozen or has no room.
+- An idempotency key is its token's, across uploads, renames and deletions. A refused request leaves
+  its key unused. A repeat has the same method, target and body, whatever its headers, and gets the
+  first reply even if the token is frozen or has no room.
 - 423, and a deletion's 404, come before 412. Renames ignore conditions, and every write ignores those
   about dates.
 
@@ -68,13 +68,3 @@
   that's left displaced. Someone else's change still breaks a run once it has expired.
 - A copy is `path_too_long` if the first free path is, even when that's only for its `-2`.
 - A copy can have a path that a later reversal wants, and that file is then a conflict.
-
-### Memory and quotas
-- The replies that are kept for repeats under a key count as history in members' share of memory, for
-  up to 25 hours.
-- If the whole process is short of memory, writes and copies get 507 `memory` however empty the share is.
-- Once members' share of memory is full, none of them can write, even to delete, until history
-  expires or the limit is raised. A reversal frees none of it. A circle of nearly all the files can
-  need more than is left, and then takes a restart with more memory.
-- A token may have 250,000 changes in its history, with a reversal's among them, and 1 TiB in a
-  million uploads that are still kept. Past that its writes are refused, and it isn't frozen.

@@ -1,57 +1,87 @@
 # Undo a Runaway Client
 
-An HTTP file store that notices bursts of destructive changes, and can reverse one client's damage
-while keeping everyone else's later work.
+This is an HTTP file store for a group of people who share files. A faulty script can overwrite or
+delete thousands of those in minutes. The store notices such a burst, stops the script, and can
+reverse its damage while keeping everyone else's later work.
 
-Members upload, rename and delete shared files, and the service keeps what each change displaces. A
-token that deletes, empties, scrambles, overwrites or just changes more files than the limits allow is
-frozen, which opens an incident. The administrator then previews and applies a reversal of its
-changes over a period, which can also put what it can't restore in a folder, as copies. A client
-that's been mended can be thawed in the meantime.
+Each client signs in with a *token*, and uploads, renames and deletes files as usual. The store keeps
+what each change displaces. A token that makes more changes than the limits allow is *frozen*, so that
+it can't write, and that opens an *incident*. The administrator then previews and applies a *reversal*
+of the token's changes over a period. A file that someone else has changed since is a *conflict*, and
+is left alone, though the version that it lost can be copied into a folder. A client that has been
+mended can be *thawed*, so that it can work again before its incident is closed.
 
-## Running it
+## Try it
+Run these commands in one shell, from the project's top folder. First build the server, start it, and
+wait until it answers.
 
-    stet build
-    export ADMIN_TOKEN=$(head -c 24 /dev/urandom | base64)
-    tmp/main &
+```sh
+stet build
+export ADMIN_TOKEN=$(head -c 24 /dev/urandom | base64)
+tmp/main 2> server.log &
+curl -s --retry 10 --retry-connrefused -o /dev/null 127.0.0.1:8080/healthz
 
-`ADMIN_TOKEN` needs at least 16 bytes. The server listens on `HOST` and `PORT` (127.0.0.1:8080), and
-keeps its data in the folder `DATA` (data).
+admin() { curl -s -w '\n' -H "Authorization: Bearer $ADMIN_TOKEN" "127.0.0.1:8080$@"; }
+member() { curl -s -w '\n' -H "Authorization: Bearer $TOKEN" "127.0.0.1:8080$@"; }
+issue() { admin /tokens --json "{\"member\": \"$1\"}" | sed 's/.*"token":"\([^"]*\).*/\1/'; }
+```
 
-Members' writes and a reversal's copies get 507 once the files' rows and their history take a quarter
-of the memory limit, `STET_MEMORY`, since the rest is kept for restores. Allow about 7 KB for each
-file and each change that's kept, or two and a half times that with the longest paths. A write under an
-idempotency key takes about 3 KB more for a day, or up to 15 KB with the longest paths. Requests and
-replies that are under way don't count.
+Ann saves a file, and a script deletes it. The limit here allows no deletions, so that freezes the
+script, and its next upload gets 423 `token_frozen`.
 
-The largest upload needs at least 520 MB, or 560 MB if it's sent in chunks when that quarter is all but
-full. Large bodies that are under way share another quarter. Past that, one with a `Content-Length`
-waits its turn, and one in chunks gets 503, and can be sent again.
+```sh
+admin /limits -X PATCH --json '{"max_deleted": 0}'
+TOKEN=$(issue ann)
+member /files/plans/roof.txt -X PUT --data-binary 'Mend the roof first.'
+TOKEN=$(issue script)
+member /files/plans/roof.txt -X DELETE
+member /files/other.txt -X PUT --data-binary 'x'
+```
 
-Here a script is frozen at its first deletion, and undone:
+The administrator finds the incident, and previews a reversal.
 
-    admin() { curl -s -H "Authorization: Bearer $ADMIN_TOKEN" "127.0.0.1:8080$@"; }
-    member() { curl -s -H "Authorization: Bearer $TOKEN" "127.0.0.1:8080$@"; }
-    issue() { admin /tokens --json "{\"member\": \"$1\"}" | sed 's/.*"token":"\([^"]*\).*/\1/'; }
+```sh
+INCIDENT=$(admin /incidents | cut -d'"' -f6)
+admin "/incidents/$INCIDENT/reversal?from=2020-01-01T00:00:00Z"
+```
 
-    admin /limits -X PATCH --json '{"max_deleted": 0}'
-    TOKEN=$(issue ann)
-    member /files/plans/roof.txt -X PUT --data-binary 'Mend the roof first.'
-    TOKEN=$(issue script)
-    member /files/plans/roof.txt -X DELETE
-    member /files/other.txt -X PUT --data-binary 'x'                      # 423 token_frozen
+The preview prints this, on one line. It says that one file would come back, and that nobody else's
+work is in the way.
 
-    INCIDENT=$(admin /incidents | cut -d'"' -f6)
-    admin "/incidents/$INCIDENT/reversal?from=2020-01-01T00:00:00Z"           # previews
-    admin "/incidents/$INCIDENT/reversal?from=2020-01-01T00:00:00Z" -X POST   # applies
-    member /files/plans/roof.txt                                          # Mend the roof first.
-    admin "/incidents/$INCIDENT/close" -X POST
+```json
+{
+  "restores": [
+    {
+      "current": null,
+      "earlier": {
+        "path": "plans/roof.txt",
+        "size": 20,
+        "sha256": "d4d90515ceb2e2412c5112611a8cc4ff77672a5a77bf3093e88726d7b4ca724b"
+      },
+      "is_partial": false
+    }
+  ],
+  "conflicts": [],
+  "copies": [],
+  "is_history_complete": true
+}
+```
+
+A `POST` to the same address applies the reversal, and the download then prints `Mend the roof first.`
+The last two lines close the incident and stop the server.
+
+```sh
+admin "/incidents/$INCIDENT/reversal?from=2020-01-01T00:00:00Z" -X POST
+member /files/plans/roof.txt
+admin "/incidents/$INCIDENT/close" -X POST
+kill $!
+```
 
 ## Routes
 Send a token as `Authorization: Bearer …`. A failure is `{"error": code, "message": …}`. A list is
 `{"items": […], "next": cursor}`, and takes `cursor` and `limit` (100, and at most 1,000).
 
-| For members | |
+| For members | What it does |
 |-|-|
 | `GET /files?prefix=` | Lists each file's `path`, `size` and `sha256` |
 | `GET /files/PATH` | Downloads a file |
@@ -71,15 +101,19 @@ failed one gets 412 `precondition_failed`, and changes nothing.
 
 **A download has another `ETag`,** which a write's conditions never match. It's only for the
 conditions of another download, such as `If-Range` to resume one, and those don't match the `sha256`.
+A `Range` alone gets the whole file, so `curl -C -` can't resume a download.
 
-| For the administrator | |
+**An upload's `Content-Encoding` is ignored.** Gzipped bytes are stored as they were sent, and are
+downloaded without that header.
+
+| For the administrator | What it does |
 |-|-|
 | `POST /tokens` `{"member"}` | Issues a token. Its secret, `token`, is shown only this once |
 | `GET /tokens`, `DELETE /tokens/ID` | Lists tokens, and revokes one |
-| `GET /tokens/ID/changes` | A token's history, newest first |
+| `GET /tokens/ID/changes` | Lists a token's history, newest first |
 | `GET /changes/ID/displaced` | Downloads what a change displaced |
 | `GET /limits`, `PATCH /limits` | Shows and sets the limits |
-| `GET /incidents`, `GET /incidents/ID` | Incidents, newest first, with their `cause`, `burst_began_at` and `is_frozen` |
+| `GET /incidents`, `GET /incidents/ID` | Shows incidents, newest first, with their `cause`, `burst_began_at` and `is_frozen` |
 | `POST /incidents` `{"token_id"}` | Freezes a token by hand, which opens an incident (201) unless it's thawed under one (200). It's 409 `already_frozen` if it's frozen |
 | `POST /incidents/ID/thaw` | Thaws the token, and leaves the incident open |
 | `GET /incidents/ID/reversal?from=&to=&recover_into=` | Previews the reversal of an open incident's token |
@@ -88,7 +122,11 @@ conditions of another download, such as `If-Range` to resume one, and those don'
 
 `GET /healthz` needs no token.
 
-| Limit | Default | |
+## When a token is frozen
+A token is frozen when its changes within the window go over any of the five `max_` limits. The
+administrator sets these with `PATCH /limits`.
+
+| Limit | Default | What it counts or sets |
 |-|-|-|
 | `window_seconds` | 300 | The sliding window in which a token's changes are counted, up to a day |
 | `max_deleted` | 100 | Deletions |
@@ -110,6 +148,7 @@ the token's counts again.
 Shuffling a file's bytes, cutting it short, or encrypting one that's already compressed, barely moves
 its distribution, so that's counted like any other overwrite.
 
+## Reversing the damage
 `from` and `to` are RFC 3339 times, both included. `recover_into` may be left out, and so may `to` until
 the token is first thawed. Any other name in the query gets 400, and so does a reversal with a body.
 `burst_began_at` is only the first change in the window that counted toward the cause's limit, so look
@@ -123,31 +162,24 @@ in the token's history for earlier damage before you choose `from`. A reversal r
 - `copies`: the versions that the conflicts lost, as below. It's empty without `recover_into`.
 - `is_history_complete`: false if changes since `from` had expired before the incident was opened.
 
-### On a full disk
-When the disk is completely full, you can still freeze a token, and a reversal still restores **at least
-250 files whose paths have up to 100 bytes,** even if it has more to do. That room is shared by all
-reversals until the disk has space again. Longer paths take more of it, and a file whose path has
-several hundred bytes, or that has traded paths in a circle, may have to wait, as does one that needs
-its path. If anything is left, the reversal gets 507 `full`. What it has saved stands, and a repeat
-does the rest once there's room.
+**Closing an incident that's older than `retention_days` lets its conflicts' lost versions expire within
+seconds,** so copy them first, with `recover_into`.
 
 ### Letting a token work before its incident is closed
 `POST /incidents/ID/thaw` lets the token write again, starts its counts again, and replies with the
 incident. That stays open, so the token's history is still held and can still be reversed. Thawing a
 thawed token gets 200 and changes nothing, a closed incident gets 409 `incident_closed`, and a revoked
-token stays revoked. A thaw survives a restart. In data from before there were thaws, each open
-incident's token is frozen.
+token stays revoked. A thaw survives a restart.
 
 An incident's `is_frozen` is true just when it's open and its token is frozen. If a thawed token
 crosses a limit, or you freeze it by hand, it's frozen under the same incident, which keeps its `cause`,
 `burst_began_at` and `opened_at`. You can thaw it again, and close the incident either way.
 
-Previews and reversals work while the token is thawed, and don't freeze it. But **after a thaw, that
-incident's always need `to`,** even if the token is frozen again, so that you don't undo its new work by
-accident. Without it they get 400 `to_needed`, and change nothing. A thaw also stops a reversal that's
-under way without `to`, with the same error. What that has saved stands, and a repeat with `to` does
-the rest. A later incident starts afresh. In data from before this rule, an incident counts as having
-been thawed only if its token is still thawed.
+Previews and reversals work while the token is thawed, and don't freeze it. But **after a thaw, they need
+`to` for as long as that incident is open,** even if the token is frozen again, so that you don't undo
+its new work by accident. Without it they get 400 `to_needed`, and change nothing. A thaw also stops a
+reversal that's under way without `to`, with the same error. What that has saved stands, and a repeat
+with `to` does the rest. A later incident starts afresh.
 
 ### Recovering what the conflicts lost
 With `recover_into=FOLDER`, which has to be a valid path, a reversal makes the same restores, and then
@@ -174,50 +206,133 @@ time. Making it is in the token's history as a `reversal`, and counts toward no 
 removes a copy, and later damage to one can be reversed. If a reversal is cut short, or gets 507 for
 lack of room to copy, its restores and the copies so far stand, and a repeat does the rest.
 
-## What's proved, and what's tested
-A reversal first makes a *plan* of its restores and conflicts. It saves the restores in *batches* of
-about 250 files, or of one on a full disk, and then the copies. The *damage* is what its token changed in its period.
+## Running a server
+The server reads these environment variables.
 
-The proofs trust the library that stores rows and files, and its sign-in. Unless a rule below says
+| Variable | Default | What it sets |
+|-|-|-|
+| `ADMIN_TOKEN` | It's required | The administrator's token, of at least 16 bytes |
+| `HOST` and `PORT` | 127.0.0.1 and 8080 | Where the server listens |
+| `DATA` | data | The folder that holds its data |
+| `STET_MEMORY` | The container's or the machine's memory | The memory limit, such as `520M` |
+
+This build opens the data of any earlier one, but an earlier build refuses data that this one has
+written. So back up `DATA` before you upgrade. In data from before there were thaws, each open
+incident's token is frozen. In data from before a thaw was remembered, an incident counts as having
+been thawed only if its token is still thawed.
+
+## The operator's limits
+### Memory
+The files' rows and their history are kept in memory, where they may take a quarter of `STET_MEMORY`.
+That's members' share, and the rest is kept for restores. Requests and replies that are under way
+don't count toward it.
+
+| For each | Allow this much of `STET_MEMORY` | With the longest paths |
+|-|-|-|
+| File | About 7 KB | About 18 KB |
+| Change that's kept | About 7 KB | About 18 KB |
+| Write under an idempotency key, for up to 25 hours | About 3 KB more | Up to 15 KB more |
+
+- Once the share is full, members' writes and a reversal's copies get 507 `memory`. Nobody can even
+  delete a file until history expires or you raise the limit, and a reversal frees none of it.
+- They also get 507 `memory` if the whole process is short of memory, however empty the share is.
+- If nearly all the files have traded paths in one circle, restoring them can need more memory than
+  is left. Restart the server with more.
+
+### Large uploads
+- A file may have up to 128 MiB. That needs a `STET_MEMORY` of at least 520 MB, or 560 MB if it's sent in
+  chunks when members' share is all but full.
+- Large bodies that are under way share another quarter of the memory. Past that, one with a
+  `Content-Length` waits its turn, and one in chunks gets 503, and can be sent again.
+
+### Each token's quotas
+A token may have 250,000 changes in its history, with a reversal's among them, and 1 TiB in a million
+uploads that are still kept. It may use 100,000 idempotency keys in a day. Past a quota its writes are
+refused, and it isn't frozen. The quotas don't stop one token from filling the memory or the disk.
+
+### A full disk
+When the disk is completely full, you can still freeze a token, and a reversal still restores **at least
+250 files whose paths have up to 100 bytes,** even if it has more to do. That room is shared by all
+reversals until the disk has space again. Longer paths take more of it, and a file whose path has
+several hundred bytes, or that has traded paths in a circle, may have to wait, as does one that needs
+its path. If anything is left, the reversal gets 507 `full`. What it has saved stands, and a repeat
+does the rest once there's room.
+
+### The clock
+- After the clock is set back, changes share one time until it catches up, so **`to` can take in newer
+  work.** If it goes back by more than a minute, they get its earlier times, with the same result.
+- **A clock that's far ahead expires history for good,** unless an open incident holds it.
+
+## What's proved, and what's tested
+`stet prove` checks the proofs, which cover every input. `stet test --scripts` runs the tests, which
+cover only the cases that they try.
+
+A reversal first makes a *plan* of its restores and conflicts. It saves the restores in *batches* of
+about 250 files, or of one on a full disk, and then the copies. The *damage* is what its token changed
+in its period.
+
+### What the proofs leave out
+They trust the library that stores rows and files, and its sign-in. Unless a rule below says
 otherwise, these are only tested:
-- Reading a request, passing it to the proved code, and sending that code's answer as the reply.
+- The code that reads a request, passes it to the proved code, and sends that code's answer.
 - That valid requests are accepted.
 - That the bytes on the disk are the ones that were sent, and come back unchanged. The proofs only
   follow which stored contents each file has.
 - The loops that save a reversal's batches, restores first, and join their reports.
 - Races, crashes, power failures and full disks. The 250 restores on a full disk are tested on a
   simulated one, by src/full_disk.tests.
+- That an earlier build's tokens are read with the same meaning.
 
-**Proved of everything that's saved,** and checked again at each change (src/rules.stet):
-- A reversal undoes only its token's changes in its period, newest first, and only while that token
-  has an open incident. The file gets exactly the path and contents that it had before them.
-- Once a token has been thawed, no reversal restores or copies anything for it without a `to` until
-  that incident is closed, even if it's frozen again.
+The proofs also rely on these facts, which are **checked on every call.** If one is false, that batch or
+upload saves nothing.
+- The changes being undone are in order, and the oldest belongs to that file.
+- A batch has no file twice, and a new file's id is unused.
+- An open incident is its token's.
+- What's copied was displaced by the token in the period.
+
+### The history
+**Proved of everything that's saved,** and checked again at each change (src/rules/):
 - Whenever a file is overwritten, renamed, deleted or restored, the history gets the version that it
   had and the time. A change in the history is never edited.
 - A change doesn't expire while its token has an open incident, or before it's as old as
   `retention_days` then says. A deleted file's record is kept as long as its deletion is.
-- Opening an incident freezes its token, and only the administrator thaws the token or closes the
-  incident. An incident's `cause`, `burst_began_at` and `opened_at` never change.
-- A frozen token changes no file, and only the administrator saves a reversal, issues or revokes a
-  token, or sets the limits.
+- No two files share a path. This is proved from an empty store on.
+
+**Only tested:** that old contents do expire.
+
+### Freezing and thawing
+**Proved of everything that's saved,** and checked again at each change:
 - A change's `harm` is `deleted`, `emptied` or `scrambled` just when that's what it did.
 - A change that takes a token over any of the five limits leaves it frozen, even if it was thawed. Only
   the administrator can freeze it otherwise, and only a thaw or a close starts the counts again.
-- A copy is a new file, with exactly the contents that its incident's token displaced in its period.
-- No two files share a path, no token has two open incidents, and the history never has two copies of
-  one change's version. These are proved from an empty store on.
+- A frozen token changes no file.
+- Opening an incident freezes its token, and only the administrator thaws the token or closes the
+  incident. An incident's `cause`, `burst_began_at` and `opened_at` never change.
+- No token has two open incidents. This is proved from an empty store on.
 
-Only tested: working out whether a token is over a limit (which changes count, how many are in the
-window, and comparing that with the limit), which `cause` and `burst_began_at` an incident gets, and
-that old contents do expire.
+**Also proved:**
+- A thaw works for any open incident, and leaves a revoked token revoked. It changes only that
+  incident's token, and only if that's frozen.
+- No batch of restores or copies freezes a token.
+- Each upload is measured from the bytes that were sent, and a rename keeps a file's contents and their
+  measurement.
+- If a file of 64 bytes or more is overwritten and not emptied, it's scrambled if the two distributions
+  are `scramble_percent` apart, and isn't if they fall 0.4 points short of that. In between, it depends
+  on rounding.
 
-**Proved of a thaw:** it works for any open incident, and leaves a revoked token revoked. It changes
-only that incident's token, and only if that's frozen. No batch of restores or copies freezes a token.
+**Only tested:**
+- Working out whether a token is over a limit: which changes count, how many are in the window, and
+  comparing that with the limit.
+- Which `cause` and `burst_began_at` an incident gets, and its `is_frozen`.
 
-Only tested: `is_frozen`, that a preview needs `to`, and that a later incident's reversal doesn't.
+### Reversals
+**Proved of everything that's saved,** and checked again at each change:
+- A reversal undoes only its token's changes in its period, newest first, and only while that token
+  has an open incident. The file gets exactly the path and contents that it had before them.
+- Once a token has been thawed, no reversal restores or copies anything for it without a `to` until
+  that incident is closed, even if it's frozen again.
 
-**Proved of a reversal:**
+**Also proved:**
 - Once you've saved or deleted a file, a batch of another token's reversal never takes it back to
   anything older. If every change since is that token's and in the period, you get back exactly what
   you saved, or the file is left alone (src/later_work.stet).
@@ -231,12 +346,19 @@ Only tested: `is_frozen`, that a preview needs `to`, and that a later incident's
 - Every restore in the plan is in a batch. A batch undoes all of the damage to each of its files, or
   else reports that file as a conflict. Whatever it reports as restored has been saved.
 
-Only tested, against a slow model or through the server: which file gets a contested path, that files
-which have traded paths in a circle do go back, and that cutting a plan into batches keeps back no
-restore. So are `is_partial`, what a conflict shows of its file, and whether its reason is
-`changed_by_others` or `changed_after_period`.
+**Only tested,** against a slow model or through the server:
+- Which file gets a contested path, and that files which have traded paths in a circle do go back.
+- That cutting a plan into batches keeps back no restore.
+- `is_partial`, what a conflict shows of its file, and whether its reason is `changed_by_others` or
+  `changed_after_period`.
+- That a preview needs `to` after a thaw, and that a later incident's reversal doesn't.
 
-**Proved of copies:**
+### Copies
+**Proved of everything that's saved,** and checked again at each change:
+- A copy is a new file, with exactly the contents that its incident's token displaced in its period.
+- The history never has two copies of one change's version. This is proved from an empty store on.
+
+**Also proved:**
 - Every lost version is found, in order, and nothing else is. That's what the first change displaced,
   in each unbroken run of damage that isn't undone.
 - A batch of copies changes, moves and replaces no file, and has an entry for each of its versions.
@@ -244,40 +366,45 @@ restore. So are `is_partial`, what a conflict shows of its file, and whether its
   that's `same_contents` has the hash that its file has now.
 - A reversal only copies when it's asked to, and for the period and the incident that it's asked for.
 
-Only tested, against the slow model or through the server: that only conflicts have lost versions,
-which path a copy gets, that `path_too_long` is only given when it's true, which reason for skipping
-comes first, and that a preview has the same copies. So is all that's said of a copy's later life, and
-of its share of the disk.
+**Only tested,** against the slow model or through the server:
+- That only conflicts have lost versions, and that a preview has the same copies.
+- Which path a copy gets, that `path_too_long` is only given when it's true, and which reason for
+  skipping comes first.
+- All that's said here of a copy's later life, and of its share of the disk.
 
-**Proved of scrambling:** each upload is measured from the bytes that were sent. If a file of 64
-bytes or more is overwritten and not emptied, it's scrambled if the two distributions are
-`scramble_percent` apart, and isn't if they fall 0.4 points short of that. In between, it depends on
-rounding. A rename keeps a file's contents and their measurement.
+### Conditions and retries
+**Proved:** an upload or a deletion is only saved if its conditions were judged to hold for the very
+version that it displaces.
 
-**Proved of conditions:** an upload or a deletion is only saved if its conditions were judged to hold
-for the very version that it displaces. That they're judged as HTTP says is only tested, and so is
-all that's said here of idempotency keys and ETags.
+**Only tested:** that they're judged as HTTP says, and all that's said here of idempotency keys and ETags.
 
-**Proved of who sees what:** only the administrator can call a route, apart from the members' five and
-`/healthz`. What those five answer doesn't depend on displaced contents (src/privacy.stet).
+### Who may do what
+**Proved of everything that's saved,** and checked again at each change: only the administrator saves a
+reversal, issues or revokes a token, or sets the limits.
 
-That proof leaves out a download's headers, and refusals for lack of memory or over the quota of bytes,
-which counts a token's own displaced uploads. So a test also calls every route as a member, on two
-servers that differ only in displaced contents. Neither looks at timing.
+**Also proved:**
+- Only the administrator can call a route, apart from the members' five and `/healthz`.
+- What those five answer doesn't depend on displaced contents (src/privacy.stet).
 
-Only tested: **that the members' five refuse strangers and revoked tokens,** and that a member's token
-doesn't sign in as the administrator.
+**Only tested:**
+- **That the members' five refuse strangers and revoked tokens,** and that a member's token doesn't sign
+  in as the administrator.
+- What the second proof leaves out, which is a download's headers, and refusals for lack of memory or
+  over the quota of bytes, which counts a token's own displaced uploads. A test calls every route as a
+  member, on two servers that differ only in displaced contents. Neither it nor the proof looks at timing.
 
-**Proved of memory:** a check for room comes before each member's change and each copy. What that check
-decides isn't proved. It adds up an estimate for each row. That this leaves enough for a reversal is
-only tested, by test/full_memory.stet, and so is that traffic makes no difference, by test/share.stet.
+### Memory and size
+**Proved:** a check for room comes before each member's change and each copy. What that check decides
+isn't proved. It adds up an estimate for each row.
 
-**Checked on every call,** and relied on by those proofs: that the changes being undone are in order
-and the oldest belongs to that file, that a batch has no file twice, that an open incident is its
-token's, that what's copied was displaced by the token in the period, and that a new file's id is
-unused. If one of those fails, that batch or upload saves nothing.
+**Only tested,** on the built server:
 
-**Tested on the built server:** test/runaway.stet uses the largest file and 2,000 renamed ones, and
-test/recovery.stet runs two recoveries at once and one that has no room. test/large_uploads.stet makes
-small writes beside the largest, test/chunks.stet sends that in chunks, and test/repeats.stet sends one
-upload twelve times at once under a key.
+| Script | What it tries |
+|-|-|
+| test/full_memory.stet | A full share leaves enough memory for a reversal |
+| test/share.stet | Traffic makes no difference to how many files fit |
+| test/runaway.stet | The largest file and 2,000 renamed ones are restored |
+| test/recovery.stet | Two reversals make copies at once, and another has no room for them |
+| test/large_uploads.stet | The largest file is saved, with and without a key, and beside small writes |
+| test/chunks.stet | The largest file is sent in chunks |
+| test/repeats.stet | One upload is sent twelve times at once under a key |
