@@ -22,7 +22,7 @@ pub fn freeze(edit state: State, edit tx: Tx, token_id: Str, cause: Cause) -> Te
     fail error.conflict("That token is already frozen.", code: "already_frozen")
   }
 
-  id = token.open_incident() else tx.new_id()
+  id = copy token.open_incident() else tx.new_id()
   if not token.has_open_incident() {
     state.incidents.insert(id, Incident { token_id, cause, opened_at: tx.now })
   }

@@ -13,7 +13,7 @@ part of state
 // `refrozen` is like `frozen`, but remembers that there was a thaw.
 pub type Standing = no_incident | frozen(Text) | thawed(Text) | refrozen(Text)
 
-pub fn Token.open_incident(self) -> Text? {
+pub fn Token.open_incident(self) -> Str? {
   match @standing {
     :no_incident => none
     :frozen(id) | :thawed(id) | :refrozen(id) => id
