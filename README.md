@@ -402,6 +402,7 @@ isn't proved. It adds up an estimate for each row.
 | Script | What it tries |
 |-|-|
 | test/full_memory.stet | A full share leaves enough memory for a reversal |
+| test/full_memory_keyed.stet | It still does when each write has an idempotency key |
 | test/share.stet | Traffic makes no difference to how many files fit |
 | test/runaway.stet | The largest file and 2,000 renamed ones are restored |
 | test/recovery.stet | Two reversals make copies at once, and another has no room for them |

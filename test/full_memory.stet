@@ -1,6 +1,6 @@
 // A runaway writes until the built server has no more room in memory, and is then reversed. That's
-// tried for each kind of change, with the paths that make a reversal take the most memory, and with
-// and without idempotency keys, whose replies take some too.
+// tried for each kind of change, with the paths that make a reversal take the most memory.
+// full_memory_keyed.stet does the same with idempotency keys.
 import io
 import json
 import tasks
@@ -74,14 +74,13 @@ fn fill_and_reverse(admin: web.Client, deed: Deed, has_key: Bool) {
   }
 }
 
-fn main() {
-  admin = client(admin_token)
+pub fn try_each_deed(has_key: Bool) {
   for deed in Deed.all {
-    for has_key in [false, true] {
-      var server = start(memory: "128M")
-      fill_and_reverse(admin, deed, has_key)
-      stop(edit server)
-      io.remove_tree("data")
-    }
+    var server = start(memory: "128M")
+    fill_and_reverse(client(admin_token), deed, has_key)
+    stop(edit server)
+    io.remove_tree("data")
   }
 }
+
+fn main() { try_each_deed(has_key: false) }
